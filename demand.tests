@@ -1,0 +1,58 @@
+type Percent = Int where 1 <= it <= 99
+type Few = Int where 1 <= it <= 6
+
+// The plain version: every total that could be claimed, found one promise at a time.
+fn plain_chance_above(groups: [Group], units: Int) -> F64 {
+  var totals = Map.of_pairs([(0, 1.0)])
+  for group in groups {
+    for _ in 0..group.count {
+      var next = Map<Int, F64>()
+      for total, chance in totals {
+        next.get_or_insert(total, 0.0) += chance * (1.0 - group.rate)
+        next.get_or_insert(total + group.size, 0.0) += chance * group.rate
+      }
+
+      totals = next
+    }
+  }
+
+  totals.map((total, chance) => if total > units { chance } else { 0.0 }).sum()
+}
+
+fn coins(count: Units, size: Units = 1) -> Demand {
+  Demand { certain: 0, groups: [Group { size, count, rate: 0.5 }] }
+}
+
+test "three coins" {
+  expect [0, 1, 2, 3].map(units => coins(3).chance_above(units)) == [0.875, 0.5, 0.125, 0.0]
+  expect coins(3).mean() == 1.5
+}
+
+test "certain units count in full" {
+  demand = Demand { ..coins(1), certain: 10 }
+  expect [9, 10, 11].map(units => demand.chance_above(units)) == [1.0, 0.5, 0.0]
+  expect Demand { certain: 10, groups: [] }.chance_above(10) == 0.0
+}
+
+test "sizes with a large common divisor are exact" {
+  expect coins(3, 1 << 40).chance_above(2 << 40) == 0.125
+  expect coins(3, 1 << 40).chance_above((2 << 40) - 1) == 0.5
+}
+
+test "of an odd number of coins, most are claimed half the time" {
+  expect coins(100_001).chance_above(50_000).is_near(0.5, 1e-12)
+}
+
+test "small promises match the plain version" (parts: [(Few, Few, Percent); 5], units: u8) {
+  groups = parts.map(((size, count, percent)) => Group { size, count, rate: F64(percent) / 100.0 })
+  chance = Demand { certain: 0, groups }.chance_above(units / 2)
+  expect chance.is_near(plain_chance_above(groups, units / 2), 1e-12)
+}
+
+test "dropping the tails loses no risk that matters" {
+  groups = [Group { size: 1, count: 300, rate: 0.7 }, Group { size: 3, count: 100, rate: 0.05 }]
+  units = each(0, 225, 260, 300, 599)
+  chance = Demand { certain: 0, groups }.chance_above(units)
+  plain = plain_chance_above(groups, units)
+  expect chance > 0.0 and chance.is_near(plain, 1e-12 * plain + 1e-18)
+}
