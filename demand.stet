@@ -1,10 +1,17 @@
 // Combines open promises into a distribution of total demand.
+//
+// The distribution is exact where it fits on a grid of a few thousand points. Where it doesn't,
+// as with sizes in bytes, each shortcut errs toward more risk and never toward less.
 
 import ./promises { Units }
 
 // A chance that's too small to follow. One that's dropped from a distribution is counted as an
 // overflow, so that dropping it can't hide any risk.
 const negligible = 1e-20
+
+// These two trade time for sharpness. Neither limits what can be promised.
+const grid_points = 4096
+const rounded_grid_budget = 512.0
 
 // The chance that a promise is claimed, when it could go either way.
 pub type Doubt = F64 where 0.0 < it < 1.0
@@ -25,7 +32,19 @@ pub fn Demand.chance_above(self, units: Size) -> F64 {
   spare = units - @certain
   if total_units(@groups) <= spare { return 0.0 }
 
-  min(distribution_of(@groups, common_divisor(@groups)).chance_above(spare), 1.0)
+  min(estimated_chance_above(@groups, spare), 1.0)
+}
+
+fn estimated_chance_above(groups: [Group], units: Int) -> F64 {
+  divisor = common_divisor(groups)
+  step = likely_range(groups).ceil_div(grid_points).round_up(divisor)
+  if step == divisor { return distribution_of(groups, step).chance_above(units) }
+
+  // A wider step rounds up once for each group, which suits a few large promises. With many, it's
+  // slow and the rounding adds up, while Chernoff's bound only gets closer.
+  bound = chernoff_bound(groups, units.floor_div(divisor) * divisor + divisor)
+  if groups.sum(group => F64(group.count).sqrt()) > rounded_grid_budget { return bound }
+  min(bound, distribution_of(groups, step).chance_above(units))
 }
 
 fn total_units(groups: [Group]) -> Int { groups.sum(group => group.size * group.count) }
@@ -34,6 +53,44 @@ fn common_divisor(groups: [Group]) -> Int {
   var divisor = 0
   for group in groups { divisor = divisor.gcd(group.size) }
   divisor
+}
+
+// Returns the width of a range that holds all but about 1e-15 of the distribution, by Bernstein's
+// inequality. It only chooses the grid, so an error here would cost time and not safety.
+fn likely_range(groups: [Group]) -> Int {
+  var variance = 0.0, largest = 1
+  for group in groups {
+    variance += F64(group.size).powi(2) * F64(group.count) * group.rate * (1.0 - group.rate)
+    largest = max(largest, group.size)
+  }
+
+  min((17.0 * variance.sqrt() + 46.0 * F64(largest)).to_int_clamped(1), total_units(groups))
+}
+
+// Returns an upper bound on the chance that at least this many units are claimed. Every positive
+// tilt gives one, and the search looks for the lowest. It's written in terms of the units that go
+// unclaimed, so that no exponential can overflow.
+fn chernoff_bound(groups: [Group], units: Int) -> F64 {
+  slack = F64(total_units(groups) - units)
+  var low = -80.0, high = 7.0  // The tilt's logarithm, to base 2.
+  for _ in 0..20 {
+    middle = (low + high) / 2.0
+    if tilted_unclaimed_units(groups, middle.exp2()) > slack { low = middle } else { high = middle }
+  }
+
+  tilt = high.exp2()
+  exponent = tilt * slack + groups.sum(group => {
+    F64(group.count) * ((1.0 - group.rate) * (-tilt * F64(group.size)).expm1()).log1p()
+  })
+
+  exponent.exp()
+}
+
+fn tilted_unclaimed_units(groups: [Group], tilt: F64) -> F64 {
+  groups.sum(group => {
+    unclaimed = (1.0 - group.rate) * (-tilt * F64(group.size)).exp()
+    F64(group.size * group.count) * unclaimed / (group.rate + unclaimed)
+  })
 }
 
 // `chances[i]` is the chance of `(first + i) * step` units, and `dropped` is that of anything else.
@@ -49,6 +106,7 @@ fn distribution_of(groups: [Group], step: Int) -> Distribution {
   distribution
 }
 
+// What the group claims is rounded up to a whole number of steps.
 fn Distribution.add(edit self, group: Group) {
   (fewest, outcomes) = binomial(group.count, group.rate)
   lowest = (fewest * group.size).ceil_div(@step)

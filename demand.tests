@@ -56,3 +56,42 @@ test "dropping the tails loses no risk that matters" {
   plain = plain_chance_above(groups, units)
   expect chance > 0.0 and chance.is_near(plain, 1e-12 * plain + 1e-18)
 }
+
+test "large sizes never hide risk" (parts: [(u32, Few, Percent); 4], share: Percent) {
+  groups = parts.map(((size, count, percent)) => {
+    Group { size: Int(size) + 1, count, rate: F64(percent) / 100.0 }
+  })
+
+  total = groups.sum(group => group.size * group.count)
+  units = total * share / 100
+  chance = Demand { certain: 0, groups }.chance_above(units)
+  plain = plain_chance_above(groups, units)
+  expect chance >= plain * (1.0 - 1e-9)
+  if units < total {
+    expect chernoff_bound(groups, units + 1) >= plain * (1.0 - 1e-9)
+  }
+
+  // Nor is it worse than the true chance for a capacity that's a little smaller.
+  expect chance <= plain_chance_above(groups, units - total / 500) + 1e-12
+}
+
+test "a few huge promises aren't judged by the loose bound" {
+  groups = [1, 2, 3].map(extra => Group { size: 400_000_000_000 + extra, count: 1, rate: 0.1 })
+  expect Demand { certain: 0, groups }.chance_above(1_000_000_000_000).is_near(0.001, 1e-12)
+}
+
+// By the normal curve, the chance of being three deviations over the mean is 0.00135. Chernoff's
+// bound for it is exp(-4.5), or 0.0111.
+test "a huge count gets Chernoff's bound" {
+  count = each(1 << 30, 1 << 56)
+  chance = coins(count).chance_above(count / 2 + 3 * count.isqrt() / 2)
+  expect chance.is_near(0.0111, 1e-4)
+}
+
+test "so do many different sizes" {
+  groups = List.filled_by(5000, i => Group { size: 1_000_000 + i, count: 1, rate: 0.5 })
+  demand = Demand { certain: 0, groups }
+  deviation = groups.sum(group => F64(group.size).powi(2) / 4.0).sqrt()
+  chance = demand.chance_above((demand.mean() + 3.0 * deviation).to_int_clamped(0, 1 << 56))
+  expect chance.is_near(0.0111, 1e-4)
+}
