@@ -1,0 +1,102 @@
+const start = Moment.epoch()
+
+// Has seen 1,000 guests, half of whom claimed, all after a day.
+fn taught(capacity: Size, max_promised: Size = 1_000_000) -> Adviser {
+  var adviser = Adviser(Policy { capacity, max_promised })
+  for _ in 0..500 {
+    adviser.learn("guest", :claimed, 24h)
+    adviser.learn("guest", :lapsed, 24h)
+  }
+
+  adviser
+}
+
+// Makes promises of one unit until one is refused.
+fn Adviser.fill(edit self, class: Str, now: Moment = start) -> List<PromiseId> {
+  var ids = List<PromiseId>()
+  loop {
+    ids.push(@promise(class, 1, now) catch _ { return ids })
+  }
+}
+
+test "with no history, only what exists is promised" {
+  var adviser = Adviser(Policy { capacity: 10, max_promised: 100 })
+  expect adviser.fill("guest").size == 10
+  expect adviser.risk(start) == 0.0
+  expect adviser.promise("guest", 1, start) fails :too_risky(_)
+}
+
+test "one class's history says nothing about another" {
+  var adviser = taught(10)
+  expect adviser.fill("speaker").size == 10
+}
+
+// The rate with its margin is 0.5367. At that rate, more than 100 claims has a chance of 0.0098
+// from 160 promises, and 0.0125 from 161.
+test "with history, promises are approved right up to the risk limit" {
+  var adviser = taught(100)
+  expect adviser.fill("guest").size == 160
+  expect adviser.claim_rate("guest", 0s, start).is_near(0.5367, 1e-4)
+  expect adviser.expected_demand(start).is_near(160.0 * 0.5367, 0.01)
+  expect adviser.risk(start).is_near(0.0098, 1e-4)
+  expect adviser.refusal("guest", 1, 1, start) is some(:too_risky(risk))
+    and risk.is_near(0.0125, 1e-4)
+}
+
+test "the limit on the total holds however low the risk is" {
+  var adviser = taught(100, max_promised: 110)
+  ids = adviser.fill("guest")
+  expect ids.size == 110
+  adviser.settle(ids[0], :claimed, start)
+  expect adviser.promise("guest", 1, start) fails :over_max_promised
+
+  adviser.settle(ids[1], :declined, start)
+  expect adviser.fill("guest").size == 1
+
+  adviser.policy.max_promised = 5
+  expect adviser.promise("guest", 1, start) fails :over_max_promised
+  expect adviser.refusal("guest", 1 << 56, 1 << 56, start) == :over_max_promised
+}
+
+test "claims are counted past capacity, and nothing is approved until they're released" {
+  var adviser = taught(100)
+  ids = adviser.fill("guest")
+  for id in ids[..120] { adviser.settle(id, :claimed, start + 24h) }
+  expect adviser.claimed() == 120 and adviser.risk(start + 24h) == 1.0
+  expect adviser.promise("guest", 1, start + 24h) fails :too_risky(_)
+
+  adviser.release(ids[0])
+  expect adviser.claimed() == 119
+  adviser.release_all()
+  expect adviser.claimed() == 0 and adviser.promised() == ids.size - 120
+  expect adviser.refusal("guest", 1, 1, start + 24h) is none
+}
+
+test "a repeated report teaches nothing" {
+  var adviser = taught(10)
+  id = adviser.promise("guest", 2, start)
+  adviser.settle(id, each(Outcome.all), start)
+  before = adviser
+  expect adviser.settle(id, each(Outcome.all), start) fails :already_settled
+  expect adviser == before
+}
+
+test "promises that go quiet make room, until they outlive the history" {
+  var adviser = Adviser(Policy { capacity: 100, max_promised: 1000 })
+  for _ in 0..500 {
+    adviser.learn("guest", :claimed, 1h)
+    adviser.learn("guest", :lapsed, 48h)
+  }
+
+  _ = adviser.fill("guest")
+  expect adviser.refusal("guest", 1, 1, start + 30m) is not none
+  expect adviser.refusal("guest", 1, 100, start + 24h) is none
+  expect adviser.risk(start + 96h) == 1.0
+}
+
+test "a clock that's set back makes a promise new again" {
+  var adviser = taught(100)
+  ids = adviser.fill("guest")
+  expect adviser.risk(start - 1h) == adviser.risk(start)
+  adviser.settle(ids[0], :declined, start - 1h)
+}
