@@ -44,6 +44,14 @@ Refusal is Shown {
   }
 }
 
+pub data TooManyUnits {}
+
+TooManyUnits is Shown {
+  fn text(self) -> Text {
+    "the total promised would be over 2^56, the most that can be counted"
+  }
+}
+
 // Advises on one pool of capacity, which all classes of promise share.
 pub type Adviser {
   // This may be changed at any time. Promises that were already made still stand.
@@ -59,8 +67,46 @@ pub fn Adviser.new(policy: Policy) -> Adviser {
 // Makes a promise and returns its id, or fails with the reason that it shouldn't be made.
 pub fn Adviser.promise(edit self, class: Str, size: Units, now: Moment) -> PromiseId fails Refusal {
   if @refusal(class, size, 1, now) is some(reason) { fail reason }
-  @histories.get_or_insert(class, History()).add_open()
-  @books.add(Promise { class, size, made_at: now })
+  @add(Promise { class, size, made_at: now })
+}
+
+// Makes all of these promises or none. It decides once, so it's much faster than a loop.
+pub fn Adviser.promise_many(
+  edit self,
+  class: Str,
+  size: Units,
+  count: Size,
+  now: Moment,
+) -> List<PromiseId> fails Refusal {
+  if count > 0 and @refusal(class, size, count, now) is some(reason) { fail reason }
+
+  var ids = List<PromiseId>()
+  for _ in 0..count { ids.push(@add(Promise { class, size, made_at: now })) }
+  ids
+}
+
+// Counts a promise that was made without asking, such as one that's older than the adviser. It
+// approves nothing, so it may go past either limit, and later promises are then refused.
+pub fn Adviser.record(edit self, class: Str, size: Units, made_at: Moment) -> PromiseId
+    fails TooManyUnits {
+  if @promised() + size > Size.largest() { fail TooManyUnits {} }
+  @add(Promise { class, size, made_at })
+}
+
+fn Adviser.add(edit self, take made: Promise) -> PromiseId {
+  @histories.get_or_insert(made.class, History()).add_open()
+  @books.add(made)
+}
+
+// Returns how many more promises of this class and size can be made now.
+pub fn Adviser.room(self, class: Str, size: Units, now: Moment) -> Size {
+  var approved = 0, refused = @policy.max_promised / size + 1
+  while refused - approved > 1 {
+    count = (approved + refused) / 2
+    if @refusal(class, size, count, now) is none { approved = count } else { refused = count }
+  }
+
+  approved
 }
 
 // Says why this many more promises would be refused, or returns none if they'd be approved.

@@ -100,3 +100,45 @@ test "a clock that's set back makes a promise new again" {
   expect adviser.risk(start - 1h) == adviser.risk(start)
   adviser.settle(ids[0], :declined, start - 1h)
 }
+
+test "the room is what would be approved one at a time" {
+  var adviser = taught(each(0, 1, 7, 100), max_promised: each(0, 5, 130, 1 << 56))
+  class = each("guest", "speaker")
+  room = adviser.room(class, 1, start)
+  expect adviser.fill(class).size == room
+  expect adviser.room(class, 1, start) == 0
+}
+
+test "a batch is made whole or not at all" {
+  var adviser = taught(100)
+  before = adviser
+  room = adviser.room("guest", 3, start)
+  expect adviser.promise_many("guest", 3, room + 1, start) fails :too_risky(_)
+  expect adviser == before
+
+  ids = adviser.promise_many("guest", 3, room, start)
+  expect Set.of(ids).size == room and adviser.promised() == 3 * room
+  expect adviser.promise_many("guest", 3, 0, start).is_empty()
+}
+
+test "large promises leave less room than small ones, since they average out less" {
+  adviser = taught(100)
+  expect [1, 10, 50, 101].map(size => size * adviser.room("guest", size, start))
+    == [160, 120, 100, 0]
+}
+
+test "the largest capacity is shared out" {
+  adviser = taught(1 << 55, max_promised: 1 << 56)
+  expect (F64(adviser.room("guest", 1, start)) / F64(1 << 55)).is_near(1.0 / 0.5367, 1e-3)
+}
+
+test "a promise that was made without asking is counted, past the limits" {
+  var adviser = taught(100, max_promised: 120)
+  id = adviser.record("guest", 150, start)
+  expect adviser.promised() == 150 and adviser.risk(start) > 0.5
+  expect adviser.room("guest", 1, start) == 0
+  expect adviser.record("guest", 1 << 56, start) fails TooManyUnits {}
+
+  adviser.settle(id, :lapsed, start)
+  expect adviser.room("guest", 1, start) == 120
+}
