@@ -5,6 +5,7 @@
 
 pub module
 
+import ./caution { Caution }
 import ./demand
 import ./forecast { Cohort, Rates, cohorts_of, demand_of }
 import ./history { History, age_band }
@@ -58,10 +59,11 @@ pub type Adviser {
   pub policy: Policy,
   books: Ledger,
   histories: Map<Text, History>,
+  wariness: Caution,
 }
 
 pub fn Adviser.new(policy: Policy) -> Adviser {
-  Adviser { policy, books: Ledger(), histories: Map() }
+  Adviser { policy, books: Ledger(), histories: Map(), wariness: Caution() }
 }
 
 // Makes a promise and returns its id, or fails with the reason that it shouldn't be made.
@@ -94,6 +96,7 @@ pub fn Adviser.record(edit self, class: Str, size: Units, made_at: Moment) -> Pr
 }
 
 fn Adviser.add(edit self, take made: Promise) -> PromiseId {
+  if @claimed() <= @policy.capacity { @wariness.end_overflow() }
   @histories.get_or_insert(made.class, History()).add_open()
   @books.add(made)
 }
@@ -130,6 +133,13 @@ fn Adviser.risk_after(self, class: Str, size: Units, count: Count, now: Moment) 
 pub fn Adviser.settle(edit self, id: PromiseId, outcome: Outcome, now: Moment) fails SettleError {
   settled = @books.settle(id, outcome)
   @histories[settled.class].settle(outcome, now - settled.made_at)
+  if outcome is not :claimed { return }
+
+  if @claimed() > @policy.capacity {
+    @wariness.note_overflow()
+  } else {
+    @wariness.note_calm_claim(settled.size, @policy.capacity, @policy.max_risk)
+  }
 }
 
 // Gives back a claimed promise's units, once they're no longer in use.
@@ -148,6 +158,9 @@ pub fn Adviser.promised(self) -> Size { @books.promised }
 
 // The units that are claimed and not yet released. They may be more than the capacity.
 pub fn Adviser.claimed(self) -> Size { @books.claimed }
+
+// How many overflows are still making the adviser more cautious.
+pub fn Adviser.caution(self) -> Size { @wariness.level }
 
 // The estimated chance that claims will exceed capacity, if no more is promised or released.
 pub fn Adviser.risk(self, now: Moment) -> F64 { @chance_above(@policy.capacity, now) }
@@ -172,5 +185,5 @@ fn Adviser.demand(self, cohorts: Map<Cohort, Size>) -> demand.Demand {
 }
 
 fn Adviser.rates(self, cohorts: Map<Cohort, Size>) -> Rates {
-  Rates(@histories, cohorts, @policy.min_history, Margin(@policy.max_risk, 0.0))
+  Rates(@histories, cohorts, @policy.min_history, Margin(@policy.max_risk, @wariness.clustering()))
 }

@@ -142,3 +142,52 @@ test "a promise that was made without asking is counted, past the limits" {
   adviser.settle(id, :lapsed, start)
   expect adviser.room("guest", 1, start) == 120
 }
+
+// Another class overflows, so that the guests' history stays as it was.
+fn Adviser.overflow(edit self) {
+  @settle(@record("crowd", @policy.capacity + 1, start), :claimed, start)
+  @release_all()
+}
+
+test "each overflow leaves less room, down to the capacity itself" {
+  var adviser = taught(1000), rooms = List<Size>()
+  for _ in 0..600 {
+    rooms.push(adviser.room("guest", 1, start))
+    adviser.overflow()
+  }
+
+  expect adviser.caution() == 600 and rooms.reversed().is_sorted()
+  expect rooms[0] > rooms[1] > rooms[2] > rooms[3] > rooms[4] > rooms[5] > 1000
+  expect rooms[12] == 1000 and rooms[599] == 1000
+}
+
+test "a full house isn't an overflow, and a run of claims past it is one" {
+  var adviser = taught(100)
+  ids = adviser.fill("guest")
+  for id in ids[..100] { adviser.settle(id, :claimed, start) }
+  expect adviser.caution() == 0
+  for id in ids[100..102] { adviser.settle(id, :claimed, start) }
+  expect adviser.caution() == 1
+
+  for id in ids[..10] { adviser.release(id) }
+  for id in ids[102..] { adviser.settle(id, :claimed, start) }
+  expect adviser.caution() == 1
+}
+
+test "at a risk of 1%, a level wears off after 100 full houses in a row" {
+  var adviser = taught(100)
+  for level in [1, 2] {
+    adviser.overflow()
+    for _ in 0..99 {
+      adviser.settle(adviser.promise("guest", 100, start), :claimed, start)
+      adviser.release_all()
+    }
+
+    expect adviser.caution() == level
+  }
+
+  adviser.settle(adviser.promise("guest", 100, start), :declined, start)
+  expect adviser.caution() == 2
+  adviser.settle(adviser.promise("guest", 100, start), :claimed, start)
+  expect adviser.caution() == 1
+}
