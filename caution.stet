@@ -1,5 +1,6 @@
 // Treats each overflow as a sign that claims come in clusters.
 
+import json { Json }
 import ./margin { Risk }
 
 // After one overflow, this adds about 6 points to a claim rate of 50%, at a risk limit of 1%.
@@ -14,6 +15,10 @@ pub type Caution {
   // The units claimed without trouble since the level last changed. No integer type bounds this.
   calm_units: F64 = 0.0,
 }
+  // An overflow that's under way has been counted.
+  claim if @is_overflowing { @level > 0 }
+
+pub Caution is Json
 
 pub fn Caution.new() -> Caution { Caution {} }
 

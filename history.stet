@@ -1,6 +1,7 @@
 // Learns one class's claim rate at each age: of the promises that stayed open that long, how many
 // were claimed in the end.
 
+import json { Json }
 import ./margin { Margin }
 import ./promises { Outcome }
 
@@ -22,6 +23,8 @@ pub type History {
   finished: List<Tally> = [],
   pub readonly open: Size = 0,
 }
+
+pub History is Json
 
 pub fn History.new() -> History { History {} }
 

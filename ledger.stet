@@ -1,5 +1,6 @@
 // Keeps the books: which promises are open, and which have been claimed. It makes no decisions.
 
+import json { Json }
 import ./promises { Outcome, Promise, PromiseId, Units }
 
 pub type SettleError = unknown_promise | already_settled
@@ -33,6 +34,8 @@ pub type Ledger {
   claim @promised == @claimed + @open.values().sum(promise => promise.size)
   claim every id, _ in @open { 0 <= Int(id) < @issued and not @claims.has(id) }
   claim every id, _ in @claims { 0 <= Int(id) < @issued }
+
+pub Ledger is Json
 
 pub fn Ledger.new() -> Ledger { Ledger {} }
 

@@ -5,6 +5,7 @@
 
 pub module
 
+import json { Json }
 import ./caution { Caution }
 import ./demand
 import ./forecast { Cohort, Rates, cohorts_of, demand_of }
@@ -14,6 +15,8 @@ import ./margin { Margin }
 import ./promises { Promise }
 
 pub type Units = promises.Units
+
+// `Int(id)` gives a number to store or send, and `PromiseId(number)` turns it back.
 pub type PromiseId = promises.PromiseId
 pub type Outcome = promises.Outcome
 pub type Risk = margin.Risk
@@ -61,6 +64,14 @@ pub type Adviser {
   histories: Map<Text, History>,
   wariness: Caution,
 }
+  // Each class's history knows how many of its promises are open.
+  claim every _, made in @books.open { @histories.has(made.class) }
+  claim every class, learned in @histories {
+    learned.open == @books.open.values().count(made => made.class == class)
+  }
+
+// `json.encode` writes all that an adviser knows, and `json.decode<Adviser>` reads it back.
+pub Adviser is Json { is_saved = true }
 
 pub fn Adviser.new(policy: Policy) -> Adviser {
   Adviser { policy, books: Ledger(), histories: Map(), wariness: Caution() }

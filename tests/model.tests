@@ -1,4 +1,5 @@
 // Runs generated steps through the adviser and through a plain list of every promise ever made.
+import json
 import overcommit { Adviser, Outcome, Policy, PromiseId }
 
 type Class = friend | stranger
@@ -12,6 +13,7 @@ type Step =
   | settle(u8, Outcome)
   | release(u8)
   | release_all
+  | restart
   | wait(Small)
   | set_capacity(Small)
 
@@ -112,6 +114,11 @@ fn Model.step(edit self, step: Step) {
       for edit entry in @entries {
         if entry.state == :claimed { entry.state = :released }
       }
+    }
+    :restart => {
+      restored = json.decode<Adviser>(json.encode(@adviser))
+      expect restored == @adviser
+      @adviser = restored
     }
     :wait(hours) => @now += hours * 1h
     :set_capacity(size) => @adviser.policy.capacity = 3 * size
