@@ -58,8 +58,7 @@ TooManyUnits is Shown {
 
 // Advises on one pool of capacity, which all classes of promise share.
 pub type Adviser {
-  // This may be changed at any time. Promises that were already made still stand.
-  pub policy: Policy,
+  pub readonly policy: Policy,
   books: Ledger,
   histories: Map<Text, History>,
   wariness: Caution,
@@ -69,6 +68,17 @@ pub type Adviser {
   claim every class, learned in @histories {
     learned.open == @books.open.values().count(made => made.class == class)
   }
+  // A settled promise stays settled, and an open one keeps its size until it's settled.
+  claim every pub method {
+    every id: PromiseId {
+      if (old self).is_settled(id) { @is_settled(id) }
+    }
+  }
+  claim every pub method except [settle] {
+    every id, made in old @books.open { @books.open.get(id) == made }
+  }
+  // Only a release takes claimed units off the books.
+  claim every pub method except [release, release_all] { @claimed() >= (old self).claimed() }
 
 // `json.encode` writes all that an adviser knows, and `json.decode<Adviser>` reads it back.
 pub Adviser is Json { is_saved = true }
@@ -77,8 +87,21 @@ pub fn Adviser.new(policy: Policy) -> Adviser {
   Adviser { policy, books: Ledger(), histories: Map(), wariness: Caution() }
 }
 
+// Changes the capacity or the limits. Promises that were already made still stand.
+pub fn Adviser.set_policy(edit self, policy: Policy) { @policy = policy }
+
 // Makes a promise and returns its id, or fails with the reason that it shouldn't be made.
 pub fn Adviser.promise(edit self, class: Str, size: Units, now: Moment) -> PromiseId fails Refusal {
+  claim fails == ((old self).refusal(class, size, 1, now) is not none)
+  claim if fails { identical(self, old self) }
+  claim if succeeds {
+    @promised() == (old self).promised() + size and @promised() <= @policy.max_promised
+  }
+
+  claim if succeeds {
+    @is_open(result) and not (old self).is_open(result) and not (old self).is_settled(result)
+  }
+
   if @refusal(class, size, 1, now) is some(reason) { fail reason }
   @add(Promise { class, size, made_at: now })
 }
@@ -91,6 +114,14 @@ pub fn Adviser.promise_many(
   count: Size,
   now: Moment,
 ) -> List<PromiseId> fails Refusal {
+  claim fails == (count > 0 and (old self).refusal(class, size, count, now) is not none)
+  claim if fails { identical(self, old self) }
+  claim if succeeds {
+    result.size == count and @promised() == (old self).promised() + size * count
+  }
+
+  claim if succeeds and count > 0 { @promised() <= @policy.max_promised }
+
   if count > 0 and @refusal(class, size, count, now) is some(reason) { fail reason }
 
   var ids = List<PromiseId>()
@@ -114,6 +145,9 @@ fn Adviser.add(edit self, take made: Promise) -> PromiseId {
 
 // Returns how many more promises of this class and size can be made now.
 pub fn Adviser.room(self, class: Str, size: Units, now: Moment) -> Size {
+  claim result == 0 or @refusal(class, size, result, now) is none
+  claim result == Size.largest() or @refusal(class, size, result + 1, now) is not none
+
   var approved = 0, refused = @policy.max_promised / size + 1
   while refused - approved > 1 {
     count = (approved + refused) / 2
@@ -125,6 +159,12 @@ pub fn Adviser.room(self, class: Str, size: Units, now: Moment) -> Size {
 
 // Says why this many more promises would be refused, or returns none if they'd be approved.
 pub fn Adviser.refusal(self, class: Str, size: Units, count: Count, now: Moment) -> Refusal? {
+  spec total = @promised() + size * count
+
+  claim (result is none)
+    == (total <= @policy.max_promised and @risk_after(class, size, count, now) <= @policy.max_risk)
+  claim if total <= min(@policy.capacity, @policy.max_promised) { result is none }
+
   // This divides, since the product could overflow.
   if count > (@policy.max_promised - @promised()) / size { return :over_max_promised }
 
@@ -142,6 +182,23 @@ fn Adviser.risk_after(self, class: Str, size: Units, count: Count, now: Moment) 
 
 // Reports how a promise ended, and learns from it. A claim is never refused, even past capacity.
 pub fn Adviser.settle(edit self, id: PromiseId, outcome: Outcome, now: Moment) fails SettleError {
+  claim succeeds == (old self).is_open(id)
+  claim if fails { identical(self, old self) } else { @is_settled(id) }
+
+  // A claim counts in full, and nothing else counts as one.
+  claim if (old @books).open.get(id) is some(made) {
+    if outcome is :claimed {
+      @claimed() == (old self).claimed() + made.size and @promised() == (old self).promised()
+    } else {
+      @claimed() == (old self).claimed() and @promised() == (old self).promised() - made.size
+    }
+  }
+
+  claim if succeeds and outcome is :claimed and @claimed() > @policy.capacity {
+    @caution() > 0
+      and @caution() == (old self).caution() + if old @wariness.is_overflowing { 0 } else { 1 }
+  }
+
   settled = @books.settle(id, outcome)
   @histories[settled.class].settle(outcome, now - settled.made_at)
   if outcome is not :claimed { return }
@@ -163,6 +220,11 @@ pub fn Adviser.release_all(edit self) { @books.release_all() }
 pub fn Adviser.learn(edit self, class: Str, outcome: Outcome, age: Duration) {
   @histories.get_or_insert(class, History()).learn(outcome, age)
 }
+
+// Whether this promise is waiting for its outcome.
+pub fn Adviser.is_open(self, id: PromiseId) -> Bool { @books.open.has(id) }
+
+pub fn Adviser.is_settled(self, id: PromiseId) -> Bool { @books.is_settled(id) }
 
 // The units that are open, or claimed and not yet released.
 pub fn Adviser.promised(self) -> Size { @books.promised }

@@ -53,7 +53,7 @@ test "the limit on the total holds however low the risk is" {
   adviser.settle(ids[1], :declined, start)
   expect adviser.fill("guest").size == 1
 
-  adviser.policy.max_promised = 5
+  adviser.set_policy(Policy { ..adviser.policy, max_promised: 5 })
   expect adviser.promise("guest", 1, start) fails :over_max_promised
   expect adviser.refusal("guest", 1 << 56, 1 << 56, start) == :over_max_promised
 }

@@ -121,7 +121,7 @@ fn Model.step(edit self, step: Step) {
       @adviser = restored
     }
     :wait(hours) => @now += hours * 1h
-    :set_capacity(size) => @adviser.policy.capacity = 3 * size
+    :set_capacity(size) => @adviser.set_policy(Policy { ..@adviser.policy, capacity: 3 * size })
   }
 }
 
