@@ -28,6 +28,8 @@ pub fn Demand.mean(self) -> F64 {
 
 // Returns the chance that more than this many units are claimed.
 pub fn Demand.chance_above(self, units: Size) -> F64 {
+  claim if @certain > units { result == 1.0 }
+
   if @certain > units { return 1.0 }
   spare = units - @certain
   if total_units(@groups) <= spare { return 0.0 }

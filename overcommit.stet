@@ -8,7 +8,7 @@ pub module
 import json { Json }
 import ./caution { Caution }
 import ./demand
-import ./forecast { Cohort, Rates, cohorts_of, demand_of }
+import ./forecast { Cohort, Rates, cohorts_of, demand_of, guessed_units, lacks_history }
 import ./history { History, age_band }
 import ./ledger { Ledger }
 import ./margin { Margin }
@@ -99,7 +99,9 @@ pub fn Adviser.promise(edit self, class: Str, size: Units, now: Moment) -> Promi
   }
 
   claim if succeeds {
-    @is_open(result) and not (old self).is_open(result) and not (old self).is_settled(result)
+    @books.open.get(result) == Promise { class, size, made_at: now }
+      and not (old self).is_open(result)
+      and not (old self).is_settled(result)
   }
 
   if @refusal(class, size, 1, now) is some(reason) { fail reason }
@@ -165,6 +167,14 @@ pub fn Adviser.refusal(self, class: Str, size: Units, count: Count, now: Moment)
     == (total <= @policy.max_promised and @risk_after(class, size, count, now) <= @policy.max_risk)
   claim if total <= min(@policy.capacity, @policy.max_promised) { result is none }
 
+  // Nobody is overbooked on a guess.
+  claim if result is none {
+    @claimed()
+        + guessed_units(@books.open.values(), now, @histories, @policy.min_history)
+        + (if lacks_history(@histories, @policy.min_history, class, 0) { size * count } else { 0 })
+      <= @policy.capacity
+  }
+
   // This divides, since the product could overflow.
   if count > (@policy.max_promised - @promised()) / size { return :over_max_promised }
 
@@ -188,12 +198,15 @@ pub fn Adviser.settle(edit self, id: PromiseId, outcome: Outcome, now: Moment) f
   // A claim counts in full, and nothing else counts as one.
   claim if (old @books).open.get(id) is some(made) {
     if outcome is :claimed {
-      @claimed() == (old self).claimed() + made.size and @promised() == (old self).promised()
+      @books.claims.get(id) == made.size
+        and @claimed() == (old self).claimed() + made.size
+        and @promised() == (old self).promised()
     } else {
       @claimed() == (old self).claimed() and @promised() == (old self).promised() - made.size
     }
   }
 
+  // Any claim past capacity leaves the adviser cautious, and a new overflow adds a level.
   claim if succeeds and outcome is :claimed and @claimed() > @policy.capacity {
     @caution() > 0
       and @caution() == (old self).caution() + if old @wariness.is_overflowing { 0 } else { 1 }
@@ -211,7 +224,15 @@ pub fn Adviser.settle(edit self, id: PromiseId, outcome: Outcome, now: Moment) f
 }
 
 // Gives back a claimed promise's units, once they're no longer in use.
-pub fn Adviser.release(edit self, id: PromiseId) fails NothingToRelease { @books.release(id) }
+pub fn Adviser.release(edit self, id: PromiseId) fails NothingToRelease {
+  claim if (old @books).claims.get(id) is some(size) {
+    succeeds and @claimed() == (old self).claimed() - size and not @books.claims.has(id)
+  } else {
+    fails and identical(self, old self)
+  }
+
+  @books.release(id)
+}
 
 // Gives back all claimed units, as when an event is over. Open promises stay open.
 pub fn Adviser.release_all(edit self) { @books.release_all() }

@@ -191,3 +191,22 @@ test "at a risk of 1%, a level wears off after 100 full houses in a row" {
   adviser.settle(adviser.promise("guest", 100, start), :claimed, start)
   expect adviser.caution() == 1
 }
+
+test "any policy, size and time can be decided" (
+  policy: Policy,
+  made: List<(Units, Moment)>,
+  size: Units,
+  now: Moment,
+) {
+  var adviser = taught(0)
+  adviser.set_policy(policy)
+  for (units, made_at) in made {
+    _ = adviser.record("guest", units, made_at) catch _ { continue }
+  }
+
+  expect 0.0 <= adviser.risk(now) <= 1.0
+
+  room = adviser.room("guest", size, now)
+  expect room >= (min(policy.capacity, policy.max_promised) - adviser.promised()) / size
+  if room > 0 { expect adviser.refusal("guest", size, room, now) is none }
+}
