@@ -116,7 +116,7 @@ pub fn Rates.get(self, class: Str, band: Size) -> F64 {
   claim if lacks_history(@histories, @min_history, class, band) { result == 1.0 }
 
   learned = @histories.get(class) else return 1.0
-  waiting = @waiting.get(class)?.get(band) else 0
+  waiting = @waiting.get(class) else return learned.rate(band, [], @min_history, @margin)
   learned.rate(band, waiting, @min_history, @margin)
 }
 

@@ -58,17 +58,35 @@ fn tally_at(tallies: [Tally], band: Size) -> Tally { tallies.get(band) else Tall
 // Counts the settled promises that reached this band.
 pub fn History.settled(self, band: Size) -> Size { tally_at(@all, band).settled }
 
-// Returns the rate to assume for a promise in this band. `waiting` is the number of open promises
-// in it or a later one.
-//
+// Returns the rate to assume for a promise in this band. `waiting` has the number of open promises
+// in each band or a later one, as far as the oldest.
+pub fn History.rate(self, band: Size, waiting: [Size], min_history: Size, margin: Margin) -> F64 {
+  if @settled(band) < min_history { return 1.0 }
+  entering = @rate_on_entry(band, waiting, min_history, margin)
+
+  // The promise may already have outlasted this band's declines, so the next band has a say.
+  if @settled(band + 1) >= min_history {
+    return max(entering, @rate_on_entry(band + 1, waiting, min_history, margin))
+  }
+
+  // Only finished history can show that few promises get any older than this.
+  if tally_at(@finished, band).settled >= min_history { entering } else { 1.0 }
+}
+
 // The first answers to arrive aren't a fair sample. People often decline at once and claim at the
 // last minute, so that a rate taken from early answers alone would be near 0.
-pub fn History.rate(self, band: Size, waiting: Size, min_history: Size, margin: Margin) -> F64 {
+fn History.rate_on_entry(
+  self,
+  band: Size,
+  waiting: [Size],
+  min_history: Size,
+  margin: Margin,
+) -> F64 {
   all = tally_at(@all, band)
-  if all.settled < min_history { return 1.0 }
+  unknown = waiting.get(band) else 0
 
   // This is safe whatever the open promises do, but it's high when there are many of them.
-  worst_case = margin.high_rate(all.claimed + waiting, all.settled + waiting)
+  worst_case = margin.high_rate(all.claimed + unknown, all.settled + unknown)
 
   // Finished history is a fair sample, but may be stale, so newer answers can raise its rate.
   finished = tally_at(@finished, band)

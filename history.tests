@@ -1,6 +1,8 @@
 // With no margin, a rate is the plain fraction.
 fn History.plain_rate(self, age: Duration, waiting: Size = 0) -> F64 {
-  @rate(age_band(age), waiting, 30, Margin { deviations: 0.0, clustering: 0.0 }).round_to(9)
+  band = age_band(age)
+  @rate(band, List.filled(band + 1, waiting), 30, Margin { deviations: 0.0, clustering: 0.0 })
+    .round_to(9)
 }
 
 fn History.learn_many(edit self, count: Size, outcome: Outcome, age: Duration) {
@@ -67,4 +69,10 @@ test "a promise that's never settled doesn't stop the learning" {
   history.learn_many(99, :claimed, 1m)
   history.answer(901, 900, :declined)
   expect history.plain_rate(0s, 1) == 0.1
+}
+
+test "early declines say nothing of what happens after them" {
+  var history = History()
+  history.answer(1000, 100, :declined)
+  expect history.plain_rate(1m, 900) == 1.0
 }

@@ -210,3 +210,16 @@ test "any policy, size and time can be decided" (
   expect room >= (min(policy.capacity, policy.max_promised) - adviser.promised()) / size
   if room > 0 { expect adviser.refusal("guest", size, room, now) is none }
 }
+
+// Everyone who's left will claim, though half of those who reached this age didn't.
+test "just after a wave of declines, those who are left aren't judged by it" {
+  var adviser = Adviser(Policy { capacity: 100, max_promised: 1000 })
+  for _ in 0..each(0, 500) {
+    adviser.learn("guest", :declined, 1h)
+    adviser.learn("guest", :claimed, 24h)
+  }
+
+  ids = adviser.fill("guest")
+  for id in ids[..50] { adviser.settle(id, :declined, start + 1h) }
+  expect adviser.expected_demand(start + 1h) == F64(ids.size - 50)
+}
