@@ -1,2 +1,100 @@
 # overcommit
-A Stet package that learns what fraction of promises get claimed, and decides how many more to make.
+Invitations, quota grants and reservations often go unused, so promising only what exists wastes
+capacity. This Stet package learns what fraction of promises get claimed, and decides how many more
+to make while keeping the estimated chance of exceeding capacity below your limit.
+
+Add it to your program with `stet add PATH/TO/THIS/FOLDER local/overcommit`.
+
+```stet
+import local/overcommit { Adviser, Policy }
+
+fn main() {
+  var adviser = Adviser(Policy { capacity: 100, max_promised: 200, max_risk: 0.01 })
+  now = Clock.now()
+  Console.print("{adviser.room("guest", 1, now)}")  // 100, as it knows nothing about guests.
+
+  // Old records are optional, since it also learns from each promise that's settled.
+  for _ in 0..500 {
+    adviser.learn("guest", :claimed, 24h)
+    adviser.learn("guest", :lapsed, 24h)
+  }
+
+  Console.print("{adviser.room("guest", 1, now)}")  // 160
+
+  id = adviser.promise("guest", 2, now) catch refusal {
+    Console.print("refused: {refusal}")
+    return
+  }
+
+  adviser.settle(id, :claimed, now + 3h)  // Or :declined, or :lapsed.
+  adviser.release(id)  // The two seats are free again.
+}
+```
+
+demo/main.stet runs a hall for 14 weeks, through an overflow. Build it with
+`stet build demo/main.stet -o tmp/demo`, and run `tmp/demo`.
+
+| Call | What it does |
+|-|-|
+| `promise(class, size, now)` | Makes a promise and returns its id, or fails with `:over_max_promised` or `:too_risky(risk)`. |
+| `promise_many(class, size, count, now)` | Makes all of a batch, or none of it. |
+| `room(class, size, now)` | Says how many more can be made. |
+| `refusal(class, size, count, now)` | Says why a batch would be refused, and makes nothing. |
+| `settle(id, outcome, now)` | Reports that a promise was claimed, declined or left to lapse. Nothing lapses until you say so. |
+| `release(id)`, `release_all()` | Gives back claimed units that are no longer in use. |
+| `learn(class, outcome, age)` | Learns from a promise in your old records. |
+| `record(class, size, made_at)` | Counts a promise that you made without asking. This approves nothing, and may pass the limits. |
+| `risk(now)`, `chance_above(units, now)`, `expected_demand(now)` | Reads the distribution of total demand. |
+| `claim_rate(class, age, now)`, `caution()` | Shows what it has learned. |
+| `promised()`, `claimed()`, `is_open(id)`, `is_settled(id)` | Reads the books. |
+| `set_policy(policy)` | Changes the capacity or the limits. |
+
+The package reads no clock and no file. Save an adviser with `json.encode`, and restore it with
+`json.decode<Adviser>`. An id only means something to the adviser that issued it.
+
+## How it decides
+- **Rates.** An open promise is judged by those of its class that stayed open as long. Until
+  `min_history` of those have been settled (30 by default), it's assumed to be claimed. Rates get a
+  safety margin, which is wider for a short history or a low risk limit. Early answers aren't taken
+  as a fair sample of those who haven't answered yet.
+- **Demand.** Claimed units count in full, and each open promise adds its whole size with the chance
+  given by its rate. The distribution is exact if it fits on a grid of about 4,096 points, as it does
+  for some 200,000 promises of one size. Otherwise the risk is an upper bound.
+- **Caution.** Each overflow about doubles the margin for clustered claims, in every class. At a risk
+  limit of 1%, one overflow wears off after the capacity has been claimed 100 times over without
+  another.
+
+The risk is an estimate from the past. A surge of a kind that it has never seen can still overflow,
+and `max_promised` is what limits the damage.
+
+A decision looks at every open promise, so use `promise_many` for a batch. One decision took under
+2 ms with 1,000 open, 2 to 25 ms with 100,000, and 25 to 320 ms with a million. `room` makes up to
+57 decisions.
+
+## What's proved
+These hold for every call that returns.
+- No approval takes the total promised past `max_promised`.
+- A promise or a batch is approved exactly when the total and the risk estimated for it are both
+  within their limits. One that fits in both the capacity and `max_promised` is always approved. A
+  refusal changes nothing.
+- Nothing is approved unless the capacity would hold all claimed units together with every promise,
+  old or new, that lacks history. Counting that history by age is only tested.
+- A batch of the size that `room` gives is approved, and one more is refused.
+- An open promise can be settled, and stays settled for good. A second report fails, and changes
+  nothing.
+- A claim adds its whole size to the claimed units, even past capacity, and only a release lowers
+  them.
+- A claim past capacity leaves the caution level above 0, and adds a level unless that overflow was
+  already counted.
+
+## What's only tested
+- The estimate itself: the rates and their margins, the distribution and its upper bounds. Risk is
+  compared with a plain calculation, one promise at a time.
+- That `risk` after an approval is the risk that was approved.
+- When an overflow ends, that more caution means less room, and how caution wears off.
+- That real overflows stay under the limit, for simulated crowds that are independent, clustered or
+  changing.
+- That a saved adviser comes back the same. Its books are checked each time it's read.
+
+A size below 1, a negative capacity, or a risk limit that isn't strictly between 0 and 1 is the
+caller's mistake, and panics. Check numbers from outside with `Units.of`, `Size.of` and `Risk.of`.
