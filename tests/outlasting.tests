@@ -1,0 +1,108 @@
+// Compares the rate at each age with a plain list of every answer. The answers are drawn close
+// together, on any scale from microseconds to millennia.
+import overcommit { Adviser, Outcome, Policy }
+
+const start = Moment.epoch()
+const min_history = 5
+const policy = Policy { capacity: 100, max_promised: 1000, max_risk: 0.01, min_history }
+
+type Doublings = Int where 0 <= it <= 50
+type Offset = Int where 0 <= it <= 40
+type Few = Int where 1 <= it <= 6
+type When = at_once | near(Offset) | spread(Offset) | far(Offset)
+
+// Some promises that ended alike. They come from old records, or else are settled here.
+data Wave { count: Few, outcome: Outcome, when: When, is_learned: Bool }
+data Answer { outcome: Outcome, age: Duration }
+
+fn When.age(self, scale: Duration) -> Duration {
+  match self {
+    :at_once => 0s
+    :near(offset) => scale + scale * offset / 500
+    :spread(offset) => scale + scale * offset / 100
+    :far(offset) => scale * offset / 10
+  }
+}
+
+fn report(edit adviser: Adviser, waves: [Wave], scale: Duration) -> List<Answer> {
+  var answers = List<Answer>()
+  for wave in waves {
+    age = wave.when.age(scale)
+    for _ in 0..wave.count {
+      answers.push(Answer { outcome: wave.outcome, age })
+      if wave.is_learned {
+        adviser.learn("guest", wave.outcome, age)
+      } else {
+        adviser.settle(adviser.record("guest", 1, start), wave.outcome, start + age)
+      }
+    }
+  }
+
+  adviser.release_all()
+  answers
+}
+
+// The age of each answer, and ages on both sides of it.
+fn ages_around(waves: [Wave], scale: Duration) -> List<Duration> {
+  waves.flat_map(wave => {
+    age = wave.when.age(scale)
+    ages: List<Duration> = [
+      age - age / 31,
+      age - age / 100,
+      age - 1us,
+      age,
+      age + 1us,
+      age + age / 50,
+    ]
+    ages
+  })
+}
+
+// The share that was claimed of those who lasted longer, with the safety margin. That comes from a
+// new adviser, which is told of just those answers, and not of their ages.
+fn fair_rate(answers: [Answer], age: Duration) -> F64 {
+  later = answers.filter(answer => age <= 0s or answer.age > age)
+  if later.size < min_history { return 1.0 }
+
+  var fresh = Adviser(policy)
+  for answer in later { fresh.learn("guest", answer.outcome, 1h) }
+  rate = fresh.claim_rate("guest", 0s, start)
+  expect rate >= F64(later.count(answer => answer.outcome == :claimed)) / F64(later.size)
+  rate
+}
+
+test "a promise never looks less likely to be claimed than those that outlasted it were" (
+  waves: [Wave; 12],
+  open: [When; 3],
+  doublings: Doublings,
+  base: u8,
+) {
+  scale = (Int(base) << doublings) * 1us
+  var adviser = Adviser(policy)
+  var answers = report(edit adviser, waves[..6], scale)
+
+  // The later answers arrive while these are open.
+  for when in open { _ = adviser.record("guest", 1, start - when.age(scale)) }
+  answers += report(edit adviser, waves[6..], scale)
+
+  for age in ages_around(waves, scale) {
+    expect adviser.claim_rate("guest", age, start) >= fair_rate(answers, age) - 1e-12
+  }
+
+  expect adviser.expected_demand(start)
+    >= open.map(when => fair_rate(answers, when.age(scale))).sum() - 1e-12
+}
+
+test "a rate only errs high where an answer came less than a thirtieth of the age after it" (
+  waves: [Wave; 12],
+  doublings: Doublings,
+  base: u8,
+) {
+  scale = (Int(base) << doublings) * 1us
+  var adviser = Adviser(policy)
+  answers = report(edit adviser, waves, scale)
+  for age in ages_around(waves, scale) {
+    if answers.any(answer => answer.age > age and (answer.age - age) * 30 < age) { continue }
+    expect adviser.claim_rate("guest", age, start).is_near(fair_rate(answers, age), 1e-12)
+  }
+}
