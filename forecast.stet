@@ -5,17 +5,27 @@ import ./history { History, age_band }
 import ./margin { Margin }
 import ./promises { Promise, PromiseId, Units }
 
-// Promises that look alike to the adviser.
-pub data Cohort { class: Text, band: Size, size: Units }
+// Promises that look alike to the adviser. Their age puts them in a step of their class's history,
+// which says what answers are still ahead, and in a band, which says what open promises are as old.
+pub data Cohort { class: Text, step: Size, band: Size, size: Units }
+
+pub fn Cohort.new(histories: Map<Text, History>, class: Str, age: Duration, size: Units) -> Cohort {
+  Cohort { class, step: step_at(histories, class, age), band: age_band(age), size }
+}
+
+fn step_at(histories: Map<Text, History>, class: Str, age: Duration) -> Size {
+  learned = histories.get(class) else return 0
+  learned.step_at(age)
+}
 
 pub spec fn lacks_history(
   histories: Map<Text, History>,
   min_history: Int,
   class: Str,
-  band: Size,
+  step: Size,
 ) -> Bool {
   learned = histories.get(class) else return true
-  learned.settled(band) < min_history
+  learned.settled(step) < min_history
 }
 
 // The units of the open promises whose class lacks history at their age.
@@ -26,11 +36,8 @@ pub spec fn guessed_units(
   min_history: Int,
 ) -> Int {
   open.sum(promise => {
-    if lacks_history(histories, min_history, promise.class, age_band(now - promise.made_at)) {
-      promise.size
-    } else {
-      0
-    }
+    step = step_at(histories, promise.class, now - promise.made_at)
+    if lacks_history(histories, min_history, promise.class, step) { promise.size } else { 0 }
   })
 }
 
@@ -40,7 +47,7 @@ spec fn guessed_in(
   min_history: Int,
 ) -> Int {
   cohorts.entry_list().sum(entry => {
-    if lacks_history(histories, min_history, entry.key.class, entry.key.band) {
+    if lacks_history(histories, min_history, entry.key.class, entry.key.step) {
       entry.value
     } else {
       0
@@ -49,30 +56,25 @@ spec fn guessed_in(
 }
 
 // Returns the units that are open in each cohort.
-pub fn cohorts_of(open: Map<PromiseId, Promise>, now: Moment) -> Map<Cohort, Size> {
-  claim every histories: Map<Text, History> {
-    every min_history: Size {
-      guessed_in(result, histories, min_history)
-        == guessed_units(open.values(), now, histories, min_history)
-    }
+pub fn cohorts_of(
+  open: Map<PromiseId, Promise>,
+  now: Moment,
+  histories: Map<Text, History>,
+) -> Map<Cohort, Size> {
+  claim every min_history: Size {
+    guessed_in(result, histories, min_history)
+      == guessed_units(open.values(), now, histories, min_history)
   }
 
   var cohorts = Map<Cohort, Size>()
   for at in 0..open.size {
-    invariant every histories: Map<Text, History> {
-      every min_history: Size {
-        guessed_in(cohorts, histories, min_history)
-          == guessed_units(open.values()[..at], now, histories, min_history)
-      }
+    invariant every min_history: Size {
+      guessed_in(cohorts, histories, min_history)
+        == guessed_units(open.values()[..at], now, histories, min_history)
     }
 
     promise = open.value_at(at)
-    cohort = Cohort {
-      class: promise.class,
-      band: age_band(now - promise.made_at),
-      size: promise.size,
-    }
-
+    cohort = Cohort(histories, promise.class, now - promise.made_at, promise.size)
     cohorts.get_or_insert(cohort, 0) += promise.size
   }
 
@@ -112,12 +114,12 @@ fn count_waiting(cohorts: Map<Cohort, Size>) -> Map<Text, List<Size>> {
   waiting
 }
 
-pub fn Rates.get(self, class: Str, band: Size) -> F64 {
-  claim if lacks_history(@histories, @min_history, class, band) { result == 1.0 }
+pub fn Rates.get(self, cohort: Cohort) -> F64 {
+  claim if lacks_history(@histories, @min_history, cohort.class, cohort.step) { result == 1.0 }
 
-  learned = @histories.get(class) else return 1.0
-  waiting = @waiting.get(class) else return learned.rate(band, [], @min_history, @margin)
-  learned.rate(band, waiting, @min_history, @margin)
+  learned = @histories.get(cohort.class) else return 1.0
+  waiting = @waiting.get(cohort.class)?.get(cohort.band) else 0
+  learned.rate(cohort.step, waiting, @min_history, @margin)
 }
 
 pub fn demand_of(claimed: Size, cohorts: Map<Cohort, Size>, rates: Rates) -> Demand {
@@ -125,7 +127,7 @@ pub fn demand_of(claimed: Size, cohorts: Map<Cohort, Size>, rates: Rates) -> Dem
 
   var certain = claimed, groups = List<Group>()
   for cohort, units in cohorts {
-    if Doubt.of(rates.get(cohort.class, cohort.band)) is some(rate) {
+    if Doubt.of(rates.get(cohort)) is some(rate) {
       groups.push(Group { size: cohort.size, count: units / cohort.size, rate })
     } else {
       certain += units

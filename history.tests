@@ -1,8 +1,6 @@
 // With no margin, a rate is the plain fraction.
 fn History.plain_rate(self, age: Duration, waiting: Size = 0) -> F64 {
-  band = age_band(age)
-  @rate(band, List.filled(band + 1, waiting), 30, Margin { deviations: 0.0, clustering: 0.0 })
-    .round_to(9)
+  @rate(@step_at(age), waiting, 30, Margin { deviations: 0.0, clustering: 0.0 }).round_to(9)
 }
 
 fn History.learn_many(edit self, count: Size, outcome: Outcome, age: Duration) {
@@ -33,14 +31,15 @@ test "everything is claimed until there's enough history" {
   expect history.plain_rate(0s) == 0.0
 }
 
-test "a promise is judged by those that lasted as long" {
+test "a promise is judged by those that lasted longer" {
   var history = History()
   history.learn_many(50, :claimed, 1m)
   history.learn_many(10, :claimed, 5h)
   history.learn_many(40, :lapsed, 24h)
   expect history.plain_rate(0s) == 0.6
   expect history.plain_rate(1h) == 0.2
-  expect history.plain_rate(24h) == 0.0
+  expect history.plain_rate(24h - 1us) == 0.0
+  expect history.plain_rate(24h) == 1.0
   expect history.plain_rate(48h) == 1.0
 }
 
@@ -75,4 +74,15 @@ test "early declines say nothing of what happens after them" {
   var history = History()
   history.answer(1000, 100, :declined)
   expect history.plain_rate(1m, 900) == 1.0
+}
+
+test "declines that came at once say nothing of those who are left, until a round has finished" {
+  var history = History()
+  for _ in 0..1000 { history.add_open() }
+  for _ in 0..100 { history.settle(:declined, 0s) }
+  expect history.plain_rate(0s, 900) == 1.0
+
+  for _ in 0..900 { history.settle(:claimed, 1h) }
+  expect history.plain_rate(0s) == 0.9
+  expect history.plain_rate(1us) == 1.0
 }

@@ -9,7 +9,7 @@ import json { Json }
 import ./caution { Caution }
 import ./demand
 import ./forecast { Cohort, Rates, cohorts_of, demand_of, guessed_units, lacks_history }
-import ./history { History, age_band }
+import ./history { History }
 import ./ledger { Ledger }
 import ./margin { Margin }
 import ./promises { Promise }
@@ -185,8 +185,8 @@ pub fn Adviser.refusal(self, class: Str, size: Units, count: Count, now: Moment)
 fn Adviser.risk_after(self, class: Str, size: Units, count: Count, now: Moment) -> F64 {
   if @promised() + size * count <= @policy.capacity { return 0.0 }
 
-  var cohorts = cohorts_of(@books.open, now)
-  cohorts.get_or_insert(Cohort { class, band: age_band(0s), size }, 0) += size * count
+  var cohorts = cohorts_of(@books.open, now, @histories)
+  cohorts.get_or_insert(Cohort(@histories, class, 0s, size), 0) += size * count
   @demand(cohorts).chance_above(@policy.capacity)
 }
 
@@ -261,17 +261,17 @@ pub fn Adviser.risk(self, now: Moment) -> F64 { @chance_above(@policy.capacity, 
 
 // The distribution of total demand: the estimated chance that claims will exceed this many units.
 pub fn Adviser.chance_above(self, units: Size, now: Moment) -> F64 {
-  @demand(cohorts_of(@books.open, now)).chance_above(units)
+  @demand(cohorts_of(@books.open, now, @histories)).chance_above(units)
 }
 
 // The mean of that distribution. Like the rates that it comes from, it errs on the high side.
 pub fn Adviser.expected_demand(self, now: Moment) -> F64 {
-  @demand(cohorts_of(@books.open, now)).mean()
+  @demand(cohorts_of(@books.open, now, @histories)).mean()
 }
 
 // The chance, with its safety margin, that a promise that's still open at this age will be claimed.
 pub fn Adviser.claim_rate(self, class: Str, age: Duration, now: Moment) -> F64 {
-  @rates(cohorts_of(@books.open, now)).get(class, age_band(age))
+  @rates(cohorts_of(@books.open, now, @histories)).get(Cohort(@histories, class, age, 1))
 }
 
 fn Adviser.demand(self, cohorts: Map<Cohort, Size>) -> demand.Demand {

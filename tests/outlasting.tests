@@ -1,5 +1,6 @@
 // Compares the rate at each age with a plain list of every answer. The answers are drawn close
 // together, on any scale from microseconds to millennia.
+import json
 import overcommit { Adviser, Outcome, Policy }
 
 const start = Moment.epoch()
@@ -104,5 +105,44 @@ test "a rate only errs high where an answer came less than a thirtieth of the ag
   for age in ages_around(waves, scale) {
     if answers.any(answer => answer.age > age and (answer.age - age) * 30 < age) { continue }
     expect adviser.claim_rate("guest", age, start).is_near(fair_rate(answers, age), 1e-12)
+  }
+}
+
+// The first version kept a tally for each band of ages, of those settled in it or a later one.
+fn saved_by_first_version(answers: [Answer]) -> Text {
+  var bands = List<(Int, Int)>()
+  for answer in answers {
+    ms = answer.age.ms()
+    shift = max(60 - ms.leading_zeros(), 0)
+    size = 8 * shift + (ms >> shift) + 1
+    bands.grow_to(size, (0, 0))
+    for edit band in bands[..size] {
+      band = (band.0 + 1, band.1 + Int(answer.outcome == :claimed))
+    }
+  }
+
+  tallies =
+    bands.map(band => `{"settled":` + "{band.0}" + `,"claimed":` + "{band.1}" + `}`).join(",")
+  history = `{"all":[` + tallies + `],"finished":[` + tallies + `],"open":0}`
+  json.encode(Adviser(policy)).replace(`"histories":{}`, `"histories":{"guest":` + history + `}`)
+}
+
+test "history that the first version saved errs high, and only within an eighth of its answers" (
+  waves: [Wave; 12],
+  doublings: Doublings,
+  base: u8,
+) {
+  scale = (Int(base) << doublings) * 1us
+  var adviser = Adviser(policy)
+  old_answers = report(edit adviser, waves[..8], scale)
+  adviser = json.decode<Adviser>(saved_by_first_version(old_answers))
+  answers = old_answers + report(edit adviser, waves[8..], scale)
+
+  for age in ages_around(waves, scale).flat_map(age => [age - age / 7, age, age + age / 7]) {
+    rate = adviser.claim_rate("guest", age, start)
+    expect rate >= fair_rate(answers, age) - 1e-12
+    if age <= 0s or answers.all(answer => (answer.age - age).abs() > age / 8 + 1ms) {
+      expect rate.is_near(fair_rate(answers, age), 1e-12)
+    }
   }
 }

@@ -1,0 +1,120 @@
+// Counts one class's answers by age: of the promises that lasted longer than some age, how many
+// were claimed in the end. Where it's unsure whether one lasted longer, it errs toward more claims.
+
+import json { Json }
+import ./margin { Margin }
+import ./promises { Outcome }
+
+// The promises that were settled after some range of ages. `settled` and `claimed` count those that
+// outlasted the whole range, and `most_claimed` also counts the claims that came inside it.
+pub data Tally { settled: Size = 0, claimed: Size = 0, most_claimed: Size = 0 }
+  where claimed <= settled
+
+// The rate with its margin, if this many more were claimed too.
+pub fn Tally.high_rate(self, margin: Margin, more_claimed: Size = 0) -> F64 {
+  claims = @most_claimed + more_claimed
+  margin.high_rate(claims, claims + @settled - @claimed)
+}
+
+fn Tally.add(edit self, outcome: Outcome) {
+  @settled += 1
+  if outcome is :claimed {
+    @claimed += 1
+    @most_claimed += 1
+  }
+}
+
+// Makes this tally hold for the ages of the one before it too.
+pub fn Tally.widened(self, younger: Tally) -> Tally {
+  Tally { ..self, most_claimed: max(@most_claimed, younger.most_claimed) }
+}
+
+// An age above 0, in microseconds.
+pub type Micros = Int where it >= 1
+
+// The tallies for the ages from the end of the step before, up to but not including `until`.
+// `finished` leaves out what has been settled since the class last had nothing open.
+pub data Step { until: Micros, all: Tally = Tally {}, finished: Tally = Tally {} }
+
+// A step ends at the age of each answer. So that they don't grow without limit, only the first and
+// last ends in each thirty-second of a doubling are kept.
+pub type Tallies { steps: List<Step> = [] }
+  claim every at in 1..@steps.size { @steps[at - 1].until <= @steps[at].until }
+
+pub Tallies is Json
+
+pub fn Tallies.new() -> Tallies { Tallies {} }
+
+// Returns the position of the step for a promise of this age. That's 0 for an age of 0 or less.
+pub fn Tallies.step_at(self, age: Duration) -> Size {
+  @steps.partition_point(step => step.until <= age.micros())
+}
+
+pub fn Tallies.all(self, at: Size) -> Tally { @steps.get(at)?.all else Tally {} }
+
+pub fn Tallies.finished(self, at: Size) -> Tally { @steps.get(at)?.finished else Tally {} }
+
+pub fn Tallies.add(edit self, outcome: Outcome, age: Duration, is_finished: Bool) {
+  // An answer that came at once counts for a promise of age 0, and for no other.
+  until = max(age.micros(), 1)
+  at = @steps.partition_point(step => step.until < until)
+  if @steps.get(at)?.until != until {
+    @steps.insert(at, Step { until, all: @all(at), finished: @finished(at) })
+  }
+
+  for edit step in @steps[..at + 1] {
+    step.all.add(outcome)
+    if is_finished { step.finished.add(outcome) }
+  }
+
+  for middle in reverse max(at - 1, 1)..at + 2 { @join_if_close(middle) }
+}
+
+// Joins this step to the next, if together they'd be narrow.
+fn Tallies.join_if_close(edit self, at: Size) {
+  require at >= 1
+
+  if at + 1 >= @steps.size or not are_close(@steps[at - 1].until, @steps[at + 1].until) { return }
+  younger = @steps.remove(at)
+  edit step = @steps[at]
+  step.all = step.all.widened(younger.all)
+  step.finished = step.finished.widened(younger.finished)
+}
+
+// Whether their top six bits are the same, which puts them less than a thirty-second apart.
+fn are_close(younger: Micros, older: Micros) -> Bool {
+  shift = max(58 - younger.leading_zeros(), 0)
+  younger >> shift == older >> shift
+}
+
+pub fn Tallies.finish(edit self) {
+  for edit step in @steps { step.finished = step.all }
+}
+
+// Before there were steps, there was a tally for each of history.stet's age bands, of the promises
+// that were settled in it or a later one.
+pub data BandTally { settled: Size = 0, claimed: Size = 0 } where claimed <= settled
+
+// Each band becomes a step, since its answers may have come at any age in it.
+pub fn Tallies.of_bands(all: [BandTally], finished: [BandTally]) -> Tallies {
+  var steps: List<Step> = [
+    Step { until: 1, all: from_band(all, 0), finished: from_band(finished, 0) },
+  ]
+  var end = 0s, width = 1ms
+  for band in 0..all.size {
+    if band >= 16 and band % 8 == 0 { width *= 2 }
+    end += width
+    steps.push(Step {
+      until: end.micros(),
+      all: from_band(all, band + 1).widened(from_band(all, band)),
+      finished: from_band(finished, band + 1).widened(from_band(finished, band)),
+    })
+  }
+
+  Tallies { steps }
+}
+
+fn from_band(tallies: [BandTally], band: Int) -> Tally {
+  tally = tallies.get(band) else return Tally {}
+  Tally { settled: tally.settled, claimed: tally.claimed, most_claimed: tally.claimed }
+}

@@ -1,0 +1,20 @@
+test "steps don't grow with the number of answers, and don't depend on their order" {
+  var rising = Tallies(), scattered = Tallies()
+  for i in 0..1009 {
+    rising.add(Outcome.all[i % 3], (1024 + i) * 1us, true)
+    other = i * 400 % 1009
+    scattered.add(Outcome.all[other % 3], (1024 + other) * 1us, true)
+  }
+
+  expect rising.steps.size == 64
+  expect rising == scattered
+}
+
+test "the oddest ages have steps" {
+  var tallies = Tallies()
+  forever = Duration.from_ms(Int.max_value())
+  tallies.add(:claimed, -forever, true)
+  tallies.add(:lapsed, forever, true)
+  expect [-forever, 0s, 1us, forever].map(age => tallies.all(tallies.step_at(age)).settled)
+    == [2, 2, 1, 0]
+}
