@@ -63,10 +63,7 @@ test "independent guests overflow less often than the limit, and fill most seats
   crowd = Crowd { turnout: each(0.2, 0.5, 0.9), delay: each(1h, 24h) }
   season = play(edit adviser, crowd, 200)
   expect season.overflows <= 10
-
-  // Declines that are due within the hour share an age band with the decision, so it plays safe.
-  seats = if crowd.turnout == 0.2 and crowd.delay == 1h { 80 } else { 85 }
-  expect season.seated >= 200 * seats
+  expect season.seated >= 200 * 85
 }
 
 test "a new adviser keeps to the limit in its first events" {
