@@ -150,10 +150,20 @@ pub fn Adviser.room(self, class: Str, size: Units, now: Moment) -> Size {
   claim result == 0 or @refusal(class, size, result, now) is none
   claim result == Size.largest() or @refusal(class, size, result + 1, now) is not none
 
-  var approved = 0, refused = @policy.max_promised / size + 1
+  most = max(@policy.max_promised - @promised(), 0) / size
+  if most == 0 or @promised() + size * most <= @policy.capacity { return most }
+
+  cohorts = cohorts_of(@books.open, now, @histories)
+  var approved = 0, refused = most + 1
   while refused - approved > 1 {
+    invariant 0 <= approved < refused <= most + 1
+    invariant approved == 0 or @risk_after(class, size, approved, now) <= @policy.max_risk
+    invariant refused > most or not (@risk_after(class, size, refused, now) <= @policy.max_risk)
+
     count = (approved + refused) / 2
-    if @refusal(class, size, count, now) is none { approved = count } else { refused = count }
+    fits = @promised() + size * count <= @policy.capacity
+      or @risk_with(copy cohorts, class, size, count) <= @policy.max_risk
+    if fits { approved = count } else { refused = count }
   }
 
   approved
@@ -184,8 +194,17 @@ pub fn Adviser.refusal(self, class: Str, size: Units, count: Count, now: Moment)
 
 fn Adviser.risk_after(self, class: Str, size: Units, count: Count, now: Moment) -> F64 {
   if @promised() + size * count <= @policy.capacity { return 0.0 }
+  @risk_with(cohorts_of(@books.open, now, @histories), class, size, count)
+}
 
-  var cohorts = cohorts_of(@books.open, now, @histories)
+// The risk if these new promises joined the open ones.
+fn Adviser.risk_with(
+  self,
+  take cohorts: Map<Cohort, Size>,
+  class: Str,
+  size: Units,
+  count: Count,
+) -> F64 {
   cohorts.get_or_insert(Cohort(@histories, class, 0s, size), 0) += size * count
   @demand(cohorts).chance_above(@policy.capacity)
 }
