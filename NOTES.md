@@ -1,12 +1,9 @@
 # Notes
 
 ## Open questions about the spec
-- **Do claimed units ever come back?** SPEC.md doesn't say. If they never did, an adviser would fill
-  up once and have no use for what it learned. So they count in full until the user releases them.
-- **What is "the total promised"?** Here it's the units of the open promises, plus the claimed units
-  that haven't been released.
-- **Does caution ever wear off?** A risk limit of 1% expects some overflows, so caution that only
-  grew would end all overcommitment in time. Here it wears off, slowly.
+- **Has a promise of age 0 outlasted the answers that came at age 0?** Here it hasn't, since at age 0
+  all history counts. So if I invite, report declines and top up, all with the same time, those who
+  are left are still judged by those declines. Topping up at any later time avoids that.
 
 ## Rules that must always hold
 1. No promise is approved that takes the total promised past my limit.
@@ -16,8 +13,12 @@
 5. Claimed units are always counted in full, even past capacity.
 6. An overflow makes the adviser more cautious, and never bolder.
 7. A promise that's within both limits is approved.
+8. Declines and lapses that a promise has already outlasted never make it look less likely to be
+   claimed than the promises that outlasted it were.
 
 ## Other rules that a user would notice
+- The total promised is the units of the open promises, plus the claimed units that haven't been
+  released.
 - The limits apply at the moment of approval. Risk may rise afterward, as promises age or are
   claimed, and nothing is withdrawn.
 - A risk or a total that's exactly at its limit is allowed. Claims that equal the capacity aren't an
@@ -28,12 +29,12 @@
 - A decline and a lapse teach the same thing. Rates count promises and not units, so sizes that
   behave differently belong in different classes.
 - Class names are compared exactly, with their case.
-- Ages within an eighth of each other share a band, and a promise gets the higher rate of its own
-  band and the next. A time before a promise was made counts as age 0.
+- Ages are told apart to the microsecond. A time before a promise was made counts as age 0.
 - A promise that outlives its class's history is assumed to be claimed.
-- Until a class has had a moment with nothing open and enough history, or has been taught by `learn`,
-  its rate counts its open promises as claims, and those as old as its oldest answers are assumed to
-  be claimed.
+- Until a class has had a moment with nothing open and enough history, or has been taught by
+  `learn`, its rate at some age counts as claims the open promises that are at least that old, and
+  may count those up to an eighth younger. Answers that came at age 0 aren't enough history by
+  themselves then.
 - History is never forgotten. A lasting rise in claims is met first by caution.
 - An overflow lasts until the next promise is made with claims within capacity, and counts once.
 - Chances below about 1e-20 are counted as overflows, so a risk limit near that allows no

@@ -52,14 +52,23 @@ demo/main.stet runs a hall for 14 weeks, through an overflow. Build it with
 The package reads no clock and no file. Save an adviser with `json.encode`, and restore it with
 `json.decode<Adviser>`. An id only means something to the adviser that issued it.
 
+An adviser that the first version saved opens with the same books. That version only kept ages to
+within an eighth, or a millisecond, so rates may err high that close to its answers, on either side.
+It can't read what this version saves.
+
 ## How it decides
-- **Rates.** An open promise is judged by those of its class that stayed open as long. Until
-  `min_history` of those have been settled (30 by default), it's assumed to be claimed. Rates get a
-  safety margin, which is wider for a short history or a low risk limit. Early answers aren't taken
-  as a fair sample of those who haven't answered yet.
-- **Demand.** Claimed units count in full, and each open promise adds its whole size with the chance
-  given by its rate. The distribution is exact if it fits on a grid of about 4,096 points, as it does
-  for some 200,000 promises of one size. Otherwise the risk is an upper bound.
+- **Rates.** An open promise is judged by those of its class that were settled at a greater age than
+  it has now, and its rate is never below the share of them that were claimed. If they're fewer than
+  `min_history` (30 by default), it's assumed to be claimed. Rates get a safety margin, which is
+  wider for a short history or a low risk limit. Early answers aren't taken as a fair sample of
+  those who haven't answered yet.
+- **Ages.** An answer that came at exactly a promise's age counts as passed, so you can report
+  declines and top up at the same moment. At age 0, all history counts. A rate may err high, up to
+  1, where answers came less than a thirtieth of the promise's age after it.
+- **Demand.** Claimed units count in full until they're released, and each open promise adds its
+  whole size with the chance given by its rate. The distribution is exact if it fits on a grid of
+  about 4,096 points, as it does for some 200,000 promises of one size. Otherwise the risk is an
+  upper bound.
 - **Caution.** Each overflow about doubles the margin for clustered claims, in every class. At a risk
   limit of 1%, one overflow wears off after the capacity has been claimed 100 times over without
   another.
@@ -68,8 +77,8 @@ The risk is an estimate from the past. A surge of a kind that it has never seen 
 and `max_promised` is what limits the damage.
 
 A decision looks at every open promise, so use `promise_many` for a batch. One decision took under
-2 ms with 1,000 open, 2 to 25 ms with 100,000, and 25 to 320 ms with a million. `room` makes up to
-57 decisions.
+1 ms with 1,000 open, 8 to 35 ms with 100,000, and 70 to 400 ms with a million, where answers had
+come at every age. `room` looks at them once, and then works out up to 57 risks.
 
 ## What's proved
 These hold for every call that returns.
@@ -90,11 +99,14 @@ These hold for every call that returns.
 ## What's only tested
 - The estimate itself: the rates and their margins, the distribution and its upper bounds. Risk is
   compared with a plain calculation, one promise at a time.
+- That a rate is never below that of the promises that lasted longer, and where it may err high.
+  Rates are compared with a plain list of every answer.
 - That `risk` after an approval is the risk that was approved.
 - When an overflow ends, that more caution means less room, and how caution wears off.
 - That real overflows stay under the limit, for simulated crowds that are independent, clustered or
   changing.
-- That a saved adviser comes back the same. Its books are checked each time it's read.
+- That a saved adviser comes back the same, and that one from the first version opens. Its books are
+  checked each time it's read.
 
 A size below 1, a negative capacity, or a risk limit that isn't strictly between 0 and 1 is the
 caller's mistake, and panics. Check numbers from outside with `Units.of`, `Size.of` and `Risk.of`.
