@@ -37,6 +37,8 @@
   themselves then.
 - History is never forgotten. A lasting rise in claims is met first by caution.
 - An overflow lasts until the next promise is made with claims within capacity, and counts once.
+- A saved adviser is refused if its books don't add up, or if its history contradicts itself. An
+  edit that leaves it consistent isn't noticed.
 - Chances below about 1e-20 are counted as overflows, so a risk limit near that allows no
   overcommitment.
 - Sizes and totals go up to 2^56, the most that Stet's `Size` holds.

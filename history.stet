@@ -4,7 +4,7 @@
 import json { Json }
 import ./margin { Margin }
 import ./promises { Outcome }
-import ./tallies { BandTally, Tallies }
+import ./tallies { BandTally, Tallies, are_sound_bands }
 
 // Open promises are counted in bands of age, eight to each doubling, so that seconds and months are
 // both told apart to within an eighth, with nothing to configure.
@@ -24,7 +24,8 @@ pub History is Json {
   }
 }
 
-data HistoryV1 { all: List<BandTally> = [], finished: List<BandTally> = [], open: Size = 0 }
+type HistoryV1 { all: List<BandTally> = [], finished: List<BandTally> = [], open: Size = 0 }
+  claim are_sound_bands(@all, @finished)
 
 pub HistoryV1 is Json
 

@@ -10,6 +10,13 @@ import ./promises { Outcome }
 pub data Tally { settled: Size = 0, claimed: Size = 0, most_claimed: Size = 0 }
   where claimed <= settled
 
+// Whether this could count some of the promises that the other does, and no more.
+fn Tally.is_within(self, other: Tally) -> Bool {
+  @claimed <= other.claimed
+    and @most_claimed <= other.most_claimed
+    and @settled - @claimed <= other.settled - other.claimed
+}
+
 // The rate with its margin, if this many more were claimed too.
 pub fn Tally.high_rate(self, margin: Margin, more_claimed: Size = 0) -> F64 {
   claims = @most_claimed + more_claimed
@@ -40,6 +47,17 @@ pub data Step { until: Micros, all: Tally = Tally {}, finished: Tally = Tally {}
 // last ends in each thirty-second of a doubling are kept.
 pub type Tallies { steps: List<Step> = [] }
   claim every at in 1..@steps.size { @steps[at - 1].until <= @steps[at].until }
+  claim every step in @steps {
+    step.all.claimed <= step.all.most_claimed
+      and step.finished.claimed <= step.finished.most_claimed
+  }
+  // What has finished is part of the whole.
+  claim every step in @steps { step.finished.is_within(step.all) }
+  // Tallies never rise with age.
+  claim every at in 1..@steps.size {
+    @steps[at].all.is_within(@steps[at - 1].all)
+      and @steps[at].finished.is_within(@steps[at - 1].finished)
+  }
 
 pub Tallies is Json
 
@@ -95,13 +113,35 @@ pub fn Tallies.finish(edit self) {
 // that were settled in it or a later one.
 pub data BandTally { settled: Size = 0, claimed: Size = 0 } where claimed <= settled
 
+// Whether these never rise with age, and what has finished is part of the whole.
+pub fn are_sound_bands(all: [BandTally], finished: [BandTally]) -> Bool {
+  every band in 0..max(all.size, finished.size) {
+    from_band(finished, band).is_within(from_band(all, band))
+      and from_band(all, band + 1).is_within(from_band(all, band))
+      and from_band(finished, band + 1).is_within(from_band(finished, band))
+  }
+}
+
 // Each band becomes a step, since its answers may have come at any age in it.
 pub fn Tallies.of_bands(all: [BandTally], finished: [BandTally]) -> Tallies {
+  proved require are_sound_bands(all, finished)
+
   var steps: List<Step> = [
     Step { until: 1, all: from_band(all, 0), finished: from_band(finished, 0) },
   ]
   var end = 0s, width = 1ms
   for band in 0..all.size {
+    invariant width > 0s and end >= 0s
+    invariant steps.size == band + 1
+      and steps[band].until <= max(end.micros(), 1)
+      and from_band(all, band).is_within(steps[band].all)
+      and from_band(finished, band).is_within(steps[band].finished)
+    invariant every at in 1..steps.size {
+      steps[at - 1].until <= steps[at].until
+        and steps[at].all.is_within(steps[at - 1].all)
+        and steps[at].finished.is_within(steps[at - 1].finished)
+    }
+
     if band >= 16 and band % 8 == 0 { width *= 2 }
     end += width
     steps.push(Step {

@@ -35,6 +35,49 @@ test "a saved adviser whose books don't add up is refused" {
   expect json.decode<Adviser>(saved().replace(good, bad)) fails _
 }
 
+// Of the 1,000 answers that it has learned, 100 claims and 200 lapses came after the first hour.
+fn saved_with_history() -> Text {
+  var adviser = Adviser(Policy { capacity: 100, max_promised: 1000 })
+  for _ in 0..100 {
+    for _ in 0..6 { adviser.learn("guest", :claimed, 1h) }
+    adviser.learn("guest", :lapsed, 1h)
+    adviser.learn("guest", :claimed, 24h)
+    for _ in 0..2 { adviser.learn("guest", :lapsed, 24h) }
+  }
+
+  json.encode(adviser)
+}
+
+fn tally(settled: Int, claimed: Int, most_claimed: Int) -> Text {
+  "\{\"settled\":{settled},\"claimed\":{claimed},\"most_claimed\":{most_claimed}}"
+}
+
+test "a saved history that no answers could have led to is refused" {
+  (first, last) = (tally(1000, 700, 700), tally(300, 100, 100))
+  (good, bad) = each(
+    // More were claimed than the most that were. This once took the room from 122 to 1,000.
+    (first, tally(1000, 700, 100)),
+    (last, tally(300, 100, 0)),
+    (`"finished":` + last, `"finished":` + tally(300, 100, 99)),
+    // A tally rises with age.
+    (last, tally(401, 100, 100)),
+    (last, tally(300, 100, 701)),
+    (first, tally(399, 99, 700)),
+    (`"finished":` + first, `"finished":` + tally(899, 700, 700)),
+    // More has finished than there is in all.
+    (`"finished":` + first, `"finished":` + tally(1001, 700, 700)),
+    (`"finished":` + last, `"finished":` + tally(300, 100, 101)),
+    (`"all":` + last, `"all":` + tally(299, 99, 100)),
+    // The steps are out of order.
+    (`"until":3600000000`, `"until":86400000001`),
+  )
+
+  text = saved_with_history()
+  expect json.decode<Adviser>(text).room("guest", 1, now) == 122
+  expect text.contains(good)
+  expect json.decode<Adviser>(text.replace(good, bad)) fails _
+}
+
 // The first version saved this. It had learned of 300 declines at 29 days, 650 claims at 30 days
 // and 50 lapses at 40 days. Of four promises of 2 units, 0 was declined and 1 was claimed, at 29
 // days.
@@ -52,4 +95,18 @@ test "an adviser that the first version saved opens with the same books" {
   adviser.release(PromiseId(1))
   expect Int(adviser.promise("guest", 1, now)) == 4
   expect json.decode<Adviser>(json.encode(adviser)) == adviser
+}
+
+test "a first version's history that no answers could have led to is refused" {
+  (good, bad) = each(
+    (`"all":[{"settled":1002,"claimed":651}`, `"all":[{"settled":1002,"claimed":650}`),
+    (`{"settled":50,"claimed":0}],"finished"`, `{"settled":51,"claimed":0}],"finished"`),
+    (`"finished":[{"settled":1000,`, `"finished":[{"settled":999,`),
+    (`"finished":[{"settled":1000,`, `"finished":[{"settled":1002,`),
+    (`}],"open":2`, `},{"settled":1,"claimed":0}],"open":2`),
+  )
+
+  text = first_version.utf8_lossy()
+  expect text.contains(good)
+  expect json.decode<Adviser>(text.replace(good, bad)) fails _
 }
