@@ -36,6 +36,30 @@ pub fn Tally.widened(self, younger: Tally) -> Tally {
   Tally { ..self, most_claimed: max(@most_claimed, younger.most_claimed) }
 }
 
+// Whether an answer that came at one age counts for a promise that's still open at another.
+pub spec fn outlasts(answered: Duration, age: Duration) -> Bool { age <= 0s or answered > age }
+
+// What a tally has to show for a promise: how much history there is, and the claims and the others
+// that its rate comes from.
+pub spec data Evidence { settled: Int, claims: Int, others: Int }
+
+pub spec fn Tally.evidence(self) -> Evidence {
+  Evidence { settled: @settled, claims: @most_claimed, others: @settled - @claimed }
+}
+
+pub spec fn Evidence.counting(self, outcome: Outcome, does_count: Bool) -> Evidence {
+  if not does_count { return self }
+  Evidence {
+    settled: @settled + 1,
+    claims: @claims + if outcome is :claimed { 1 } else { 0 },
+    others: @others + if outcome is :claimed { 0 } else { 1 },
+  }
+}
+
+pub spec fn Evidence.is_as_wary_as(self, other: Evidence) -> Bool {
+  @settled <= other.settled and @claims >= other.claims and @others <= other.others
+}
+
 // An age above 0, in microseconds.
 pub type Micros = Int where it >= 1
 
@@ -65,32 +89,71 @@ pub fn Tallies.new() -> Tallies { Tallies {} }
 
 // Returns the position of the step for a promise of this age. That's 0 for an age of 0 or less.
 pub fn Tallies.step_at(self, age: Duration) -> Size {
+  claim result <= @steps.size
+  claim every at, step in @steps { (at < result) == (step.until <= age.micros()) }
+
   @steps.partition_point(step => step.until <= age.micros())
 }
+
+// The tally that a promise of this age is judged by.
+pub spec fn Tallies.at_age(self, age: Duration) -> Evidence { @all(@step_at(age)).evidence() }
 
 pub fn Tallies.all(self, at: Size) -> Tally { @steps.get(at)?.all else Tally {} }
 
 pub fn Tallies.finished(self, at: Size) -> Tally { @steps.get(at)?.finished else Tally {} }
 
 pub fn Tallies.add(edit self, outcome: Outcome, age: Duration, is_finished: Bool) {
+  // An answer never counts as history, or as unclaimed, for a promise that it didn't outlast. A
+  // claim counts for every promise that it did.
+  claim every other: Duration {
+    @at_age(other).is_as_wary_as((old self).at_age(other).counting(outcome, outlasts(age, other)))
+  }
+
+  claim @at_age(0s) == (old self).at_age(0s).counting(outcome, true)
+
   // An answer that came at once counts for a promise of age 0, and for no other.
-  until = max(age.micros(), 1)
+  at = @end_step_at(max(age.micros(), 1))
+  @count_up_to(at, outcome, is_finished)
+  spec counted = self
+  for middle in reverse max(at - 1, 1)..at + 2 {
+    invariant @at_age(0s) == counted.at_age(0s)
+    invariant every other: Duration { @at_age(other).is_as_wary_as(counted.at_age(other)) }
+
+    @join_if_close(middle)
+  }
+}
+
+// Returns the position of the step that ends at this age, and splits one in two if none does.
+fn Tallies.end_step_at(edit self, until: Micros) -> Size {
+  claim result < @steps.size and @steps[result].until == until
+  claim every age: Duration { @at_age(age) == (old self).at_age(age) }
+
   at = @steps.partition_point(step => step.until < until)
   if @steps.get(at)?.until != until {
     @steps.insert(at, Step { until, all: @all(at), finished: @finished(at) })
   }
 
-  for edit step in @steps[..at + 1] {
+  at
+}
+
+// Counts an answer in this step and all the younger ones.
+fn Tallies.count_up_to(edit self, last: Size, outcome: Outcome, is_finished: Bool) {
+  require last < @steps.size
+  claim every age: Duration {
+    @at_age(age) == (old self).at_age(age).counting(outcome, age.micros() < old @steps[last].until)
+  }
+
+  for edit step in @steps[..last + 1] {
     step.all.add(outcome)
     if is_finished { step.finished.add(outcome) }
   }
-
-  for middle in reverse max(at - 1, 1)..at + 2 { @join_if_close(middle) }
 }
 
 // Joins this step to the next, if together they'd be narrow.
 fn Tallies.join_if_close(edit self, at: Size) {
   require at >= 1
+  claim @at_age(0s) == (old self).at_age(0s)
+  claim every age: Duration { @at_age(age).is_as_wary_as((old self).at_age(age)) }
 
   if at + 1 >= @steps.size or not are_close(@steps[at - 1].until, @steps[at + 1].until) { return }
   younger = @steps.remove(at)
@@ -106,6 +169,8 @@ fn are_close(younger: Micros, older: Micros) -> Bool {
 }
 
 pub fn Tallies.finish(edit self) {
+  claim every age: Duration { @at_age(age) == (old self).at_age(age) }
+
   for edit step in @steps { step.finished = step.all }
 }
 
