@@ -4,7 +4,7 @@
 import json { Json }
 import ./margin { Margin }
 import ./promises { Outcome }
-import ./tallies { BandTally, Tallies, are_sound_bands }
+import ./tallies { BandTally, Evidence, Tallies, are_sound_bands }
 
 // Open promises are counted in bands of age, eight to each doubling, so that seconds and months are
 // both told apart to within an eighth, with nothing to configure.
@@ -30,6 +30,8 @@ type HistoryV1 { all: List<BandTally> = [], finished: List<BandTally> = [], open
 pub HistoryV1 is Json
 
 pub fn History.new() -> History { History { answers: Tallies(), open: 0 } }
+
+pub spec fn History.at_age(self, age: Duration) -> Evidence { @answers.at_age(age) }
 
 pub fn History.add_open(edit self) { @open += 1 }
 

@@ -5,7 +5,10 @@
 
 pub module
 
+part laws
+
 import json { Json }
+import ./answers { Answer, are_true_to, evidence_in }
 import ./caution { Caution }
 import ./demand
 import ./forecast { Cohort, Rates, cohorts_of, demand_of, guessed_units, lacks_history }
@@ -79,11 +82,19 @@ pub type Adviser {
   }
   // Only a release takes claimed units off the books.
   claim every pub method except [release, release_all] { @claimed() >= (old self).claimed() }
+  // History changes only by an answer. See `settle` and `learn` for how.
+  claim every pub method except [settle, learn] {
+    every told: List<Answer> {
+      if are_true_to(old @histories, told) { are_true_to(@histories, told) }
+    }
+  }
 
 // `json.encode` writes all that an adviser knows, and `json.decode<Adviser>` reads it back.
 pub Adviser is Json { is_saved = true }
 
 pub fn Adviser.new(policy: Policy) -> Adviser {
+  claim are_true_to(result.histories, [])
+
   Adviser { policy, books: Ledger(), histories: Map(), wariness: Caution() }
 }
 
@@ -231,6 +242,18 @@ pub fn Adviser.settle(edit self, id: PromiseId, outcome: Outcome, now: Moment) f
       and @caution() == (old self).caution() + if old @wariness.is_overflowing { 0 } else { 1 }
   }
 
+  // It learns of this one answer, at the age that the promise had.
+  claim if (old @books).open.get(id) is some(made) {
+    every told: List<Answer> {
+      if are_true_to(old @histories, told) {
+        are_true_to(
+          @histories,
+          told + [Answer { class: made.class, outcome, age: now - made.made_at }],
+        )
+      }
+    }
+  }
+
   settled = @books.settle(id, outcome)
   @histories[settled.class].settle(outcome, now - settled.made_at)
   if outcome is not :claimed { return }
@@ -258,6 +281,12 @@ pub fn Adviser.release_all(edit self) { @books.release_all() }
 
 // Learns from a promise in your old records, which was settled at this age. It uses no capacity.
 pub fn Adviser.learn(edit self, class: Str, outcome: Outcome, age: Duration) {
+  claim every told: List<Answer> {
+    if are_true_to(old @histories, told) {
+      are_true_to(@histories, told + [Answer { class, outcome, age }])
+    }
+  }
+
   @histories.get_or_insert(class, History()).learn(outcome, age)
 }
 

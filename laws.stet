@@ -1,0 +1,55 @@
+// The rules that span several calls, or that speak of every answer that an adviser was ever told.
+//
+// `are_true_to(adviser.histories, told)` holds of a new adviser and no answers, and each method
+// claims to keep it, as `settle` and `learn` add theirs.
+
+part of overcommit
+
+spec fn is_guess(told: [Answer], class: Str, age: Duration, min_history: Int) -> Bool {
+  evidence_in(told, class, age).settled < min_history
+}
+
+// The units of the open promises that too few answers have outlasted.
+spec fn true_guesses(open: [Promise], now: Moment, told: [Answer], min_history: Int) -> Int {
+  open.sum(made => {
+    if is_guess(told, made.class, now - made.made_at, min_history) { made.size } else { 0 }
+  })
+}
+
+// If every promise without enough history were claimed, there would still be room for them all.
+internal proof fn nobody_is_overbooked_on_a_guess(
+  adviser: Adviser,
+  told: [Answer],
+  class: Str,
+  size: Units,
+  count: Count,
+  now: Moment,
+) {
+  require are_true_to(adviser.histories, told)
+
+  spec min_history = adviser.policy.min_history
+  spec open = adviser.books.open.values()
+  spec added = if is_guess(told, class, 0s, min_history) { size * count } else { 0 }
+
+  claim if adviser.refusal(class, size, count, now) returns none {
+    adviser.claimed() + true_guesses(open, now, told, min_history) + added
+      <= adviser.policy.capacity
+  }
+
+  guesses_are_found(open, now, adviser.histories, told, min_history)
+  prove if is_guess(told, class, 0s, min_history) {
+    lacks_history(adviser.histories, min_history, class, 0)
+  }
+}
+
+proof fn guesses_are_found(
+  open: [Promise],
+  now: Moment,
+  histories: Map<Text, History>,
+  told: [Answer],
+  min_history: Int,
+) {
+  require are_true_to(histories, told), min_history >= 1
+  claim true_guesses(open, now, told, min_history)
+    <= guessed_units(open, now, histories, min_history)
+}
