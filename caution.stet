@@ -6,6 +6,14 @@ import ./margin { Risk }
 // After one overflow, this adds about 6 points to a claim rate of 50%, at a risk limit of 1%.
 const first_clustering = 0.0025
 
+// Each level has four times the clustering of the last, which about doubles the margin. So a few
+// overflows are enough to reach any margin. Before the last of these, every rate has rounded to 1.
+const clusterings: List<F64> = List.filled_by(41, level => if level == 0 {
+  0.0
+} else {
+  first_clustering * F64(4).powi(level - 1)
+})
+
 pub type Caution {
   // The overflows that haven't worn off yet.
   pub readonly level: Size = 0,
@@ -22,10 +30,10 @@ pub Caution is Json
 
 pub fn Caution.new() -> Caution { Caution {} }
 
-// Each level has four times the clustering of the last, which about doubles the margin. So a few
-// overflows are enough to reach any margin, up to assuming that everything is claimed.
 pub fn Caution.clustering(self) -> F64 {
-  if @level == 0 { 0.0 } else { first_clustering * F64(4).powi(@level - 1) }
+  claim 0.0 <= result <= 1e21
+
+  clusterings[min(@level, clusterings.size - 1)]
 }
 
 pub fn Caution.note_overflow(edit self) {

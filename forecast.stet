@@ -28,6 +28,12 @@ pub spec fn lacks_history(
   learned.settled(step) < min_history
 }
 
+// The share that was claimed of the answers that a step is judged by.
+pub spec fn share_kept(histories: Map<Text, History>, class: Str, step: Size) -> F64 {
+  learned = histories.get(class) else return 1.0
+  learned.at_step(step).share()
+}
+
 // The units of the open promises whose class lacks history at their age.
 pub spec fn guessed_units(
   open: [Promise],
@@ -83,11 +89,11 @@ pub fn cohorts_of(
 
 // The claim rates, as they stand while some cohorts are open.
 pub type Rates {
-  histories: read Map<Text, History>,
+  pub readonly histories: read Map<Text, History>,
   // For each class and age band, how many open promises are in that band or a later one.
   waiting: Map<Text, List<Size>>,
   min_history: Size,
-  margin: Margin,
+  pub readonly margin: Margin,
 }
 
 pub fn Rates.new(
@@ -116,6 +122,9 @@ fn count_waiting(cohorts: Map<Cohort, Size>) -> Map<Text, List<Size>> {
 
 pub fn Rates.get(self, cohort: Cohort) -> F64 {
   claim if lacks_history(@histories, @min_history, cohort.class, cohort.step) { result == 1.0 }
+  claim if @margin.is_in_range() {
+    share_kept(@histories, cohort.class, cohort.step) - 2e-13 <= result <= 1.0
+  }
 
   learned = @histories.get(cohort.class) else return 1.0
   waiting = @waiting.get(cohort.class)?.get(cohort.band) else 0

@@ -33,6 +33,8 @@ pub fn History.new() -> History { History { answers: Tallies(), open: 0 } }
 
 pub spec fn History.at_age(self, age: Duration) -> Evidence { @answers.at_age(age) }
 
+pub spec fn History.at_step(self, step: Size) -> Evidence { @answers.all(step).evidence() }
+
 pub fn History.add_open(edit self) { @open += 1 }
 
 pub fn History.settle(edit self, outcome: Outcome, age: Duration) {
@@ -60,6 +62,8 @@ pub fn History.settled(self, step: Size) -> Size { @answers.all(step).settled }
 // The first answers to arrive aren't a fair sample. People often decline at once and claim at the
 // last minute, so that a rate taken from early answers alone would be near 0.
 pub fn History.rate(self, step: Size, waiting: Size, min_history: Size, margin: Margin) -> F64 {
+  claim if margin.is_in_range() { @at_step(step).share() - 2e-13 <= result <= 1.0 }
+
   all = @answers.all(step)
   if all.settled < min_history { return 1.0 }
 

@@ -53,3 +53,33 @@ proof fn guesses_are_found(
   claim true_guesses(open, now, told, min_history)
     <= guessed_units(open, now, histories, min_history)
 }
+
+// A promise never looks less likely to be claimed than the promises that outlasted it were, apart
+// from rounding. This holds whatever is open, so it covers the rates behind every decision.
+internal proof fn outlasted_answers_never_lower_a_rate(
+  rates: Rates,
+  told: [Answer],
+  class: Str,
+  age: Duration,
+  size: Units,
+) {
+  require are_true_to(rates.histories, told),
+    rates.margin.is_in_range(),
+    told.size <= Size.largest()
+
+  spec later = evidence_in(told, class, age)
+  spec cohort = Cohort(rates.histories, class, age, size)
+  claim later.share() - 1e-12 <= rates.get(cohort) <= 1.0
+
+  spec kept = evidence_kept(rates.histories, class, age)
+  share_rises(later.claims, later.others, kept.claims, kept.others)
+  prove share_kept(rates.histories, class, cohort.step) == kept.share()
+  prove 0.0 <= later.share() <= 2.0 and 0.0 <= kept.share() <= 2.0
+  prove kept.share() - 2e-13 <= rates.get(cohort) <= 1.0
+  roundings_add_up(later.share(), kept.share(), rates.get(cohort))
+}
+
+proof fn roundings_add_up(later: F64, kept: F64, rate: F64) {
+  require 0.0 <= later <= 2.0, 0.0 <= kept <= 2.0, later <= kept + 1e-14
+  claim if kept - 2e-13 <= rate <= 1.0 { later - 1e-12 <= rate }
+}

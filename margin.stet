@@ -6,9 +6,15 @@
 // A limit on the chance of an overflow. To allow none, promise no more than the capacity.
 pub type Risk = F64 where 0.0 < it < 1.0
 
+// The lowest risk limit that a float can hold takes 38.5.
+pub type Deviations = F64 where 0.0 <= it <= 40.0
+
 // How many standard deviations to add to a rate, and how far claims move together, as a correlation
 // between any two of them.
-pub data Margin { deviations: F64, clustering: F64 }
+pub data Margin { deviations: Deviations, clustering: F64 }
+
+// The claims on rates cover these margins, which are all that caution leads to.
+pub spec fn Margin.is_in_range(self) -> Bool { 0.0 <= @clustering <= 1e21 }
 
 // The true rate should be past the margin no more often than the risk limit allows. This is the
 // normal quantile by Abramowitz and Stegun's 26.2.22, which is good to 0.003. It's kept at 1 or
@@ -23,12 +29,49 @@ pub fn Margin.new(max_risk: Risk, clustering: F64) -> Margin {
 // long the history is, the margin stays open.
 pub fn Margin.high_rate(self, claimed: Int, total: Int) -> F64 {
   require 0 <= claimed <= total
+  claim if @is_in_range() { share(claimed, total - claimed) - 1e-13 <= result <= 1.0 }
 
   if claimed == total { return 1.0 }
   rate = F64(claimed) / F64(total)
   rest = F64(total - claimed) / F64(total)
-
-  // In this form each step moves one way as clustering grows, so rounding can't lower the result.
   spread = @deviations * @deviations * (1.0 / F64(total) + @clustering)
+  proof fractions_are_in_range(claimed, total)
+  prove if @is_in_range() { 0.0 <= spread <= 1e25 }
+  upper_end(rate, rest, spread)
+}
+
+// In this form each step moves one way as clustering grows, so rounding can't lower the result.
+fn upper_end(rate: F64, rest: F64, spread: F64) -> F64 {
+  claim if are_in_range(rate, rest, spread) { 1.0 - rest - 1e-14 <= result <= 1.0 }
+
   1.0 - rest * rest / (rest + spread / 2.0 + (spread * (rate * rest + spread / 4.0)).sqrt())
+}
+
+// The share that was claimed, with no margin. It's 1 if nothing is known.
+pub spec fn share(claims: Int, others: Int) -> F64 {
+  if others == 0 { 1.0 } else { F64(claims) / F64(claims + others) }
+}
+
+spec fn are_in_range(rate: F64, rest: F64, spread: F64) -> Bool {
+  0.0 <= rate <= 2.0 and 1e-20 <= rest <= 2.0 and 0.0 <= spread <= 1e25
+}
+
+proof fn fractions_are_in_range(claimed: Int, total: Int) {
+  require 0 <= claimed < total < 1 << 63
+
+  spec rate = F64(claimed) / F64(total)
+  spec rest = F64(total - claimed) / F64(total)
+  claim 0.0 <= rate <= 2.0
+  claim rest <= 2.0
+  claim 1e-20 <= rest
+  claim rate + rest <= 1.0 + 1e-14
+  claim 0.0 <= 1.0 / F64(total) <= 1.0
+
+  prove 1.0 <= F64(total) <= 1e19
+  prove 1.0 <= F64(total - claimed) <= F64(total)
+}
+
+pub proof fn share_rises(claims: Int, others: Int, more_claims: Int, fewer_others: Int) {
+  require 0 <= claims <= more_claims <= 1 << 60, 0 <= fewer_others <= others <= 1 << 60
+  claim share(claims, others) <= share(more_claims, fewer_others) + 1e-14
 }

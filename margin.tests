@@ -5,6 +5,11 @@ test "the margin follows the normal table" {
   expect Margin(each(0.2, 0.5, 0.999), 0.0).deviations == 1.0
 }
 
+test "the lowest and highest risk limits have margins" {
+  expect Margin(F64.from_bits(1), 0.0).deviations.is_near(38.5, 0.1)
+  expect Margin(1.0 - F64.epsilon() / 2.0, 0.0).deviations == 1.0
+}
+
 test "rates match Wilson's 95% interval" {
   margin = Margin { deviations: 1.96, clustering: 0.0 }
   expect margin.high_rate(50, 100).is_near(0.5962, 1e-4)

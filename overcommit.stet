@@ -8,13 +8,13 @@ pub module
 part laws
 
 import json { Json }
-import ./answers { Answer, are_true_to, evidence_in }
+import ./answers { Answer, are_true_to, evidence_in, evidence_kept }
 import ./caution { Caution }
 import ./demand
-import ./forecast { Cohort, Rates, cohorts_of, demand_of, guessed_units, lacks_history }
+import ./forecast { Cohort, Rates, cohorts_of, demand_of, guessed_units, lacks_history, share_kept }
 import ./history { History }
 import ./ledger { Ledger }
-import ./margin { Margin }
+import ./margin { Margin, share_rises }
 import ./promises { Promise }
 
 pub type Units = promises.Units
@@ -319,7 +319,24 @@ pub fn Adviser.expected_demand(self, now: Moment) -> F64 {
 
 // The chance, with its safety margin, that a promise that's still open at this age will be claimed.
 pub fn Adviser.claim_rate(self, class: Str, age: Duration, now: Moment) -> F64 {
-  @rates(cohorts_of(@books.open, now, @histories)).get(Cohort(@histories, class, age, 1))
+  claim every told: List<Answer> {
+    if are_true_to(@histories, told) {
+      evidence_in(told, class, age).share() - 1e-12 <= result <= 1.0
+    }
+  }
+
+  rates = @rates(cohorts_of(@books.open, now, @histories))
+  prove every told: List<Answer> {
+    if are_true_to(@histories, told) {
+      evidence_in(told, class, age).share() - 1e-12
+        <= rates.get(Cohort(@histories, class, age, 1))
+        <= 1.0
+    }
+  } by {
+    outlasted_answers_never_lower_a_rate(rates, told, class, age, 1)
+  }
+
+  rates.get(Cohort(@histories, class, age, 1))
 }
 
 fn Adviser.demand(self, cohorts: Map<Cohort, Size>) -> demand.Demand {
@@ -327,5 +344,7 @@ fn Adviser.demand(self, cohorts: Map<Cohort, Size>) -> demand.Demand {
 }
 
 fn Adviser.rates(self, cohorts: Map<Cohort, Size>) -> Rates {
+  claim identical(result.histories, @histories) and result.margin.is_in_range()
+
   Rates(@histories, cohorts, @policy.min_history, Margin(@policy.max_risk, @wariness.clustering()))
 }

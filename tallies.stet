@@ -2,7 +2,7 @@
 // were claimed in the end. Where it's unsure whether one lasted longer, it errs toward more claims.
 
 import json { Json }
-import ./margin { Margin }
+import ./margin { Margin, share, share_rises }
 import ./promises { Outcome }
 
 // The promises that were settled after some range of ages. `settled` and `claimed` count those that
@@ -19,7 +19,10 @@ fn Tally.is_within(self, other: Tally) -> Bool {
 
 // The rate with its margin, if this many more were claimed too.
 pub fn Tally.high_rate(self, margin: Margin, more_claimed: Size = 0) -> F64 {
+  claim if margin.is_in_range() { @evidence().share() - 2e-13 <= result <= 1.0 }
+
   claims = @most_claimed + more_claimed
+  proof share_rises(@most_claimed, @settled - @claimed, claims, @settled - @claimed)
   margin.high_rate(claims, claims + @settled - @claimed)
 }
 
@@ -46,6 +49,8 @@ pub spec data Evidence { settled: Int, claims: Int, others: Int }
 pub spec fn Tally.evidence(self) -> Evidence {
   Evidence { settled: @settled, claims: @most_claimed, others: @settled - @claimed }
 }
+
+pub spec fn Evidence.share(self) -> F64 { share(@claims, @others) }
 
 pub spec fn Evidence.counting(self, outcome: Outcome, does_count: Bool) -> Evidence {
   if not does_count { return self }
