@@ -20,7 +20,8 @@ pub type Doubt = F64 where 0.0 < it < 1.0
 pub data Group { size: Units, count: Units, rate: Doubt }
 
 // The units that may be claimed in the end: the certain ones, and some of the groups'.
-pub data Demand { certain: Size, groups: List<Group> }
+// Under caution, `calm_groups` has the groups as they'd be without it. They only choose the grid.
+pub data Demand { certain: Size, groups: List<Group>, calm_groups: List<Group>? = none }
 
 pub fn Demand.mean(self) -> F64 {
   F64(@certain) + @groups.sum(group => F64(group.size * group.count) * group.rate)
@@ -34,19 +35,37 @@ pub fn Demand.chance_above(self, units: Size) -> F64 {
   spare = units - @certain
   if total_units(@groups) <= spare { return 0.0 }
 
-  min(estimated_chance_above(@groups, spare), 1.0)
+  min(estimated_chance_above(@groups, @grid(), spare), 1.0)
 }
 
-fn estimated_chance_above(groups: [Group], units: Int) -> F64 {
-  divisor = common_divisor(groups)
-  step = likely_range(groups).ceil_div(grid_points).round_up(divisor)
-  if step == divisor { return distribution_of(groups, step).chance_above(units) }
+// Every size is a multiple of `divisor`, so a grid with that step is exact.
+data Grid { divisor: Int, step: Int, is_affordable: Bool }
+
+// A finer grid rounds up less, and can lower the risk by more than caution raises it. So all levels
+// of caution share one grid, whose points are all on the grid that's used without any.
+fn Demand.grid(self) -> Grid {
+  calm = @calm_groups else @groups
+  divisor = common_divisor(calm)
+  var step = likely_range(calm, least_rate: 0.0).ceil_div(grid_points).round_up(divisor)
+  if @calm_groups is not none {
+    // Caution only raises rates, and demand is spread widest at a half.
+    step = likely_range(calm, least_rate: 0.5).ceil_div(grid_points).round_up(step)
+  }
+
+  cost = calm.sum(group => F64(group.count).sqrt())
+  Grid { divisor, step, is_affordable: cost <= rounded_grid_budget }
+}
+
+fn estimated_chance_above(groups: [Group], grid: Grid, units: Int) -> F64 {
+  if grid.step == grid.divisor {
+    return distribution_of(groups, grid.step).chance_above(units)
+  }
 
   // A wider step rounds up once for each group, which suits a few large promises. With many, it's
   // slow and the rounding adds up, while Chernoff's bound only gets closer.
-  bound = chernoff_bound(groups, units.floor_div(divisor) * divisor + divisor)
-  if groups.sum(group => F64(group.count).sqrt()) > rounded_grid_budget { return bound }
-  min(bound, distribution_of(groups, step).chance_above(units))
+  bound = chernoff_bound(groups, units.floor_div(grid.divisor) * grid.divisor + grid.divisor)
+  if not grid.is_affordable { return bound }
+  min(bound, distribution_of(groups, grid.step).chance_above(units))
 }
 
 fn total_units(groups: [Group]) -> Int { groups.sum(group => group.size * group.count) }
@@ -59,10 +78,11 @@ fn common_divisor(groups: [Group]) -> Int {
 
 // Returns the width of a range that holds all but about 1e-15 of the distribution, by Bernstein's
 // inequality. It only chooses the grid, so an error here would cost time and not safety.
-fn likely_range(groups: [Group]) -> Int {
+fn likely_range(groups: [Group], least_rate: F64) -> Int {
   var variance = 0.0, largest = 1
   for group in groups {
-    variance += F64(group.size).powi(2) * F64(group.count) * group.rate * (1.0 - group.rate)
+    rate = max(group.rate, least_rate)
+    variance += F64(group.size).powi(2) * F64(group.count) * rate * (1.0 - rate)
     largest = max(largest, group.size)
   }
 

@@ -71,8 +71,39 @@ test "large sizes never hide risk" (parts: [(u32, Few, Percent); 4], share: Perc
     expect chernoff_bound(groups, units + 1) >= plain * (1.0 - 1e-9)
   }
 
+  // Caution's grid hides none either.
+  calm_groups = groups.map(group => Group { ..group, rate: group.rate / 2.0 })
+  expect Demand { certain: 0, groups, calm_groups }.chance_above(units) >= plain * (1.0 - 1e-9)
+
   // Nor is it worse than the true chance for a capacity that's a little smaller.
   expect chance <= plain_chance_above(groups, units - total / 500) + 1e-12
+}
+
+// The rates rise by so little that any change of grid would outweigh it.
+test "raising the rates never lowers the risk" (
+  parts: [(u32, u8, Percent); 3],
+  small: Bool,
+  deviations: Few,
+) {
+  calm = parts.map(((size, count, percent)) => {
+    Group {
+      size: (if small { size % 200 } else { Int(size) }) + 1,
+      count: Int(count) + 100,
+      rate: F64(percent) / 100.0,
+    }
+  })
+
+  variance =
+    calm.sum(group => F64(group.size).powi(2) * F64(group.count) * group.rate * (1.0 - group.rate))
+  demand = Demand { certain: 0, groups: calm }
+  units = (demand.mean() + F64(deviations) / 2.0 * variance.sqrt()).to_int_clamped(0, 1 << 56)
+  var last = demand.chance_above(units)
+  for rise in 1..=4 {
+    groups = calm.map(group => Group { ..group, rate: group.rate + F64(rise) * 1e-6 })
+    chance = Demand { certain: 0, groups, calm_groups: calm }.chance_above(units)
+    expect chance >= last - 1e-17  // The negligible chances that are dropped may add up to less.
+    last = chance
+  }
 }
 
 test "a few huge promises aren't judged by the loose bound" {

@@ -132,6 +132,16 @@ pub fn Rates.get(self, cohort: Cohort) -> F64 {
 }
 
 pub fn demand_of(claimed: Size, cohorts: Map<Cohort, Size>, rates: Rates) -> Demand {
+  var demand = demand_at(claimed, cohorts, rates)
+  if rates.margin.clustering > 0.0 {
+    calm = Rates { ..rates, margin: Margin { ..rates.margin, clustering: 0.0 } }
+    demand.calm_groups = demand_at(claimed, cohorts, calm).groups
+  }
+
+  demand
+}
+
+fn demand_at(claimed: Size, cohorts: Map<Cohort, Size>, rates: Rates) -> Demand {
   claim result.certain >= claimed + guessed_in(cohorts, rates.histories, rates.min_history)
 
   var certain = claimed, groups = List<Group>()

@@ -6,6 +6,9 @@
 // A limit on the chance of an overflow. To allow none, promise no more than the capacity.
 pub type Risk = F64 where 0.0 < it < 1.0
 
+// This is 2^-53. A lower rate would round to 0, which would say that nobody could ever claim.
+const lowest_rate = 1.1102230246251565e-16
+
 // The lowest risk limit that a float can hold takes 38.5.
 pub type Deviations = F64 where 0.0 <= it <= 40.0
 
@@ -37,7 +40,7 @@ pub fn Margin.high_rate(self, claimed: Int, total: Int) -> F64 {
   spread = @deviations * @deviations * (1.0 / F64(total) + @clustering)
   proof fractions_are_in_range(claimed, total)
   prove if @is_in_range() { 0.0 <= spread <= 1e25 }
-  upper_end(rate, rest, spread)
+  max(upper_end(rate, rest, spread), lowest_rate)
 }
 
 // In this form each step moves one way as clustering grows, so rounding can't lower the result.
