@@ -55,3 +55,8 @@ pub fn Caution.note_calm_claim(edit self, size: Size, capacity: Size, max_risk: 
     @calm_units = 0.0
   }
 }
+
+pub proof fn levels_add_clustering(before: Caution, after: Caution) {
+  claim if before.level <= after.level { before.clustering() <= after.clustering() }
+  claim if before.level < min(after.level, 40) { before.clustering() < after.clustering() }
+}

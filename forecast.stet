@@ -1,7 +1,7 @@
 // Gives each open promise the claim rate of its class and age, to make a Demand.
 
 import ./demand { Demand, Doubt, Group }
-import ./history { History, age_band }
+import ./history { History, age_band, history_rate_rises }
 import ./margin { Margin }
 import ./promises { Promise, PromiseId, Units }
 
@@ -129,6 +129,26 @@ pub fn Rates.get(self, cohort: Cohort) -> F64 {
   learned = @histories.get(cohort.class) else return 1.0
   waiting = @waiting.get(cohort.class)?.get(cohort.band) else 0
   learned.rate(cohort.step, waiting, @min_history, @margin)
+}
+
+// Whether these differ from the others only in having at least as much clustering.
+pub spec fn Rates.are_as_cautious_as(self, other: Rates) -> Bool {
+  identical(@histories, other.histories)
+    and identical(@waiting, other.waiting)
+    and @min_history == other.min_history
+    and @margin.is_as_wide_as(other.margin)
+}
+
+pub proof fn every_rate_rises(before: Rates, after: Rates, cohort: Cohort) {
+  require after.are_as_cautious_as(before)
+  claim 0.0 < before.get(cohort) <= after.get(cohort)
+
+  if before.histories.get(cohort.class) is some(learned) {
+    spec waiting = before.waiting.get(cohort.class)?.get(cohort.band) else 0
+    history_rate_rises(
+      learned, cohort.step, waiting, before.min_history, before.margin, after.margin,
+    )
+  }
 }
 
 pub fn demand_of(claimed: Size, cohorts: Map<Cohort, Size>, rates: Rates) -> Demand {

@@ -4,7 +4,7 @@
 import json { Json }
 import ./margin { Margin }
 import ./promises { Outcome }
-import ./tallies { BandTally, Evidence, Tallies, are_sound_bands }
+import ./tallies { BandTally, Evidence, Tallies, are_sound_bands, tally_rate_rises }
 
 // Open promises are counted in bands of age, eight to each doubling, so that seconds and months are
 // both told apart to within an eighth, with nothing to configure.
@@ -78,4 +78,22 @@ pub fn History.rate(self, step: Size, waiting: Size, min_history: Size, margin: 
 
   // Only finished history can show that nearly all promises are settled at age 0.
   if @settled(@step_at(1us)) >= min_history { worst_case } else { 1.0 }
+}
+
+pub proof fn history_rate_rises(
+  history: History,
+  step: Size,
+  waiting: Size,
+  min_history: Size,
+  narrow: Margin,
+  wide: Margin,
+) {
+  require wide.is_as_wide_as(narrow)
+  claim 0.0
+    < history.rate(step, waiting, min_history, narrow)
+    <= history.rate(step, waiting, min_history, wide)
+
+  tally_rate_rises(history.answers.all(step), narrow, wide, waiting)
+  tally_rate_rises(history.answers.all(step), narrow, wide, 0)
+  tally_rate_rises(history.answers.finished(step), narrow, wide, 0)
 }

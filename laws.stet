@@ -83,3 +83,24 @@ proof fn roundings_add_up(later: F64, kept: F64, rate: F64) {
   require 0.0 <= later <= 2.0, 0.0 <= kept <= 2.0, later <= kept + 1e-14
   claim if kept - 2e-13 <= rate <= 1.0 { later - 1e-12 <= rate }
 }
+
+// Of two advisers that know the same things, the one with more overflows behind it never has the
+// lower rate for any promise. That higher rates give a higher risk is only tested.
+internal proof fn caution_never_lowers_a_rate(
+  before: Adviser,
+  after: Adviser,
+  cohorts: Map<Cohort, Size>,
+  cohort: Cohort,
+) {
+  require identical(before.policy, after.policy), identical(before.histories, after.histories)
+  require before.caution() <= after.caution()
+
+  claim if before.rates(cohorts) returns low and after.rates(cohorts) returns high {
+    low.get(cohort) <= high.get(cohort)
+  }
+
+  levels_add_clustering(before.wariness, after.wariness)
+  if before.rates(cohorts) returns low and after.rates(cohorts) returns high {
+    every_rate_rises(low, high, cohort)
+  }
+}

@@ -33,6 +33,7 @@ pub fn Margin.new(max_risk: Risk, clustering: F64) -> Margin {
 pub fn Margin.high_rate(self, claimed: Int, total: Int) -> F64 {
   require 0 <= claimed <= total
   claim if @is_in_range() { share(claimed, total - claimed) - 1e-13 <= result <= 1.0 }
+  claim if @is_in_range() { result > 0.0 }
 
   if claimed == total { return 1.0 }
   rate = F64(claimed) / F64(total)
@@ -77,4 +78,52 @@ proof fn fractions_are_in_range(claimed: Int, total: Int) {
 pub proof fn share_rises(claims: Int, others: Int, more_claims: Int, fewer_others: Int) {
   require 0 <= claims <= more_claims <= 1 << 60, 0 <= fewer_others <= others <= 1 << 60
   claim share(claims, others) <= share(more_claims, fewer_others) + 1e-14
+}
+
+// Whether this differs from the other only in having at least as much clustering.
+pub spec fn Margin.is_as_wide_as(self, other: Margin) -> Bool {
+  @is_in_range()
+    and other.is_in_range()
+    and identical(@deviations, other.deviations)
+    and @clustering >= other.clustering
+}
+
+// Even rounding doesn't let clustering lower a rate.
+pub proof fn clustering_raises_rates(narrow: Margin, wide: Margin, claimed: Int, total: Int) {
+  require wide.is_as_wide_as(narrow), 0 <= claimed <= total < 1 << 63
+  claim narrow.high_rate(claimed, total) <= wide.high_rate(claimed, total)
+
+  if claimed < total {
+    fractions_are_in_range(claimed, total)
+    spec low = 1.0 / F64(total) + narrow.clustering
+    spec high = 1.0 / F64(total) + wide.clustering
+    spec square = wide.deviations * wide.deviations
+    prove 0.0 <= low <= high
+    upper_end_rises(
+      F64(claimed) / F64(total),
+      F64(total - claimed) / F64(total),
+      square * low,
+      square * high,
+    )
+  }
+}
+
+proof fn upper_end_rises(rate: F64, rest: F64, low: F64, high: F64) {
+  require are_in_range(rate, rest, low), are_in_range(rate, rest, high), low <= high
+  claim upper_end(rate, rest, low) <= upper_end(rate, rest, high)
+
+  prove 0.0 <= rate * rest + low / 4.0 <= rate * rest + high / 4.0
+  prove 0.0 <= low * (rate * rest + low / 4.0) <= high * (rate * rest + high / 4.0)
+
+  spec low_root = (low * (rate * rest + low / 4.0)).sqrt()
+  spec high_root = (high * (rate * rest + high / 4.0)).sqrt()
+  roots_rise(low * (rate * rest + low / 4.0), high * (rate * rest + high / 4.0))
+  prove 0.0 < rest + low / 2.0 <= rest + high / 2.0
+  prove 0.0 < rest + low / 2.0 + low_root <= rest + high / 2.0 + high_root
+  prove rest * rest / (rest + low / 2.0 + low_root) >= rest * rest / (rest + high / 2.0 + high_root)
+}
+
+proof fn roots_rise(low: F64, high: F64) {
+  require 0.0 <= low <= high
+  claim 0.0 <= low.sqrt() <= high.sqrt()
 }

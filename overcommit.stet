@@ -9,9 +9,11 @@ part laws
 
 import json { Json }
 import ./answers { Answer, are_true_to, evidence_in, evidence_kept }
-import ./caution { Caution }
+import ./caution { Caution, levels_add_clustering }
 import ./demand
-import ./forecast { Cohort, Rates, cohorts_of, demand_of, guessed_units, lacks_history, share_kept }
+import ./forecast {
+  Cohort, Rates, cohorts_of, demand_of, every_rate_rises, guessed_units, lacks_history, share_kept,
+}
 import ./history { History }
 import ./ledger { Ledger }
 import ./margin { Margin, share_rises }
@@ -82,6 +84,11 @@ pub type Adviser {
   }
   // Only a release takes claimed units off the books.
   claim every pub method except [release, release_all] { @claimed() >= (old self).claimed() }
+  // Only a claim changes the caution, or starts an overflow.
+  claim every pub method except [settle] {
+    @caution() == (old self).caution()
+      and (old @wariness.is_overflowing or not @wariness.is_overflowing)
+  }
   // History changes only by an answer. See `settle` and `learn` for how.
   claim every pub method except [settle, learn] {
     every told: List<Answer> {
@@ -115,6 +122,9 @@ pub fn Adviser.promise(edit self, class: Str, size: Units, now: Moment) -> Promi
       and not (old self).is_settled(result)
   }
 
+  // The next claim past capacity will count as a new overflow.
+  claim if succeeds { not @wariness.is_overflowing }
+
   if @refusal(class, size, 1, now) is some(reason) { fail reason }
   @add(Promise { class, size, made_at: now })
 }
@@ -134,6 +144,7 @@ pub fn Adviser.promise_many(
   }
 
   claim if succeeds and count > 0 { @promised() <= @policy.max_promised }
+  claim if succeeds and count > 0 { not @wariness.is_overflowing }
 
   if count > 0 and @refusal(class, size, count, now) is some(reason) { fail reason }
 
@@ -240,6 +251,15 @@ pub fn Adviser.settle(edit self, id: PromiseId, outcome: Outcome, now: Moment) f
   claim if succeeds and outcome is :claimed and @claimed() > @policy.capacity {
     @caution() > 0
       and @caution() == (old self).caution() + if old @wariness.is_overflowing { 0 } else { 1 }
+  }
+
+  // Nothing else adds a level, and only a claim within capacity can take one off.
+  claim if succeeds and outcome is :claimed {
+    @claimed() > @policy.capacity
+      or (0 <= (old self).caution() - @caution() <= 1
+        and @wariness.is_overflowing == old @wariness.is_overflowing)
+  } else {
+    identical(@wariness, old @wariness)
   }
 
   // It learns of this one answer, at the age that the promise had.

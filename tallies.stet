@@ -2,7 +2,7 @@
 // were claimed in the end. Where it's unsure whether one lasted longer, it errs toward more claims.
 
 import json { Json }
-import ./margin { Margin, share, share_rises }
+import ./margin { Margin, clustering_raises_rates, share, share_rises }
 import ./promises { Outcome }
 
 // The promises that were settled after some range of ages. `settled` and `claimed` count those that
@@ -24,6 +24,14 @@ pub fn Tally.high_rate(self, margin: Margin, more_claimed: Size = 0) -> F64 {
   claims = @most_claimed + more_claimed
   proof share_rises(@most_claimed, @settled - @claimed, claims, @settled - @claimed)
   margin.high_rate(claims, claims + @settled - @claimed)
+}
+
+pub proof fn tally_rate_rises(tally: Tally, narrow: Margin, wide: Margin, more_claimed: Size) {
+  require wide.is_as_wide_as(narrow)
+  claim 0.0 < tally.high_rate(narrow, more_claimed) <= tally.high_rate(wide, more_claimed)
+
+  spec claims = tally.most_claimed + more_claimed
+  clustering_raises_rates(narrow, wide, claims, claims + tally.settled - tally.claimed)
 }
 
 fn Tally.add(edit self, outcome: Outcome) {
