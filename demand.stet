@@ -23,6 +23,9 @@ pub data Group { size: Units, count: Units, rate: Doubt }
 // Under caution, `calm_groups` has the groups as they'd be without it. They only choose the grid.
 pub data Demand { certain: Size, groups: List<Group>, calm_groups: List<Group>? = none }
 
+// The units that would be claimed if every promise were.
+pub spec fn Demand.most(self) -> Int { @certain + @groups.sum(group => group.size * group.count) }
+
 pub fn Demand.mean(self) -> F64 {
   F64(@certain) + @groups.sum(group => F64(group.size * group.count) * group.rate)
 }
@@ -30,6 +33,7 @@ pub fn Demand.mean(self) -> F64 {
 // Returns the chance that more than this many units are claimed.
 pub fn Demand.chance_above(self, units: Size) -> F64 {
   claim if @certain > units { result == 1.0 }
+  claim if @most() <= units { result == 0.0 }
 
   if @certain > units { return 1.0 }
   spare = units - @certain

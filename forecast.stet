@@ -61,6 +61,21 @@ spec fn guessed_in(
   })
 }
 
+pub spec fn cohort_of(promise: Promise, now: Moment, histories: Map<Text, History>) -> Cohort {
+  age = now - promise.made_at
+  Cohort {
+    class: promise.class,
+    step: step_at(histories, promise.class, age),
+    band: age_band(age),
+    size: promise.size,
+  }
+}
+
+// Whether each cohort's units are a whole number of its promises.
+pub spec fn are_whole(cohorts: Map<Cohort, Size>) -> Bool {
+  every cohort, units in cohorts { units % cohort.size == 0 }
+}
+
 // Returns the units that are open in each cohort.
 pub fn cohorts_of(
   open: Map<PromiseId, Promise>,
@@ -72,8 +87,22 @@ pub fn cohorts_of(
       == guessed_units(open.values(), now, histories, min_history)
   }
 
+  // Each promise is in the cohort for its class, age and size, and counts there in full.
+  spec members = open.values().map(promise => cohort_of(promise, now, histories))
+  claim every cohort: Cohort {
+    (result.get(cohort) else 0) == cohort.size * members.count_of(cohort)
+  }
+
+  claim result.values().sum() == open.values().sum(promise => promise.size)
+  claim are_whole(result)
+
   var cohorts = Map<Cohort, Size>()
   for at in 0..open.size {
+    invariant every cohort: Cohort {
+      (cohorts.get(cohort) else 0) == cohort.size * members[..at].count_of(cohort)
+    }
+
+    invariant cohorts.values().sum() == open.values()[..at].sum(promise => promise.size)
     invariant every min_history: Size {
       guessed_in(cohorts, histories, min_history)
         == guessed_units(open.values()[..at], now, histories, min_history)
@@ -121,6 +150,7 @@ fn count_waiting(cohorts: Map<Cohort, Size>) -> Map<Text, List<Size>> {
 }
 
 pub fn Rates.get(self, cohort: Cohort) -> F64 {
+  claim never panics
   claim if lacks_history(@histories, @min_history, cohort.class, cohort.step) { result == 1.0 }
   claim if @margin.is_in_range() {
     share_kept(@histories, cohort.class, cohort.step) - 2e-13 <= result <= 1.0
@@ -152,6 +182,9 @@ pub proof fn every_rate_rises(before: Rates, after: Rates, cohort: Cohort) {
 }
 
 pub fn demand_of(claimed: Size, cohorts: Map<Cohort, Size>, rates: Rates) -> Demand {
+  claim is_demand_of(result, claimed, cohorts.entry_list(), rates)
+  claim if are_whole(cohorts) { result.most() == claimed + cohorts.values().sum() }
+
   var demand = demand_at(claimed, cohorts, rates)
   if rates.margin.clustering > 0.0 {
     calm = Rates { ..rates, margin: Margin { ..rates.margin, clustering: 0.0 } }
@@ -161,7 +194,32 @@ pub fn demand_of(claimed: Size, cohorts: Map<Cohort, Size>, rates: Rates) -> Dem
   demand
 }
 
+pub spec fn Rates.doubts(self, cohort: Cohort) -> Bool { 0.0 < @get(cohort) < 1.0 }
+
+// Whether each cohort is in this demand, either as a group with its size, count and rate, or as
+// certain if its rate leaves no doubt, and nothing else is but the claimed units.
+pub spec fn is_demand_of(
+  demand: Demand,
+  claimed: Size,
+  cohorts: [MapEntry<Cohort, Size>],
+  rates: Rates,
+) -> Bool {
+  demand.certain
+      == claimed + cohorts.sum(entry => if rates.doubts(entry.key) { 0 } else { entry.value })
+    and are_groups_of(demand.groups, cohorts.filter(entry => rates.doubts(entry.key)), rates)
+}
+
+spec fn are_groups_of(groups: [Group], cohorts: [MapEntry<Cohort, Size>], rates: Rates) -> Bool {
+  groups.size == cohorts.size and every at, group in groups {
+    group.size == cohorts[at].key.size
+      and group.count == cohorts[at].value / group.size
+      and identical(F64(group.rate), rates.get(cohorts[at].key))
+  }
+}
+
 fn demand_at(claimed: Size, cohorts: Map<Cohort, Size>, rates: Rates) -> Demand {
+  claim is_demand_of(result, claimed, cohorts.entry_list(), rates)
+  claim if are_whole(cohorts) { result.most() == claimed + cohorts.values().sum() }
   claim result.certain >= claimed + guessed_in(cohorts, rates.histories, rates.min_history)
 
   var certain = claimed, groups = List<Group>()

@@ -329,13 +329,14 @@ pub fn Adviser.risk(self, now: Moment) -> F64 { @chance_above(@policy.capacity, 
 
 // The distribution of total demand: the estimated chance that claims will exceed this many units.
 pub fn Adviser.chance_above(self, units: Size, now: Moment) -> F64 {
-  @demand(cohorts_of(@books.open, now, @histories)).chance_above(units)
+  claim if units < @claimed() { result == 1.0 }
+  claim if units >= @promised() { result == 0.0 }
+
+  @open_demand(now).chance_above(units)
 }
 
 // The mean of that distribution. Like the rates that it comes from, it errs on the high side.
-pub fn Adviser.expected_demand(self, now: Moment) -> F64 {
-  @demand(cohorts_of(@books.open, now, @histories)).mean()
-}
+pub fn Adviser.expected_demand(self, now: Moment) -> F64 { @open_demand(now).mean() }
 
 // The chance, with its safety margin, that a promise that's still open at this age will be claimed.
 pub fn Adviser.claim_rate(self, class: Str, age: Duration, now: Moment) -> F64 {
@@ -357,6 +358,13 @@ pub fn Adviser.claim_rate(self, class: Str, age: Duration, now: Moment) -> F64 {
   }
 
   rates.get(Cohort(@histories, class, age, 1))
+}
+
+fn Adviser.open_demand(self, now: Moment) -> demand.Demand {
+  // Every unit that's promised is in the distribution, and no other.
+  claim result.most() == @promised() and result.certain >= @claimed()
+
+  @demand(cohorts_of(@books.open, now, @histories))
 }
 
 fn Adviser.demand(self, cohorts: Map<Cohort, Size>) -> demand.Demand {
