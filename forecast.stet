@@ -1,9 +1,12 @@
 // Gives each open promise the claim rate of its class and age, to make a Demand.
 
+part proofs/forecast
+
 import ./demand { Demand, Doubt, Group }
 import ./history { History, age_band, history_rate_rises }
 import ./margin { Margin }
 import ./promises { Promise, PromiseId, Units }
+import ./waiting { count_at, count_waiting, waiting_in }
 
 // Promises that look alike to the adviser. Their age puts them in a step of their class's history,
 // which says what answers are still ahead, and in a band, which says what open promises are as old.
@@ -76,6 +79,15 @@ pub spec fn are_whole(cohorts: Map<Cohort, Size>) -> Bool {
   every cohort, units in cohorts { units % cohort.size == 0 }
 }
 
+// The order of the cohorts matters, since it decides how the risk is rounded.
+pub spec fn first_seen(members: [Cohort]) -> [Cohort] {
+  claim every cohort: Cohort { result.has(cohort) == members.has(cohort) }
+
+  last = members.last() else return []
+  before = first_seen(members[..members.size - 1])
+  if before.has(last) { before } else { before + [last] }
+}
+
 // Returns the units that are open in each cohort.
 pub fn cohorts_of(
   open: Map<PromiseId, Promise>,
@@ -95,6 +107,7 @@ pub fn cohorts_of(
 
   claim result.values().sum() == open.values().sum(promise => promise.size)
   claim are_whole(result)
+  claim result.keys() == first_seen(members)
 
   var cohorts = Map<Cohort, Size>()
   for at in 0..open.size {
@@ -102,6 +115,7 @@ pub fn cohorts_of(
       (cohorts.get(cohort) else 0) == cohort.size * members[..at].count_of(cohort)
     }
 
+    invariant cohorts.keys() == first_seen(members[..at])
     invariant cohorts.values().sum() == open.values()[..at].sum(promise => promise.size)
     invariant every min_history: Size {
       guessed_in(cohorts, histories, min_history)
@@ -131,22 +145,20 @@ pub fn Rates.new(
   min_history: Size,
   margin: Margin,
 ) -> Rates {
+  claim identical(result.histories, histories)
+    and result.min_history == min_history
+    and identical(result.margin, margin)
+  claim every class: Text {
+    every band: Size {
+      count_at(result.waiting, class, band) == waiting_in(cohorts.entry_list(), class, band)
+    }
+  }
+
   Rates { histories, waiting: count_waiting(cohorts), min_history, margin }
 }
 
-fn count_waiting(cohorts: Map<Cohort, Size>) -> Map<Text, List<Size>> {
-  var waiting = Map<Text, List<Size>>()
-  for cohort, units in cohorts {
-    edit counts = waiting.get_or_insert(cohort.class, [])
-    counts.grow_to(cohort.band + 1, 0)
-    counts[cohort.band] += units / cohort.size
-  }
-
-  for _, edit counts in waiting {
-    for band in reverse 1..counts.size { counts[band - 1] += counts[band] }
-  }
-
-  waiting
+fn Rates.without_caution(self) -> Rates {
+  Rates { ..self, margin: Margin { ..@margin, clustering: 0.0 } }
 }
 
 pub fn Rates.get(self, cohort: Cohort) -> F64 {
@@ -184,11 +196,11 @@ pub proof fn every_rate_rises(before: Rates, after: Rates, cohort: Cohort) {
 pub fn demand_of(claimed: Size, cohorts: Map<Cohort, Size>, rates: Rates) -> Demand {
   claim is_demand_of(result, claimed, cohorts.entry_list(), rates)
   claim if are_whole(cohorts) { result.most() == claimed + cohorts.values().sum() }
+  claim result.certain >= claimed + guessed_in(cohorts, rates.histories, rates.min_history)
 
   var demand = demand_at(claimed, cohorts, rates)
   if rates.margin.clustering > 0.0 {
-    calm = Rates { ..rates, margin: Margin { ..rates.margin, clustering: 0.0 } }
-    demand.calm_groups = demand_at(claimed, cohorts, calm).groups
+    demand.calm_groups = demand_at(claimed, cohorts, rates.without_caution()).groups
   }
 
   demand
@@ -221,6 +233,7 @@ fn demand_at(claimed: Size, cohorts: Map<Cohort, Size>, rates: Rates) -> Demand 
   claim is_demand_of(result, claimed, cohorts.entry_list(), rates)
   claim if are_whole(cohorts) { result.most() == claimed + cohorts.values().sum() }
   claim result.certain >= claimed + guessed_in(cohorts, rates.histories, rates.min_history)
+  claim result.calm_groups is none
 
   var certain = claimed, groups = List<Group>()
   for cohort, units in cohorts {

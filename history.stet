@@ -35,6 +35,12 @@ pub spec fn History.at_age(self, age: Duration) -> Evidence { @answers.at_age(ag
 
 pub spec fn History.at_step(self, step: Size) -> Evidence { @answers.all(step).evidence() }
 
+pub spec fn History.is_blank(self) -> Bool { @answers.is_blank() }
+
+pub spec fn History.has_answers_of(self, other: History) -> Bool {
+  identical(@answers, other.answers)
+}
+
 pub fn History.add_open(edit self) { @open += 1 }
 
 pub fn History.settle(edit self, outcome: Outcome, age: Duration) {

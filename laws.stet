@@ -38,7 +38,7 @@ internal proof fn nobody_is_overbooked_on_a_guess(
 
   guesses_are_found(open, now, adviser.histories, told, min_history)
   prove if is_guess(told, class, 0s, min_history) {
-    lacks_history(adviser.histories, min_history, class, 0)
+    forecast.lacks_history(adviser.histories, min_history, class, 0)
   }
 }
 
@@ -51,7 +51,7 @@ proof fn guesses_are_found(
 ) {
   require are_true_to(histories, told), min_history >= 1
   claim true_guesses(open, now, told, min_history)
-    <= guessed_units(open, now, histories, min_history)
+    <= forecast.guessed_units(open, now, histories, min_history)
 }
 
 // A promise never looks less likely to be claimed than the promises that outlasted it were, apart
@@ -73,7 +73,7 @@ internal proof fn outlasted_answers_never_lower_a_rate(
 
   spec kept = evidence_kept(rates.histories, class, age)
   share_rises(later.claims, later.others, kept.claims, kept.others)
-  prove share_kept(rates.histories, class, cohort.step) == kept.share()
+  prove forecast.share_kept(rates.histories, class, cohort.step) == kept.share()
   prove 0.0 <= later.share() <= 2.0 and 0.0 <= kept.share() <= 2.0
   prove kept.share() - 2e-13 <= rates.get(cohort) <= 1.0
   roundings_add_up(later.share(), kept.share(), rates.get(cohort))
@@ -101,6 +101,57 @@ internal proof fn caution_never_lowers_a_rate(
 
   levels_add_clustering(before.wariness, after.wariness)
   if before.rates(cohorts) returns low and after.rates(cohorts) returns high {
-    every_rate_rises(low, high, cohort)
+    forecast.every_rate_rises(low, high, cohort)
+  }
+}
+
+// Whether this is the earlier adviser with this many more of one promise open, as far as a forecast
+// can tell.
+spec fn Adviser.has_added(self, before: Adviser, made: Promise, count: Int) -> Bool {
+  identical(@policy, before.policy)
+    and @claimed() == before.claimed()
+    and @caution() == before.caution()
+    and @promised() == before.promised() + made.size * count
+    and forecast.have_same_answers(before.histories, @histories)
+    and forecast.is_extended(before.books.open.values(), @books.open.values(), made, count)
+}
+
+// The risk that a decision is made on is the one that `risk` shows once the promises are open.
+proof fn risk_is_as_foreseen(
+  before: Adviser,
+  after: Adviser,
+  class: Str,
+  size: Units,
+  count: Size,
+  now: Moment,
+) {
+  spec made = Promise { class, size, made_at: now }
+
+  require after.has_added(before, made, count)
+
+  claim if count > 0 {
+    if before.risk_after(class, size, count, now) returns foreseen
+        and after.risk(now) returns risk {
+      identical(risk, foreseen)
+    }
+  }
+
+  if count == 0 or after.promised() <= after.policy.capacity { return }
+  forecast.cohorts_grow(
+    before.books.open, before.histories, after.books.open, after.histories, made, count,
+  )
+  if cohorts_of(before.books.open, now, before.histories) returns earlier
+      and before.cohorts_with(earlier, class, size, count) returns foreseen
+      and cohorts_of(after.books.open, now, after.histories) returns cohorts {
+    prove forecast.is_added(
+      earlier,
+      foreseen,
+      forecast.cohort_of(made, now, before.histories),
+      size * count,
+    )
+    forecast.entries_are_the_same(foreseen, cohorts)
+    if before.rates(foreseen) returns old_rates and after.rates(cohorts) returns rates {
+      forecast.demands_are_identical(after.claimed(), foreseen, cohorts, old_rates, rates)
+    }
   }
 }

@@ -11,9 +11,7 @@ import json { Json }
 import ./answers { Answer, are_true_to, evidence_in, evidence_kept }
 import ./caution { Caution, levels_add_clustering }
 import ./demand
-import ./forecast {
-  Cohort, Rates, cohorts_of, demand_of, every_rate_rises, guessed_units, lacks_history, share_kept,
-}
+import ./forecast { Cohort, Rates, cohorts_of, demand_of }
 import ./history { History }
 import ./ledger { Ledger }
 import ./margin { Margin, share_rises }
@@ -122,11 +120,20 @@ pub fn Adviser.promise(edit self, class: Str, size: Units, now: Moment) -> Promi
       and not (old self).is_settled(result)
   }
 
+  // The risk that was approved is the one that `risk` now shows.
+  claim if succeeds {
+    if @risk(now) returns risk {
+      risk <= @policy.max_risk and identical(risk, (old self).risk_after(class, size, 1, now))
+    }
+  }
+
   // The next claim past capacity will count as a new overflow.
   claim if succeeds { not @wariness.is_overflowing }
 
   if @refusal(class, size, 1, now) is some(reason) { fail reason }
-  @add(Promise { class, size, made_at: now })
+  id = @add(Promise { class, size, made_at: now })
+  proof risk_is_as_foreseen(old self, self, class, size, 1, now)
+  id
 }
 
 // Makes all of these promises or none. It decides once, so it's much faster than a loop.
@@ -145,11 +152,22 @@ pub fn Adviser.promise_many(
 
   claim if succeeds and count > 0 { @promised() <= @policy.max_promised }
   claim if succeeds and count > 0 { not @wariness.is_overflowing }
+  claim if succeeds and count > 0 {
+    if @risk(now) returns risk {
+      risk <= @policy.max_risk and identical(risk, (old self).risk_after(class, size, count, now))
+    }
+  }
 
   if count > 0 and @refusal(class, size, count, now) is some(reason) { fail reason }
 
   var ids = List<PromiseId>()
-  for _ in 0..count { ids.push(@add(Promise { class, size, made_at: now })) }
+  for done in 0..count {
+    invariant @has_added(old self, Promise { class, size, made_at: now }, done)
+
+    ids.push(@add(Promise { class, size, made_at: now }))
+  }
+
+  proof risk_is_as_foreseen(old self, self, class, size, count, now)
   ids
 }
 
@@ -162,6 +180,8 @@ pub fn Adviser.record(edit self, class: Str, size: Units, made_at: Moment) -> Pr
 }
 
 fn Adviser.add(edit self, take made: Promise) -> PromiseId {
+  claim @has_added(old self, old made, 1)
+
   if @claimed() <= @policy.capacity { @wariness.end_overflow() }
   @histories.get_or_insert(made.class, History()).add_open()
   @books.add(made)
@@ -202,8 +222,12 @@ pub fn Adviser.refusal(self, class: Str, size: Units, count: Count, now: Moment)
   // Nobody is overbooked on a guess.
   claim if result is none {
     @claimed()
-        + guessed_units(@books.open.values(), now, @histories, @policy.min_history)
-        + (if lacks_history(@histories, @policy.min_history, class, 0) { size * count } else { 0 })
+        + forecast.guessed_units(@books.open.values(), now, @histories, @policy.min_history)
+        + (if forecast.lacks_history(@histories, @policy.min_history, class, 0) {
+          size * count
+        } else {
+          0
+        })
       <= @policy.capacity
   }
 
@@ -227,8 +251,18 @@ fn Adviser.risk_with(
   size: Units,
   count: Count,
 ) -> F64 {
+  @demand(@cohorts_with(cohorts, class, size, count)).chance_above(@policy.capacity)
+}
+
+fn Adviser.cohorts_with(
+  self,
+  take cohorts: Map<Cohort, Size>,
+  class: Str,
+  size: Units,
+  count: Count,
+) -> Map<Cohort, Size> {
   cohorts.get_or_insert(Cohort(@histories, class, 0s, size), 0) += size * count
-  @demand(cohorts).chance_above(@policy.capacity)
+  cohorts
 }
 
 // Reports how a promise ended, and learns from it. A claim is never refused, even past capacity.

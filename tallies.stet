@@ -108,6 +108,8 @@ pub fn Tallies.step_at(self, age: Duration) -> Size {
   @steps.partition_point(step => step.until <= age.micros())
 }
 
+pub spec fn Tallies.is_blank(self) -> Bool { @steps.is_empty() }
+
 // The tally that a promise of this age is judged by.
 pub spec fn Tallies.at_age(self, age: Duration) -> Evidence { @all(@step_at(age)).evidence() }
 
