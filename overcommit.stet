@@ -82,6 +82,13 @@ pub type Adviser {
   }
   // Only a release takes claimed units off the books.
   claim every pub method except [release, release_all] { @claimed() >= (old self).claimed() }
+  // Only a claim adds to them, and only a new promise adds to the total.
+  claim every pub method except [settle] { @claimed() <= (old self).claimed() }
+  claim every pub method except [promise, promise_many, record] {
+    @promised() <= (old self).promised()
+  }
+  // The limits only change when they're set.
+  claim every pub method except [set_policy] { identical(@policy, old @policy) }
   // Only a claim changes the caution, or starts an overflow.
   claim every pub method except [settle] {
     @caution() == (old self).caution()
@@ -98,13 +105,18 @@ pub type Adviser {
 pub Adviser is Json { is_saved = true }
 
 pub fn Adviser.new(policy: Policy) -> Adviser {
+  claim identical(result.policy, policy) and result.promised() == 0 and result.caution() == 0
   claim are_true_to(result.histories, [])
 
   Adviser { policy, books: Ledger(), histories: Map(), wariness: Caution() }
 }
 
 // Changes the capacity or the limits. Promises that were already made still stand.
-pub fn Adviser.set_policy(edit self, policy: Policy) { @policy = policy }
+pub fn Adviser.set_policy(edit self, policy: Policy) {
+  claim identical(@policy, policy)
+
+  @policy = policy
+}
 
 // Makes a promise and returns its id, or fails with the reason that it shouldn't be made.
 pub fn Adviser.promise(edit self, class: Str, size: Units, now: Moment) -> PromiseId fails Refusal {
@@ -150,6 +162,14 @@ pub fn Adviser.promise_many(
     result.size == count and @promised() == (old self).promised() + size * count
   }
 
+  // Each id is new, and is for one of these promises.
+  claim if succeeds {
+    every at, id in result {
+      Int(id) == old @books.issued + at
+        and @books.open.get(id) == Promise { class, size, made_at: now }
+    }
+  }
+
   claim if succeeds and count > 0 { @promised() <= @policy.max_promised }
   claim if succeeds and count > 0 { not @wariness.is_overflowing }
   claim if succeeds and count > 0 {
@@ -163,6 +183,11 @@ pub fn Adviser.promise_many(
   var ids = List<PromiseId>()
   for done in 0..count {
     invariant @has_added(old self, Promise { class, size, made_at: now }, done)
+    invariant @books.issued == old @books.issued + done and ids.size == done
+    invariant every at, id in ids {
+      Int(id) == old @books.issued + at
+        and @books.open.get(id) == Promise { class, size, made_at: now }
+    }
 
     ids.push(@add(Promise { class, size, made_at: now }))
   }
@@ -175,8 +200,27 @@ pub fn Adviser.promise_many(
 // approves nothing, so it may go past either limit, and later promises are then refused.
 pub fn Adviser.record(edit self, class: Str, size: Units, made_at: Moment) -> PromiseId
     fails TooManyUnits {
+  claim fails == ((old self).promised() + size > Size.largest())
+  claim if fails {
+    identical(self, old self)
+  } else {
+    @books.open.get(result) == Promise { class, size, made_at }
+      and @promised() == (old self).promised() + size
+      and not (old self).is_open(result)
+      and not (old self).is_settled(result)
+  }
+
+  // It would have been approved exactly if it turns out to be within both limits.
+  claim if succeeds {
+    if (old self).refusal(class, size, 1, made_at) returns reason and @risk(made_at) returns risk {
+      (reason is none) == (@promised() <= @policy.max_promised and risk <= @policy.max_risk)
+    }
+  }
+
   if @promised() + size > Size.largest() { fail TooManyUnits {} }
-  @add(Promise { class, size, made_at })
+  id = @add(Promise { class, size, made_at })
+  proof risk_is_as_foreseen(old self, self, class, size, 1, made_at)
+  id
 }
 
 fn Adviser.add(edit self, take made: Promise) -> PromiseId {
@@ -217,6 +261,7 @@ pub fn Adviser.refusal(self, class: Str, size: Units, count: Count, now: Moment)
 
   claim (result is none)
     == (total <= @policy.max_promised and @risk_after(class, size, count, now) <= @policy.max_risk)
+  claim (result == :over_max_promised) == (total > @policy.max_promised)
   claim if total <= min(@policy.capacity, @policy.max_promised) { result is none }
 
   // Nobody is overbooked on a guess.
@@ -269,6 +314,12 @@ fn Adviser.cohorts_with(
 pub fn Adviser.settle(edit self, id: PromiseId, outcome: Outcome, now: Moment) fails SettleError {
   claim succeeds == (old self).is_open(id)
   claim if fails { identical(self, old self) } else { @is_settled(id) }
+  claim if (old self).is_settled(id) { fails :already_settled }
+  claim every other: PromiseId {
+    other == id
+      or (@books.open.get(other) == (old @books).open.get(other)
+        and @books.claims.get(other) == (old @books).claims.get(other))
+  }
 
   // A claim counts in full, and nothing else counts as one.
   claim if (old @books).open.get(id) is some(made) {
@@ -327,11 +378,19 @@ pub fn Adviser.release(edit self, id: PromiseId) fails NothingToRelease {
     fails and identical(self, old self)
   }
 
+  claim every other: PromiseId {
+    other == id or @books.claims.get(other) == (old @books).claims.get(other)
+  }
+
   @books.release(id)
 }
 
 // Gives back all claimed units, as when an event is over. Open promises stay open.
-pub fn Adviser.release_all(edit self) { @books.release_all() }
+pub fn Adviser.release_all(edit self) {
+  claim @claimed() == 0 and @promised() == (old self).promised() - (old self).claimed()
+
+  @books.release_all()
+}
 
 // Learns from a promise in your old records, which was settled at this age. It uses no capacity.
 pub fn Adviser.learn(edit self, class: Str, outcome: Outcome, age: Duration) {
@@ -347,13 +406,25 @@ pub fn Adviser.learn(edit self, class: Str, outcome: Outcome, age: Duration) {
 // Whether this promise is waiting for its outcome.
 pub fn Adviser.is_open(self, id: PromiseId) -> Bool { @books.open.has(id) }
 
-pub fn Adviser.is_settled(self, id: PromiseId) -> Bool { @books.is_settled(id) }
+pub fn Adviser.is_settled(self, id: PromiseId) -> Bool {
+  claim result == (0 <= Int(id) < @books.issued and not @is_open(id))
+
+  @books.is_settled(id)
+}
 
 // The units that are open, or claimed and not yet released.
-pub fn Adviser.promised(self) -> Size { @books.promised }
+pub fn Adviser.promised(self) -> Size {
+  claim result == @claimed() + @books.open.values().sum(made => made.size)
+
+  @books.promised
+}
 
 // The units that are claimed and not yet released. They may be more than the capacity.
-pub fn Adviser.claimed(self) -> Size { @books.claimed }
+pub fn Adviser.claimed(self) -> Size {
+  claim result == @books.claims.values().sum()
+
+  @books.claimed
+}
 
 // How many overflows are still making the adviser more cautious.
 pub fn Adviser.caution(self) -> Size { @wariness.level }
