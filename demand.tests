@@ -79,6 +79,16 @@ test "large sizes never hide risk" (parts: [(u32, Few, Percent); 4], share: Perc
   expect chance <= plain_chance_above(groups, units - total / 500) + 1e-12
 }
 
+test "a total that's one unit over isn't missed" (parts: [(u32, Few, Percent); 3], factor: Few) {
+  groups = parts.map(((size, count, percent)) => {
+    Group { size: (Int(size) + 1) * factor, count, rate: F64(percent) / 100.0 }
+  })
+
+  units = groups.sum(group => group.size * group.count) - 1
+  chance = Demand { certain: 0, groups }.chance_above(units)
+  expect chance >= plain_chance_above(groups, units) * (1.0 - 1e-9)
+}
+
 // The rates rise by so little that any change of grid would outweigh it.
 test "raising the rates never lowers the risk" (
   parts: [(u32, u8, Percent); 3],

@@ -174,6 +174,25 @@ test "a full house isn't an overflow, and a run of claims past it is one" {
   expect adviser.caution() == 1
 }
 
+test "an overflow isn't ended by a promise that's recorded during it" {
+  var adviser = taught(100)
+  adviser.settle(adviser.record("guest", 101, start), :claimed, start)
+  adviser.settle(adviser.record("guest", 1, start), :claimed, start)
+  expect adviser.caution() == 1
+}
+
+test "claims that come before an overflow has ended don't wear it off" {
+  var adviser = taught(100)
+  ids = List.filled_by(200, _ => adviser.record("guest", 100, start))
+  adviser.overflow()
+  for id in ids {
+    adviser.settle(id, :claimed, start)
+    adviser.release_all()
+  }
+
+  expect adviser.caution() == 1
+}
+
 test "at a risk of 1%, a level wears off after 100 full houses in a row" {
   var adviser = taught(100)
   for level in [1, 2] {
