@@ -99,6 +99,7 @@ pub proof fn history_rate_rises(
     < history.rate(step, waiting, min_history, narrow)
     <= history.rate(step, waiting, min_history, wide)
 
+  // The rate is made of these three by `min` and `max`, and each of them rises.
   tally_rate_rises(history.answers.all(step), narrow, wide, waiting)
   tally_rate_rises(history.answers.all(step), narrow, wide, 0)
   tally_rate_rises(history.answers.finished(step), narrow, wide, 0)

@@ -74,14 +74,8 @@ internal proof fn outlasted_answers_never_lower_a_rate(
   spec kept = evidence_kept(rates.histories, class, age)
   share_rises(later.claims, later.others, kept.claims, kept.others)
   prove forecast.share_kept(rates.histories, class, cohort.step) == kept.share()
-  prove 0.0 <= later.share() <= 2.0 and 0.0 <= kept.share() <= 2.0
   prove kept.share() - 2e-13 <= rates.get(cohort) <= 1.0
   roundings_add_up(later.share(), kept.share(), rates.get(cohort))
-}
-
-proof fn roundings_add_up(later: F64, kept: F64, rate: F64) {
-  require 0.0 <= later <= 2.0, 0.0 <= kept <= 2.0, later <= kept + 1e-14
-  claim if kept - 2e-13 <= rate <= 1.0 { later - 1e-12 <= rate }
 }
 
 // Of two advisers that know the same things, the one with more overflows behind it never has the

@@ -71,13 +71,19 @@ proof fn fractions_are_in_range(claimed: Int, total: Int) {
   claim rate + rest <= 1.0 + 1e-14
   claim 0.0 <= 1.0 / F64(total) <= 1.0
 
-  prove 1.0 <= F64(total) <= 1e19
   prove 1.0 <= F64(total - claimed) <= F64(total)
 }
 
 pub proof fn share_rises(claims: Int, others: Int, more_claims: Int, fewer_others: Int) {
   require 0 <= claims <= more_claims <= 1 << 60, 0 <= fewer_others <= others <= 1 << 60
   claim share(claims, others) <= share(more_claims, fewer_others) + 1e-14
+  claim 0.0 <= share(claims, others) <= 2.0 and 0.0 <= share(more_claims, fewer_others) <= 2.0
+}
+
+pub proof fn roundings_add_up(lower: F64, higher: F64, rate: F64) {
+  require 0.0 <= lower <= 2.0, 0.0 <= higher <= 2.0, lower <= higher + 1e-14
+  claim if higher - 1e-13 <= rate <= 1.0 { lower - 2e-13 <= rate }
+  claim if higher - 2e-13 <= rate <= 1.0 { lower - 1e-12 <= rate }
 }
 
 // Whether this differs from the other only in having at least as much clustering.

@@ -2,7 +2,7 @@
 // were claimed in the end. Where it's unsure whether one lasted longer, it errs toward more claims.
 
 import json { Json }
-import ./margin { Margin, clustering_raises_rates, share, share_rises }
+import ./margin { Margin, clustering_raises_rates, roundings_add_up, share, share_rises }
 import ./promises { Outcome }
 
 // The promises that were settled after some range of ages. `settled` and `claimed` count those that
@@ -23,7 +23,9 @@ pub fn Tally.high_rate(self, margin: Margin, more_claimed: Size = 0) -> F64 {
 
   claims = @most_claimed + more_claimed
   proof share_rises(@most_claimed, @settled - @claimed, claims, @settled - @claimed)
-  margin.high_rate(claims, claims + @settled - @claimed)
+  rate = margin.high_rate(claims, claims + @settled - @claimed)
+  proof roundings_add_up(@evidence().share(), share(claims, @settled - @claimed), rate)
+  rate
 }
 
 pub proof fn tally_rate_rises(tally: Tally, narrow: Margin, wide: Margin, more_claimed: Size) {
@@ -129,13 +131,7 @@ pub fn Tallies.add(edit self, outcome: Outcome, age: Duration, is_finished: Bool
   // An answer that came at once counts for a promise of age 0, and for no other.
   at = @end_step_at(max(age.micros(), 1))
   @count_up_to(at, outcome, is_finished)
-  spec counted = self
-  for middle in reverse max(at - 1, 1)..at + 2 {
-    invariant @at_age(0s) == counted.at_age(0s)
-    invariant every other: Duration { @at_age(other).is_as_wary_as(counted.at_age(other)) }
-
-    @join_if_close(middle)
-  }
+  for middle in reverse max(at - 1, 1)..at + 2 { @join_if_close(middle) }
 }
 
 // Returns the position of the step that ends at this age, and splits one in two if none does.
@@ -216,11 +212,6 @@ pub fn Tallies.of_bands(all: [BandTally], finished: [BandTally]) -> Tallies {
       and steps[band].until <= max(end.micros(), 1)
       and from_band(all, band).is_within(steps[band].all)
       and from_band(finished, band).is_within(steps[band].finished)
-    invariant every at in 1..steps.size {
-      steps[at - 1].until <= steps[at].until
-        and steps[at].all.is_within(steps[at - 1].all)
-        and steps[at].finished.is_within(steps[at - 1].finished)
-    }
 
     if band >= 16 and band % 8 == 0 { width *= 2 }
     end += width

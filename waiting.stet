@@ -75,7 +75,6 @@ fn add_later_bands(edit counts: List<Size>) {
   claim every band: Size { (counts.get(band) else 0) == total_from(old counts, band) }
 
   for band in reverse 1..counts.size {
-    invariant counts.size == old counts.size
     invariant every at in 0..counts.size {
       counts[at] == if at >= band - 1 { (old counts)[at..].sum() } else { (old counts)[at] }
     }

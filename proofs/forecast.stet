@@ -138,10 +138,6 @@ pub proof fn cohorts_grow(
     is_added(before, after, cohort, made.size * count)
   }
 
-  prove every promise: Promise {
-    cohort_of(promise, now, histories) == cohort_of(promise, now, later_histories)
-  }
-
   spec members = later_open.values().map(promise => cohort_of(promise, now, later_histories))
   prove members[..open.size] == open.values().map(promise => cohort_of(promise, now, histories))
   repeats_are_seen_once(members, open.size, cohort)
