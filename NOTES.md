@@ -4,6 +4,9 @@
 - **Has a promise of age 0 outlasted the answers that came at age 0?** Here it hasn't, since at age 0
   all history counts. So if I invite, report declines and top up, all with the same time, those who
   are left are still judged by those declines. Topping up at any later time avoids that.
+- **May the adviser learn from the claim that overflows?** Here it does, and rule 6 compares it with
+  an adviser that has the same history and didn't overflow. That claim may be the one that gives its
+  class enough history, or finishes a round, and then there can be more room after it than before.
 
 ## Rules that must always hold
 1. No promise is approved that takes the total promised past my limit.
@@ -40,5 +43,5 @@
 - A saved adviser is refused if its books don't add up, or if its history contradicts itself. An
   edit that leaves it consistent isn't noticed.
 - Chances below about 1e-20 are counted as overflows, so a risk limit near that allows no
-  overcommitment.
+  overcommitment. Those chances may add up to a little less after an overflow than before it.
 - Sizes and totals go up to 2^56, the most that Stet's `Size` holds.

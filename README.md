@@ -71,7 +71,8 @@ It can't read what this version saves.
   upper bound.
 - **Caution.** Each overflow about doubles the margin for clustered claims, in every class. At a risk
   limit of 1%, one overflow wears off after the capacity has been claimed 100 times over without
-  another.
+  another. Under caution the grid is chosen for the widest spread that caution could lead to, so it
+  may be coarser.
 
 The risk is an estimate from the past. A surge of a kind that it has never seen can still overflow,
 and `max_promised` is what limits the damage.
@@ -82,31 +83,59 @@ come at every age. `room` looks at them once, and then works out up to 57 risks.
 
 ## What's proved
 These hold for every call that returns.
-- No approval takes the total promised past `max_promised`.
+
+**Limits**
+- No approval takes the total promised past `max_promised`, and only `set_policy` changes a limit.
+- After an approval, `risk` at that moment is within `max_risk`, and is exactly the risk that the
+  decision was made on.
 - A promise or a batch is approved exactly when the total and the risk estimated for it are both
   within their limits. One that fits in both the capacity and `max_promised` is always approved. A
   refusal changes nothing.
-- Nothing is approved unless the capacity would hold all claimed units together with every promise,
-  old or new, that lacks history. Counting that history by age is only tested.
 - A batch of the size that `room` gives is approved, and one more is refused.
+- Every open promise goes into the distribution once, with its whole size, at the rate for its class
+  and age. The chance of exceeding fewer units than are claimed is 1, and of exceeding all that are
+  promised is 0. Working out the chances in between is only tested.
+
+**History.** These count from a plain list of every answer given to `settle` or `learn` since the
+adviser was new. That it survives saving and restoring is only tested.
+- Nothing is approved unless the capacity would hold all claimed units together with every promise,
+  old or new, that fewer than `min_history` answers of its class have outlasted.
+- A rate is never below the share that was claimed of the answers that outlasted that age, apart
+  from 1e-12 for rounding. How far above it may be is only tested.
+- At age 0, every answer of the class is counted, exactly once.
+
+**Books**
 - An open promise can be settled, and stays settled for good. A second report fails, and changes
-  nothing.
-- A claim adds its whole size to the claimed units, even past capacity, and only a release lowers
-  them.
+  nothing. Settling one promise leaves the others on the books as they were.
+- A claim adds its whole size to the claimed units, even past capacity. Nothing else raises them,
+  and only a release lowers them.
+
+**Caution**
 - A claim past capacity leaves the caution level above 0, and adds a level unless that overflow was
-  already counted.
+  already counted. The first one after an approval always adds a level.
+- Nothing else adds a level, and only a claim within capacity can take one off.
+- With the same history, policy and open promises, a higher level never gives a lower rate. That it
+  never gives a lower risk or more room is only tested.
 
 ## What's only tested
-- The estimate itself: the rates and their margins, the distribution and its upper bounds. Risk is
-  compared with a plain calculation, one promise at a time.
-- That a rate is never below that of the promises that lasted longer, and where it may err high.
-  Rates are compared with a plain list of every answer.
-- That `risk` after an approval is the risk that was approved.
-- When an overflow ends, that more caution means less room, and how caution wears off.
+- That the margins are Wilson's for your risk limit, how open promises and unfinished rounds raise a
+  rate, and where a rate may err high. Rates are compared with a plain list of every promise.
+- The chances in the distribution, and its upper bounds. They're compared with a plain calculation,
+  one promise at a time.
+- That an overflow never lowers the risk, apart from rounding, and never leaves more room. This is
+  tried on drawn histories and books, with sizes in seats and in bytes. Risks below 1e-17 are left
+  out.
+- Whether `record` ends an overflow, and how fast caution wears off.
 - That real overflows stay under the limit, for simulated crowds that are independent, clustered or
   changing.
-- That a saved adviser comes back the same, and that one from the first version opens. Its books are
-  checked each time it's read.
+- That a saved adviser comes back the same, and that one from the first version opens.
+
+## What's checked as it runs
+- A saved adviser is refused unless its books add up and its history makes sense: the tallies never
+  rise with age, what has finished is part of the whole, and the most that were claimed is no less
+  than were claimed. An adviser in memory is proved to keep all of those.
+- Each margin is checked to be from 0 to 40 standard deviations. The proofs about rates rest on
+  that, and a test tries the lowest and highest risk limits.
 
 A size below 1, a negative capacity, or a risk limit that isn't strictly between 0 and 1 is the
 caller's mistake, and panics. Check numbers from outside with `Units.of`, `Size.of` and `Risk.of`.
