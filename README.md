@@ -93,8 +93,8 @@ These hold for every call that returns.
   refusal changes nothing.
 - A batch of the size that `room` gives is approved, and one more is refused.
 - Every open promise goes into the distribution once, with its whole size, at the rate for its class
-  and age. The chance of exceeding fewer units than are claimed is 1, and of exceeding all that are
-  promised is 0. Working out the chances in between is only tested.
+  and age. `chance_above` is 1 below the claimed units, and 0 from the total promised up. The
+  chances that it gives in between are only tested.
 
 **History.** These count from a plain list of every answer given to `settle` or `learn` since the
 adviser was new. That it survives saving and restoring is only tested.

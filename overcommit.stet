@@ -469,6 +469,12 @@ fn Adviser.open_demand(self, now: Moment) -> demand.Demand {
   // Every unit that's promised is in the distribution, and no other.
   claim result.most() == @promised() and result.certain >= @claimed()
 
+  // Each open promise goes in with the rate for its cohort.
+  claim if cohorts_of(@books.open, now, @histories) returns cohorts
+      and @rates(cohorts) returns rates {
+    forecast.is_demand_of(result, @claimed(), cohorts.entry_list(), rates)
+  }
+
   @demand(cohorts_of(@books.open, now, @histories))
 }
 
