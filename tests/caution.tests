@@ -106,3 +106,25 @@ test "a class with the longest history and no claims isn't judged more boldly af
   adviser.overflow()
   expect 10 < adviser.room("guest", 1, start) <= room
 }
+
+// Its rate once rounded to 1 under caution. It then left the grid, where it had been rounded up.
+test "a class that all but always claims doesn't lower the risk after an overflow" {
+  var adviser = Adviser(Policy { capacity: 0, max_promised: 1 << 56 })
+  adviser.learn("member", :lapsed, 24h)
+  text = json.encode(adviser).replace(
+    `"settled":1,"claimed":0,"most_claimed":0`,
+    `"settled":2000000001,"claimed":2000000000,"most_claimed":2000000000`,
+  )
+
+  adviser = json.decode<Adviser>(text)
+  adviser.teach("guest", 22, 8, 24h)
+  for _ in 0..106 { _ = adviser.record("guest", gigabyte, start) }
+  adviser.set_policy(Policy {
+    ..adviser.policy,
+    capacity: 100 * gigabyte + each(0..12) * 5_000_000,
+  })
+
+  before = adviser
+  adviser.overflow()
+  expect adviser.room("member", 1, start) <= before.room("member", 1, start)
+}
