@@ -79,7 +79,8 @@ internal proof fn outlasted_answers_never_lower_a_rate(
 }
 
 // Of two advisers that know the same things, the one with more overflows behind it never has the
-// lower rate for any promise. That higher rates give a higher risk is only tested.
+// lower rate for any promise. They're in doubt about the same promises, so they round the same ones
+// to the grid. That higher rates give a higher risk is only tested.
 internal proof fn caution_never_lowers_a_rate(
   before: Adviser,
   after: Adviser,
@@ -90,7 +91,7 @@ internal proof fn caution_never_lowers_a_rate(
   require before.caution() <= after.caution()
 
   claim if before.rates(cohorts) returns low and after.rates(cohorts) returns high {
-    low.get(cohort) <= high.get(cohort)
+    low.get(cohort) <= high.get(cohort) and low.doubts(cohort) == high.doubts(cohort)
   }
 
   levels_add_clustering(before.wariness, after.wariness)
