@@ -7,7 +7,7 @@ import ./margin { Risk }
 const first_clustering = 0.0025
 
 // Each level has four times the clustering of the last, which about doubles the margin. So a few
-// overflows are enough to reach any margin. Before the last of these, every rate has rounded to 1.
+// overflows are enough to reach any margin. Before the last of these, every rate is at its highest.
 const clusterings: List<F64> = List.filled_by(41, level => if level == 0 {
   0.0
 } else {

@@ -184,6 +184,7 @@ pub spec fn Rates.are_as_cautious_as(self, other: Rates) -> Bool {
 pub proof fn every_rate_rises(before: Rates, after: Rates, cohort: Cohort) {
   require after.are_as_cautious_as(before)
   claim 0.0 < before.get(cohort) <= after.get(cohort)
+  claim before.doubts(cohort) == after.doubts(cohort)
 
   if before.histories.get(cohort.class) is some(learned) {
     spec waiting = before.waiting.get(cohort.class)?.get(cohort.band) else 0

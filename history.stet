@@ -98,6 +98,8 @@ pub proof fn history_rate_rises(
   claim 0.0
     < history.rate(step, waiting, min_history, narrow)
     <= history.rate(step, waiting, min_history, wide)
+  claim (history.rate(step, waiting, min_history, narrow) < 1.0)
+    == (history.rate(step, waiting, min_history, wide) < 1.0)
 
   // The rate is made of these three by `min` and `max`, and each of them rises.
   tally_rate_rises(history.answers.all(step), narrow, wide, waiting)

@@ -6,8 +6,10 @@
 // A limit on the chance of an overflow. To allow none, promise no more than the capacity.
 pub type Risk = F64 where 0.0 < it < 1.0
 
-// This is 2^-53. A lower rate would round to 0, which would say that nobody could ever claim.
+// These are 2^-53 from each end. Past them a rate would round to 0 or 1, and leave no doubt. Only
+// the history may say that a promise is certain, since one that is isn't rounded up to the grid.
 const lowest_rate = 1.1102230246251565e-16
+const highest_rate = 0.9999999999999999
 
 // The lowest risk limit that a float can hold takes 38.5.
 pub type Deviations = F64 where 0.0 <= it <= 40.0
@@ -33,7 +35,7 @@ pub fn Margin.new(max_risk: Risk, clustering: F64) -> Margin {
 pub fn Margin.high_rate(self, claimed: Int, total: Int) -> F64 {
   require 0 <= claimed <= total
   claim if @is_in_range() { share(claimed, total - claimed) - 1e-13 <= result <= 1.0 }
-  claim if @is_in_range() { result > 0.0 }
+  claim if @is_in_range() { result > 0.0 and (result == 1.0) == (claimed == total) }
 
   if claimed == total { return 1.0 }
   rate = F64(claimed) / F64(total)
@@ -41,7 +43,7 @@ pub fn Margin.high_rate(self, claimed: Int, total: Int) -> F64 {
   spread = @deviations * @deviations * (1.0 / F64(total) + @clustering)
   proof fractions_are_in_range(claimed, total)
   prove if @is_in_range() { 0.0 <= spread <= 1e25 }
-  max(upper_end(rate, rest, spread), lowest_rate)
+  min(max(upper_end(rate, rest, spread), lowest_rate), highest_rate)
 }
 
 // In this form each step moves one way as clustering grows, so rounding can't lower the result.

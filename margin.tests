@@ -24,7 +24,7 @@ test "a rate is above what was seen, and clustering raises it" (claimed: u32, un
   })
 
   expect F64(claimed) / F64(total) < rates[0] <= rates[1] <= rates[2] <= rates[3]
-  expect rates[3] == 1.0
+  expect rates[3] == 1.0 - F64.epsilon() / 2.0
 }
 
 test "rounding doesn't let clustering lower a rate near 1" {

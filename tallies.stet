@@ -31,6 +31,7 @@ pub fn Tally.high_rate(self, margin: Margin, more_claimed: Size = 0) -> F64 {
 pub proof fn tally_rate_rises(tally: Tally, narrow: Margin, wide: Margin, more_claimed: Size) {
   require wide.is_as_wide_as(narrow)
   claim 0.0 < tally.high_rate(narrow, more_claimed) <= tally.high_rate(wide, more_claimed)
+  claim (tally.high_rate(narrow, more_claimed) < 1.0) == (tally.high_rate(wide, more_claimed) < 1.0)
 
   spec claims = tally.most_claimed + more_claimed
   clustering_raises_rates(narrow, wide, claims, claims + tally.settled - tally.claimed)
