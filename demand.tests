@@ -136,3 +136,14 @@ test "so do many different sizes" {
   chance = demand.chance_above((demand.mean() + 3.0 * deviation).to_int_clamped(0, 1 << 56))
   expect chance.is_near(0.0111, 1e-4)
 }
+
+// These counts take the search for the best tilt from one of its stopping points to the next.
+test "Chernoff's bound never falls as small promises join large ones" {
+  large = Group { size: 1_000_000, count: 1_000_000, rate: 0.5 }
+  var last = 0.0
+  for count in 1..200_000 {
+    bound = chernoff_bound([large, Group { size: 1, count, rate: 0.5 }], 501_500_000_000)
+    expect bound >= last * (1.0 - 1e-9)
+    last = bound
+  }
+}
