@@ -71,8 +71,7 @@ It can't read what this version saves.
   upper bound.
 - **Caution.** Each overflow about doubles the margin for clustered claims, in every class. At a risk
   limit of 1%, one overflow wears off after the capacity has been claimed 100 times over without
-  another. Under caution the grid is chosen for the widest spread that caution could lead to, so it
-  may be coarser.
+  another.
 
 The risk is an estimate from the past. A surge of a kind that it has never seen can still overflow,
 and `max_promised` is what limits the damage.
@@ -125,6 +124,8 @@ adviser was new. That it survives saving and restoring is only tested.
 - That an overflow never lowers the risk, apart from rounding, and never leaves more room. This is
   tried on drawn histories and books, with sizes in seats and in bytes. Risks below 1e-17 are left
   out.
+- That one more promise never lowers the risk, with the same exceptions. It follows that a batch
+  smaller than `room` is approved too, as are its promises one at a time, and a larger one is refused.
 - Whether `record` ends an overflow, and how fast caution wears off.
 - That real overflows stay under the limit, for simulated crowds that are independent, clustered or
   changing.

@@ -20,8 +20,7 @@ pub type Doubt = F64 where 0.0 < it < 1.0
 pub data Group { size: Units, count: Units, rate: Doubt }
 
 // The units that may be claimed in the end: the certain ones, and some of the groups'.
-// Under caution, `calm_groups` has the groups as they'd be without it. They only choose the grid.
-pub data Demand { certain: Size, groups: List<Group>, calm_groups: List<Group>? = none }
+pub data Demand { certain: Size, groups: List<Group> }
 
 // The units that would be claimed if every promise were.
 pub spec fn Demand.most(self) -> Int { @certain + @groups.sum(group => group.size * group.count) }
@@ -39,37 +38,25 @@ pub fn Demand.chance_above(self, units: Size) -> F64 {
   spare = units - @certain
   if total_units(@groups) <= spare { return 0.0 }
 
-  min(estimated_chance_above(@groups, @grid(), spare), 1.0)
+  min(estimated_chance_above(@groups, spare), 1.0)
 }
 
-// Every size is a multiple of `divisor`, so a grid with that step is exact.
-data Grid { divisor: Int, step: Int, is_affordable: Bool }
-
-// A finer grid rounds up less, and can lower the risk by more than caution raises it. So all levels
-// of caution share one grid, whose points are all on the grid that's used without any.
-fn Demand.grid(self) -> Grid {
-  calm = @calm_groups else @groups
-  divisor = common_divisor(calm)
-  var step = likely_range(calm, least_rate: 0.0).ceil_div(grid_points).round_up(divisor)
-  if @calm_groups is not none {
-    // Caution only raises rates, and demand is spread widest at a half.
-    step = likely_range(calm, least_rate: 0.5).ceil_div(grid_points).round_up(step)
-  }
-
-  cost = calm.sum(group => F64(group.count).sqrt())
-  Grid { divisor, step, is_affordable: cost <= rounded_grid_budget }
-}
-
-fn estimated_chance_above(groups: [Group], grid: Grid, units: Int) -> F64 {
-  if grid.step == grid.divisor {
-    return distribution_of(groups, grid.step).chance_above(units)
-  }
+// A higher rate or one more promise must never lower this, or an overflow could make room, and
+// `room` couldn't search. So they only ever lead from the exact answer to a grid, from there to
+// grids that keep every other point, and from those to Chernoff's bound alone.
+fn estimated_chance_above(groups: [Group], units: Int) -> F64 {
+  divisor = common_divisor(groups)
+  wanted_step = likely_range(groups).ceil_div(grid_points)
+  if wanted_step <= divisor { return distribution_of(groups, divisor).chance_above(units) }
 
   // A wider step rounds up once for each group, which suits a few large promises. With many, it's
   // slow and the rounding adds up, while Chernoff's bound only gets closer.
-  bound = chernoff_bound(groups, units.floor_div(grid.divisor) * grid.divisor + grid.divisor)
-  if not grid.is_affordable { return bound }
-  min(bound, distribution_of(groups, grid.step).chance_above(units))
+  bound = chernoff_bound(groups, units.floor_div(divisor) * divisor + divisor)
+  if groups.sum(group => F64(group.count).sqrt()) > rounded_grid_budget { return bound }
+
+  var step = 1
+  while 2 * step <= wanted_step { step *= 2 }
+  min(bound, distribution_of(groups, step).chance_above(units))
 }
 
 fn total_units(groups: [Group]) -> Int { groups.sum(group => group.size * group.count) }
@@ -81,11 +68,11 @@ fn common_divisor(groups: [Group]) -> Int {
 }
 
 // Returns the width of a range that holds all but about 1e-15 of the distribution, by Bernstein's
-// inequality. It only chooses the grid, so an error here would cost time and not safety.
-fn likely_range(groups: [Group], least_rate: F64) -> Int {
+// inequality. It only chooses the grid, so an error here would hide no risk.
+fn likely_range(groups: [Group]) -> Int {
   var variance = 0.0, largest = 1
   for group in groups {
-    rate = max(group.rate, least_rate)
+    rate = min(group.rate, 0.5)  // Past a half, a higher rate would narrow the range.
     variance += F64(group.size).powi(2) * F64(group.count) * rate * (1.0 - rate)
     largest = max(largest, group.size)
   }
@@ -104,7 +91,11 @@ fn chernoff_bound(groups: [Group], units: Int) -> F64 {
     if tilted_unclaimed_units(groups, middle.exp2()) > slack { low = middle } else { high = middle }
   }
 
-  tilt = high.exp2()
+  // The best tilt is between these, and either may be the nearer.
+  min(bound_at_tilt(groups, slack, low.exp2()), bound_at_tilt(groups, slack, high.exp2()))
+}
+
+fn bound_at_tilt(groups: [Group], slack: F64, tilt: F64) -> F64 {
   exponent = tilt * slack + groups.sum(group => {
     F64(group.count) * ((1.0 - group.rate) * (-tilt * F64(group.size)).expm1()).log1p()
   })

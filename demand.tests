@@ -71,10 +71,6 @@ test "large sizes never hide risk" (parts: [(u32, Few, Percent); 4], share: Perc
     expect chernoff_bound(groups, units + 1) >= plain * (1.0 - 1e-9)
   }
 
-  // Caution's grid hides none either.
-  calm_groups = groups.map(group => Group { ..group, rate: group.rate / 2.0 })
-  expect Demand { certain: 0, groups, calm_groups }.chance_above(units) >= plain * (1.0 - 1e-9)
-
   // Nor is it worse than the true chance for a capacity that's a little smaller.
   expect chance <= plain_chance_above(groups, units - total / 500) + 1e-12
 }
@@ -110,7 +106,7 @@ test "raising the rates never lowers the risk" (
   var last = demand.chance_above(units)
   for rise in 1..=4 {
     groups = calm.map(group => Group { ..group, rate: group.rate + F64(rise) * 1e-6 })
-    chance = Demand { certain: 0, groups, calm_groups: calm }.chance_above(units)
+    chance = Demand { certain: 0, groups }.chance_above(units)
     expect chance >= last - 1e-17  // The negligible chances that are dropped may add up to less.
     last = chance
   }
@@ -146,4 +142,16 @@ test "Chernoff's bound never falls as small promises join large ones" {
     expect bound >= last * (1.0 - 1e-9)
     last = bound
   }
+}
+
+// A finer grid rounds up less, but few drawn cases are near a change of grid.
+test "a higher rate or one more promise never asks for a finer grid" (
+  size: u32,
+  count: u16,
+  percents: [Percent; 2],
+) {
+  rates = percents.sorted().map(percent => F64(percent) / 100.0)
+  group = Group { size: Int(size) + 1, count: Int(count) + 1, rate: rates[0] }
+  expect likely_range([Group { ..group, rate: rates[1] }]) >= likely_range([group])
+  expect likely_range([Group { ..group, count: group.count + 1 }]) >= likely_range([group])
 }

@@ -50,7 +50,7 @@ pub spec fn guessed_units(
   })
 }
 
-spec fn guessed_in(
+pub spec fn guessed_in(
   cohorts: Map<Cohort, Size>,
   histories: Map<Text, History>,
   min_history: Int,
@@ -157,10 +157,6 @@ pub fn Rates.new(
   Rates { histories, waiting: count_waiting(cohorts), min_history, margin }
 }
 
-fn Rates.without_caution(self) -> Rates {
-  Rates { ..self, margin: Margin { ..@margin, clustering: 0.0 } }
-}
-
 pub fn Rates.get(self, cohort: Cohort) -> F64 {
   claim never panics
   claim if lacks_history(@histories, @min_history, cohort.class, cohort.step) { result == 1.0 }
@@ -199,12 +195,16 @@ pub fn demand_of(claimed: Size, cohorts: Map<Cohort, Size>, rates: Rates) -> Dem
   claim if are_whole(cohorts) { result.most() == claimed + cohorts.values().sum() }
   claim result.certain >= claimed + guessed_in(cohorts, rates.histories, rates.min_history)
 
-  var demand = demand_at(claimed, cohorts, rates)
-  if rates.margin.clustering > 0.0 {
-    demand.calm_groups = demand_at(claimed, cohorts, rates.without_caution()).groups
+  var certain = claimed, groups = List<Group>()
+  for cohort, units in cohorts {
+    if Doubt.of(rates.get(cohort)) is some(rate) {
+      groups.push(Group { size: cohort.size, count: units / cohort.size, rate })
+    } else {
+      certain += units
+    }
   }
 
-  demand
+  Demand { certain, groups }
 }
 
 pub spec fn Rates.doubts(self, cohort: Cohort) -> Bool { 0.0 < @get(cohort) < 1.0 }
@@ -228,22 +228,4 @@ spec fn are_groups_of(groups: [Group], cohorts: [MapEntry<Cohort, Size>], rates:
       and group.count == cohorts[at].value / group.size
       and identical(F64(group.rate), rates.get(cohorts[at].key))
   }
-}
-
-fn demand_at(claimed: Size, cohorts: Map<Cohort, Size>, rates: Rates) -> Demand {
-  claim is_demand_of(result, claimed, cohorts.entry_list(), rates)
-  claim if are_whole(cohorts) { result.most() == claimed + cohorts.values().sum() }
-  claim result.certain >= claimed + guessed_in(cohorts, rates.histories, rates.min_history)
-  claim result.calm_groups is none
-
-  var certain = claimed, groups = List<Group>()
-  for cohort, units in cohorts {
-    if Doubt.of(rates.get(cohort)) is some(rate) {
-      groups.push(Group { size: cohort.size, count: units / cohort.size, rate })
-    } else {
-      certain += units
-    }
-  }
-
-  Demand { certain, groups }
 }

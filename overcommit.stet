@@ -306,6 +306,12 @@ fn Adviser.cohorts_with(
   size: Units,
   count: Count,
 ) -> Map<Cohort, Size> {
+  spec is_guessed = forecast.lacks_history(@histories, @policy.min_history, class, 0)
+
+  claim forecast.guessed_in(result, @histories, @policy.min_history)
+    == forecast.guessed_in(old cohorts, @histories, @policy.min_history)
+      + if is_guessed { size * count } else { 0 }
+
   cohorts.get_or_insert(Cohort(@histories, class, 0s, size), 0) += size * count
   cohorts
 }

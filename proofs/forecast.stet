@@ -57,7 +57,7 @@ pub spec fn are_alike(before: Rates, after: Rates) -> Bool {
     }
 }
 
-proof fn demands_at_are_identical(
+pub proof fn demands_are_identical(
   claimed: Size,
   foreseen: Map<Cohort, Size>,
   cohorts: Map<Cohort, Size>,
@@ -65,8 +65,8 @@ proof fn demands_at_are_identical(
   after: Rates,
 ) {
   require are_alike(before, after), foreseen.entry_list() == cohorts.entry_list()
-  claim if demand_at(claimed, foreseen, before) returns a
-      and demand_at(claimed, cohorts, after) returns b {
+  claim if demand_of(claimed, foreseen, before) returns a
+      and demand_of(claimed, cohorts, after) returns b {
     identical(a, b)
   }
 
@@ -81,29 +81,6 @@ proof fn demands_at_are_identical(
 
   prove entries.filter(entry => before.doubts(entry.key))
     == entries.filter(entry => after.doubts(entry.key))
-}
-
-pub proof fn demands_are_identical(
-  claimed: Size,
-  foreseen: Map<Cohort, Size>,
-  cohorts: Map<Cohort, Size>,
-  before: Rates,
-  after: Rates,
-) {
-  require are_alike(before, after), foreseen.entry_list() == cohorts.entry_list()
-  claim if demand_of(claimed, foreseen, before) returns a
-      and demand_of(claimed, cohorts, after) returns b {
-    identical(a, b)
-  }
-
-  demands_at_are_identical(claimed, foreseen, cohorts, before, after)
-  demands_at_are_identical(
-    claimed,
-    foreseen,
-    cohorts,
-    before.without_caution(),
-    after.without_caution(),
-  )
 }
 
 // Whether the later cohorts are the earlier ones, in the same order, with these units added to one.

@@ -83,16 +83,17 @@ test "an overflow never lowers a rate or a risk, or leaves more room" (
 }
 
 // Each of these once had a lower risk after the overflow, as higher rates led to a finer grid.
-test "a promise in bytes that was refused before an overflow is still refused after it" {
+test "a small promise among gigabytes is no less risky after an overflow" {
   (count, claims, capacity) =
     each((106, 22, 100_040_000_000), (110, 24, 107_037_000_000), (111, 24, 108_028_000_000))
 
   var adviser = Adviser(Policy { capacity, max_promised: 1 << 56 })
   adviser.teach("guest", claims, 30 - claims, 24h)
   for _ in 0..count { _ = adviser.record("guest", gigabyte, start) }
-  expect adviser.refusal("guest", 1, 1, start) is some(:too_risky(_))
+  _ = adviser.record("guest", 1, start)
+  risk = adviser.risk(start)
   adviser.overflow()
-  expect adviser.refusal("guest", 1, 1, start) is some(:too_risky(_))
+  expect adviser.risk(start) > risk > 0.001
 }
 
 // Without a floor, its rate would round to 0, and it would be taken as certain until an overflow.
