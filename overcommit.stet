@@ -68,9 +68,7 @@ pub type Adviser {
 }
   // Each class's history knows how many of its promises are open.
   claim every _, made in @books.open { @histories.has(made.class) }
-  claim every class, learned in @histories {
-    learned.open == @books.open.values().count(made => made.class == class)
-  }
+  claim know_what_is_open(@histories, @books.open)
   // A settled promise stays settled, and an open one keeps its size until it's settled.
   claim every pub method {
     every id: PromiseId {
@@ -100,6 +98,31 @@ pub type Adviser {
       if are_true_to(old @histories, told) { are_true_to(@histories, told) }
     }
   }
+
+// Opening a saved adviser runs this, so it counts all classes in one pass.
+fn know_what_is_open(histories: Map<Text, History>, open: Map<PromiseId, Promise>) -> Bool {
+  claim never panics
+  claim terminates
+  claim result == every class, learned in histories {
+    learned.open == open.values().count(made => made.class == class)
+  }
+
+  var counts = List.filled(histories.size, 0)
+  for at in 0..open.size {
+    invariant counts.size == histories.size
+    invariant every class: Text {
+      if histories.position(class) is some(place) {
+        counts[place] == open.values()[..at].count(made => made.class == class)
+      }
+    }
+
+    if histories.position(open.value_at(at).class) is some(place) { counts[place] += 1 }
+  }
+
+  every class, learned in histories {
+    histories.position(class) is some(place) and learned.open == counts[place]
+  }
+}
 
 // `json.encode` writes all that an adviser knows, and `json.decode<Adviser>` reads it back.
 pub Adviser is Json { is_saved = true }
