@@ -242,3 +242,12 @@ test "just after a wave of declines, those who are left aren't judged by it" {
   for id in ids[..50] { adviser.settle(id, :declined, start + 1h) }
   expect adviser.expected_demand(start + 1h) == F64(ids.size - 50)
 }
+
+test "a refusal's message shows a risk that's over the limit" {
+  var adviser = taught(100)
+  adviser.set_policy(Policy { ..adviser.policy, max_risk: each(1e-9, 1e-6, 0.01) })
+  _ = adviser.fill("guest")
+  expect adviser.refusal("guest", 1, 1, start) is some(reason)
+    and "{reason}".words().filter_map(word => word.trim_suffix(",").to_float()) is [shown]
+    and shown > adviser.policy.max_risk
+}
