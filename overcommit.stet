@@ -46,7 +46,7 @@ Refusal is Shown {
   fn text(self) -> Text {
     match self {
       :over_max_promised => "the total promised would be over max_promised"
-      :too_risky(risk) => "the chance of an overflow would be {risk.to_fixed(6)}, over max_risk"
+      :too_risky(risk) => "the chance of an overflow would be {risk}, over max_risk"
     }
   }
 }
