@@ -144,6 +144,7 @@ pub fn Adviser.set_policy(edit self, policy: Policy) {
 // Makes a promise and returns its id, or fails with the reason that it shouldn't be made.
 pub fn Adviser.promise(edit self, class: Str, size: Units, now: Moment) -> PromiseId fails Refusal {
   claim fails == ((old self).refusal(class, size, 1, now) is not none)
+  claim (fails :over_max_promised) == ((old self).promised() + size > @policy.max_promised)
   claim if fails { identical(self, old self) }
   claim if succeeds {
     @promised() == (old self).promised() + size and @promised() <= @policy.max_promised
@@ -180,6 +181,8 @@ pub fn Adviser.promise_many(
   now: Moment,
 ) -> List<PromiseId> fails Refusal {
   claim fails == (count > 0 and (old self).refusal(class, size, count, now) is not none)
+  claim (fails :over_max_promised)
+    == (count > 0 and (old self).promised() + size * count > @policy.max_promised)
   claim if fails { identical(self, old self) }
   claim if succeeds {
     result.size == count and @promised() == (old self).promised() + size * count
@@ -285,6 +288,10 @@ pub fn Adviser.refusal(self, class: Str, size: Units, count: Count, now: Moment)
   claim (result is none)
     == (total <= @policy.max_promised and @risk_after(class, size, count, now) <= @policy.max_risk)
   claim (result == :over_max_promised) == (total > @policy.max_promised)
+  claim if result is some(:too_risky(risk)) {
+    identical(risk, @risk_after(class, size, count, now))
+  }
+
   claim if total <= min(@policy.capacity, @policy.max_promised) { result is none }
 
   // Nobody is overbooked on a guess.
@@ -343,7 +350,7 @@ fn Adviser.cohorts_with(
 pub fn Adviser.settle(edit self, id: PromiseId, outcome: Outcome, now: Moment) fails SettleError {
   claim succeeds == (old self).is_open(id)
   claim if fails { identical(self, old self) } else { @is_settled(id) }
-  claim if (old self).is_settled(id) { fails :already_settled }
+  claim (fails :already_settled) == (old self).is_settled(id)
   claim every other: PromiseId {
     other == id
       or (@books.open.get(other) == (old @books).open.get(other)
