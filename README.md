@@ -42,12 +42,15 @@ demo/main.stet runs a hall for 14 weeks, through an overflow. Build it with
 | `refusal(class, size, count, now)` | Says why a batch would be refused, and makes nothing. |
 | `settle(id, outcome, now)` | Reports that a promise was claimed, declined or left to lapse. Nothing lapses until you say so. |
 | `release(id)`, `release_all()` | Gives back claimed units that are no longer in use. |
-| `learn(class, outcome, age)` | Learns from a promise in your old records. |
+| `learn(class, outcome, age)` | Learns from a promise in your old records, of a round that's over. |
 | `record(class, size, made_at)` | Counts a promise that you made without asking. This approves nothing, and may pass the limits. |
 | `risk(now)`, `chance_above(units, now)`, `expected_demand(now)` | Reads the distribution of total demand. |
 | `claim_rate(class, age, now)`, `caution()` | Shows what it has learned. |
 | `promised()`, `claimed()`, `is_open(id)`, `is_settled(id)` | Reads the books. |
 | `set_policy(policy)` | Changes the capacity or the limits. |
+
+To start partway through a round, `record` all of its promises, and then `settle` those that have
+been answered. Don't give its early answers to `learn`, which trusts them as a fair sample.
 
 The package reads no clock and no file. Save an adviser with `json.encode`, and restore it with
 `json.decode<Adviser>`. An id only means something to the adviser that issued it.
@@ -65,20 +68,24 @@ It can't read what this version saves.
 - **Ages.** An answer that came at exactly a promise's age counts as passed, so you can report
   declines and top up at the same moment. At age 0, all history counts. A rate may err high, up to
   1, where answers came less than a thirtieth of the promise's age after it.
+- **Ties.** Use exact times, and not whole days. Claims at exactly a promise's age count as passed
+  too, so report the claims that are due at a moment before you top up at it. And declines that came
+  at age 0 only count as passed from a microsecond later, so top up no sooner than that.
 - **Demand.** Claimed units count in full until they're released, and each open promise adds its
   whole size with the chance given by its rate. The distribution is exact if it fits on a grid of
   about 4,096 points, as it does for some 200,000 promises of one size. Otherwise the risk is an
   upper bound.
-- **Caution.** Each overflow about doubles the margin for clustered claims, in every class. At a risk
-  limit of 1%, one overflow wears off after the capacity has been claimed 100 times over without
-  another.
+- **Caution.** Each overflow about doubles the margin for clustered claims, in every class. At a
+  risk limit of 1%, one overflow wears off after the capacity has been claimed 100 times over
+  without another.
 
 The risk is an estimate from the past. A surge of a kind that it has never seen can still overflow,
 and `max_promised` is what limits the damage.
 
-A decision looks at every open promise, so use `promise_many` for a batch. One decision took under
-1 ms with 1,000 open, 8 to 35 ms with 100,000, and 70 to 400 ms with a million, where answers had
-come at every age. `room` looks at them once, and then works out up to 57 risks.
+A decision looks at every open promise, so use `promise_many` for a batch. With three classes, one
+decision took about 1 ms with 1,000 open, 10 to 50 ms with 100,000, and 90 to 800 ms with a million,
+where answers had come at every age. With 1,000 classes and 100,000 open, it took 200 ms. `room`
+looks at them once, and then works out up to 57 risks.
 
 ## What's proved
 These hold for every call that returns.
@@ -89,7 +96,7 @@ These hold for every call that returns.
   decision was made on.
 - A promise or a batch is approved exactly when the total and the risk estimated for it are both
   within their limits. One that fits in both the capacity and `max_promised` is always approved. A
-  refusal changes nothing.
+  refusal changes nothing, and says `:over_max_promised` exactly when that limit would be passed.
 - A batch of the size that `room` gives is approved, and one more is refused.
 - Every open promise goes into the distribution once, with its whole size, at the rate for its class
   and age. `chance_above` is 1 below the claimed units, and 0 from the total promised up. The
@@ -113,8 +120,9 @@ adviser was new. That it survives saving and restoring is only tested.
 - A claim past capacity leaves the caution level above 0, and adds a level unless that overflow was
   already counted. The first one after an approval always adds a level.
 - Nothing else adds a level, and only a claim within capacity can take one off.
-- With the same history, policy and open promises, a higher level never gives a lower rate. That it
-  never gives a lower risk or more room is only tested.
+- With the same history, policy and open promises, a higher level never gives a lower rate, or
+  changes which promises are certain. That it raises any rate at all, and never gives a lower risk
+  or more room, is only tested.
 
 ## What's only tested
 - That the margins are Wilson's for your risk limit, how open promises and unfinished rounds raise a
@@ -125,11 +133,13 @@ adviser was new. That it survives saving and restoring is only tested.
   tried on drawn histories and books, with sizes in seats and in bytes. Risks below 1e-17 are left
   out.
 - That one more promise never lowers the risk, with the same exceptions. It follows that a batch
-  smaller than `room` is approved too, as are its promises one at a time, and a larger one is refused.
+  smaller than `room` is approved too, as are its promises one at a time, and a larger one is
+  refused.
 - Whether `record` ends an overflow, and how fast caution wears off.
 - That real overflows stay under the limit, for simulated crowds that are independent, clustered or
   changing.
 - That a saved adviser comes back the same, and that one from the first version opens.
+- That no call is slow with 20,000 classes.
 
 ## What's checked as it runs
 - A saved adviser is refused unless its books add up and its history makes sense: the tallies never
@@ -138,5 +148,6 @@ adviser was new. That it survives saving and restoring is only tested.
 - Each margin is checked to be from 0 to 40 standard deviations. The proofs about rates rest on
   that, and a test tries the lowest and highest risk limits.
 
-A size below 1, a negative capacity, or a risk limit that isn't strictly between 0 and 1 is the
-caller's mistake, and panics. Check numbers from outside with `Units.of`, `Size.of` and `Risk.of`.
+A size, a `min_history` or a count for `refusal` that's below 1, a negative capacity, or a risk
+limit that isn't strictly between 0 and 1 is the caller's mistake, and panics. Check numbers from
+outside with `Units.of`, `Count.of`, `Size.of` and `Risk.of`.

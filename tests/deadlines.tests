@@ -92,3 +92,14 @@ test "a season of top-ups, starting with no history, doesn't overflow" {
 
   expect seated >= 20 * 85
 }
+
+// Only the declines are in so far, and the 60 who haven't answered may all come.
+test "a round that's under way is judged the same when it's recorded and then settled" {
+  var live = taught([]), moved = taught([])
+  live_ids = live.promise_many("guest", 1, 100, start)
+  for id in live_ids[..40] { live.settle(id, :declined, start + 1h) }
+
+  moved_ids = List.filled_by(100, _ => moved.record("guest", 1, start))
+  for id in moved_ids[..40] { moved.settle(id, :declined, start + 1h) }
+  expect moved == live and moved.room("guest", 1, start + 2h) == 43
+}
