@@ -27,8 +27,7 @@
 ## Rules that must always hold
 1. No promise is approved that takes the total promised past my limit.
 2. No promise is approved that takes the estimated risk of overflow past my limit.
-3. A class without enough history is assumed to claim everything, so I'm never overbooked on a
-guess.
+3. A class without enough history is assumed to claim everything, so I'm never overbooked on a guess.
 4. Each promise is settled once. Reporting it again changes nothing.
 5. Claimed units are always counted in full, even past capacity.
 6. An overflow makes the adviser more cautious, and never bolder.

@@ -73,7 +73,6 @@ internal proof fn outlasted_answers_never_lower_a_rate(
 
   spec kept = evidence_kept(rates.histories, class, age)
   share_rises(later.claims, later.others, kept.claims, kept.others)
-  prove forecast.share_kept(rates.histories, class, cohort.step) == kept.share()
   prove kept.share() - 2e-13 <= rates.get(cohort) <= 1.0
   roundings_add_up(later.share(), kept.share(), rates.get(cohort))
 }

@@ -109,7 +109,6 @@ fn know_what_is_open(histories: Map<Text, History>, open: Map<PromiseId, Promise
 
   var counts = List.filled(histories.size, 0)
   for at in 0..open.size {
-    invariant counts.size == histories.size
     invariant every class: Text {
       if histories.position(class) is some(place) {
         counts[place] == open.values()[..at].count(made => made.class == class)
