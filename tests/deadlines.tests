@@ -1,18 +1,10 @@
 // Tops up from a waiting list just after a wave of declines, when the claims are soon to follow.
-import overcommit { Adviser, Outcome, Policy }
+import overcommit { Adviser }
 import random
+import ./hall { taught }
 
 const start = Moment.epoch()
 const day = 24h
-
-fn taught(records: [(Size, Outcome, Duration)]) -> Adviser {
-  var adviser = Adviser(Policy { capacity: 100, max_promised: 1000, max_risk: 0.01 })
-  for (count, outcome, age) in records {
-    for _ in 0..count { adviser.learn("guest", outcome, age) }
-  }
-
-  adviser
-}
 
 // Makes all the promises that there's room for, and 38 of them are declined at the deadline.
 fn invite(edit adviser: Adviser, room: Size, deadline: Duration) {

@@ -110,3 +110,14 @@ test "a first version's history that no answers could have led to is refused" {
   expect text.contains(good)
   expect json.decode<Adviser>(text.replace(good, bad)) fails _
 }
+
+// The second version saved this. It had learned of 500 claims at 24 hours and 500 lapses at 48, and
+// had just made 160 promises.
+const second_version: [u8] = embed "adviser_v2.json"
+
+test "an adviser that the second version saved still expects the claims that are due" {
+  adviser = json.decode<Adviser>(second_version)
+  expect adviser.promised() == 160 and adviser.claimed() == 0
+  expect adviser.room("guest", 1, now + 24h) == 0
+  expect json.decode<Adviser>(json.encode(adviser)) == adviser
+}
