@@ -77,6 +77,45 @@ internal proof fn outlasted_answers_never_lower_a_rate(
   roundings_add_up(later.share(), kept.share(), rates.get(cohort))
 }
 
+// The share that was claimed of this class's answers that came at this age or a greater one.
+spec fn share_that_lasted(told: [Answer], class: Str, age: Duration) -> F64 {
+  share(
+    told.count(answer => has_lasted(answer, class, age) and answer.outcome is :claimed),
+    told.count(answer => has_lasted(answer, class, age) and answer.outcome is not :claimed),
+  )
+}
+
+spec fn has_lasted(answer: Answer, class: Str, age: Duration) -> Bool {
+  answer.class == class and max(answer.age, 0s) >= max(age, 0s)
+}
+
+// A promise never looks less likely to be claimed than those that lasted as long were, apart from
+// rounding. This doesn't use the adviser's rule for ties, so it can't share a mistake in that.
+internal proof fn ties_never_lower_a_rate(
+  rates: Rates,
+  told: [Answer],
+  class: Str,
+  age: Duration,
+  size: Units,
+) {
+  require are_true_to(rates.histories, told),
+    rates.margin.is_in_range(),
+    told.size <= Size.largest()
+
+  spec rate = rates.get(Cohort(rates.histories, class, age, size))
+  claim share_that_lasted(told, class, age) - 1e-12 <= rate
+
+  spec claims = told.count(answer => has_lasted(answer, class, age) and answer.outcome is :claimed)
+  spec others =
+    told.count(answer => has_lasted(answer, class, age) and answer.outcome is not :claimed)
+  spec kept = evidence_kept(rates.histories, class, age)
+  prove kept.is_as_wary_as(evidence_in(told, class, age))
+  prove claims <= kept.claims and kept.others <= others
+  share_rises(claims, others, kept.claims, kept.others)
+  prove kept.share() - 2e-13 <= rate <= 1.0
+  roundings_add_up(share(claims, others), kept.share(), rate)
+}
+
 // Of two advisers that know the same things, the one with more overflows behind it never has the
 // lower rate for any promise. They're in doubt about the same promises, so they round the same ones
 // to the grid. That higher rates give a higher risk is only tested.

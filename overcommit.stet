@@ -14,7 +14,7 @@ import ./demand
 import ./forecast { Cohort, Rates, cohorts_of, demand_of }
 import ./history { History }
 import ./ledger { Ledger }
-import ./margin { Margin, roundings_add_up, share_rises }
+import ./margin { Margin, roundings_add_up, share, share_rises }
 import ./promises { Promise }
 
 pub type Units = promises.Units

@@ -1,5 +1,5 @@
 // Tops up at the very moment that answers come, as happens when records only have dates.
-import overcommit { Adviser, PromiseId }
+import overcommit { Adviser, Outcome, Policy, PromiseId }
 import ./hall { taught }
 
 const start = Moment.epoch()
@@ -37,4 +37,65 @@ test "claims that are due at this very moment don't make up the minimum history"
   (lapses, is_guess) = each((29, true), (30, false))
   adviser = taught([(500, :claimed, day), (lapses, :lapsed, 2 * day)])
   expect (adviser.claim_rate("guest", day, start) == 1.0) == is_guess
+}
+
+const seats = 20
+
+type Days = Int where 0 <= it <= 3
+type Several = Int where 0 <= it <= 30
+
+data Wave { count: Several, outcome: Outcome, days: Days }
+data Answer { outcome: Outcome, age: Duration }
+
+// The share that was claimed of those that lasted as long.
+fn share_that_lasted(answers: [Answer], age: Duration) -> F64 {
+  lasted = answers.filter(answer => answer.age >= age)
+  if lasted.is_empty() { return 1.0 }
+  F64(lasted.count(answer => answer.outcome == :claimed)) / F64(lasted.size)
+}
+
+// The chance that more come than there are seats, if each guest comes with one of these chances.
+fn plain_risk(chances: [F64]) -> F64 {
+  var within = List.filled(seats + 1, 0.0)
+  within[0] = 1.0
+  for chance in chances {
+    within = List.filled_by(within.size, total => {
+      within[total] * (1.0 - chance) + (within.get(total - 1) else 0.0) * chance
+    })
+  }
+
+  1.0 - within.sum()
+}
+
+// This takes no rate from the adviser, and knows nothing of its rule for ties.
+test "with dates only, no top-up takes the risk that the records show past the limit" (
+  records: [Wave; 5],
+  reports: [[Wave; 2]; 4],
+) {
+  var adviser = Adviser(Policy { capacity: seats, max_promised: 5 * seats, min_history: 5 })
+  var answers = List<Answer>(), open = List<(PromiseId, Moment)>()
+  for wave in records {
+    for _ in 0..4 * wave.count {
+      adviser.learn("guest", wave.outcome, wave.days * day)
+      answers.push(Answer { outcome: wave.outcome, age: wave.days * day })
+    }
+  }
+
+  for today, waves in reports {
+    now = start + today * day
+    for wave in waves {
+      ids = adviser.promise_many("guest", 1, adviser.room("guest", 1, now), now)
+      open += ids.map(id => (id, now))
+      if not ids.is_empty() {
+        chances = open.map(((_, made_at)) => share_that_lasted(answers, now - made_at))
+        expect plain_risk(chances + List.filled(adviser.claimed(), 1.0)) <= 0.01 + 1e-12
+      }
+
+      for _ in 0..wave.count / 2 {
+        at = open.find_where(((_, made_at)) => now - made_at == wave.days * day) else break
+        adviser.settle(open.remove(at).0, wave.outcome, now)
+        answers.push(Answer { outcome: wave.outcome, age: wave.days * day })
+      }
+    }
+  }
 }
