@@ -1,11 +1,6 @@
 # Notes
 
 ## Open questions about the spec
-- **Should claims at exactly a promise's age count as passed?** Here they do, as I asked for every
-  answer. But with 500 claims at 24 hours and 500 lapses at 48, a full hall of 100 has no room a
-  microsecond before 24 hours, and room for 156 more at 24 hours, until its claims are reported.
-  With times in whole days, that's all day. The safer choice is that only declines and lapses count
-  as passed, which would leave less room just after a wave of claims.
 - **Has a promise of age 0 outlasted the answers that came at age 0?** Here it hasn't, since I asked
   that all history count at age 0. So if half decline at once and the rest come, and I invite,
   report declines and top up, all with the same time, I end with about 160 sure guests for 100
@@ -34,6 +29,7 @@
 7. A promise that's within both limits is approved.
 8. Declines and lapses that a promise has already outlasted never make it look less likely to be
    claimed than the promises that outlasted it were.
+9. A promise never looks less likely to be claimed than those that lasted as long were.
 
 ## Other rules that a user would notice
 - The total promised is the units of the open promises, plus the claimed units that haven't been

@@ -6,35 +6,36 @@ import ./demand { Demand, Doubt, Group }
 import ./history { History, age_band, history_rate_rises }
 import ./margin { Margin }
 import ./promises { Promise, PromiseId, Units }
+import ./tallies { Place }
 import ./waiting { count_at, count_waiting, waiting_in }
 
-// Promises that look alike to the adviser. Their age puts them in a step of their class's history,
-// which says what answers are still ahead, and in a band, which says what open promises are as old.
-pub data Cohort { class: Text, step: Size, band: Size, size: Units }
+// Promises that look alike to the adviser. Their age gives them a place in their class's history,
+// which says what answers are still ahead, and a band, which says what open promises are as old.
+pub data Cohort { class: Text, place: Place, band: Size, size: Units }
 
 pub fn Cohort.new(histories: Map<Text, History>, class: Str, age: Duration, size: Units) -> Cohort {
-  Cohort { class, step: step_at(histories, class, age), band: age_band(age), size }
+  Cohort { class, place: place_at(histories, class, age), band: age_band(age), size }
 }
 
-fn step_at(histories: Map<Text, History>, class: Str, age: Duration) -> Size {
-  learned = histories.get(class) else return 0
-  learned.step_at(age)
+pub fn place_at(histories: Map<Text, History>, class: Str, age: Duration) -> Place {
+  learned = histories.get(class) else return Place { step: 0, step_before: 0 }
+  learned.place_at(age)
 }
 
 pub spec fn lacks_history(
   histories: Map<Text, History>,
   min_history: Int,
   class: Str,
-  step: Size,
+  place: Place,
 ) -> Bool {
   learned = histories.get(class) else return true
-  learned.settled(step) < min_history
+  learned.settled(place) < min_history
 }
 
-// The share that was claimed of the answers that a step is judged by.
-pub spec fn share_kept(histories: Map<Text, History>, class: Str, step: Size) -> F64 {
+// The share that was claimed of the answers that a place is judged by.
+pub spec fn share_kept(histories: Map<Text, History>, class: Str, place: Place) -> F64 {
   learned = histories.get(class) else return 1.0
-  learned.at_step(step).share()
+  learned.at_place(place).share()
 }
 
 // The units of the open promises whose class lacks history at their age.
@@ -45,8 +46,8 @@ pub spec fn guessed_units(
   min_history: Int,
 ) -> Int {
   open.sum(promise => {
-    step = step_at(histories, promise.class, now - promise.made_at)
-    if lacks_history(histories, min_history, promise.class, step) { promise.size } else { 0 }
+    place = place_at(histories, promise.class, now - promise.made_at)
+    if lacks_history(histories, min_history, promise.class, place) { promise.size } else { 0 }
   })
 }
 
@@ -56,7 +57,7 @@ pub spec fn guessed_in(
   min_history: Int,
 ) -> Int {
   cohorts.entry_list().sum(entry => {
-    if lacks_history(histories, min_history, entry.key.class, entry.key.step) {
+    if lacks_history(histories, min_history, entry.key.class, entry.key.place) {
       entry.value
     } else {
       0
@@ -68,7 +69,7 @@ pub spec fn cohort_of(promise: Promise, now: Moment, histories: Map<Text, Histor
   age = now - promise.made_at
   Cohort {
     class: promise.class,
-    step: step_at(histories, promise.class, age),
+    place: place_at(histories, promise.class, age),
     band: age_band(age),
     size: promise.size,
   }
@@ -159,14 +160,14 @@ pub fn Rates.new(
 
 pub fn Rates.get(self, cohort: Cohort) -> F64 {
   claim never panics
-  claim if lacks_history(@histories, @min_history, cohort.class, cohort.step) { result == 1.0 }
+  claim if lacks_history(@histories, @min_history, cohort.class, cohort.place) { result == 1.0 }
   claim if @margin.is_in_range() {
-    share_kept(@histories, cohort.class, cohort.step) - 2e-13 <= result <= 1.0
+    share_kept(@histories, cohort.class, cohort.place) - 2e-13 <= result <= 1.0
   }
 
   learned = @histories.get(cohort.class) else return 1.0
   waiting = @waiting.get(cohort.class)?.get(cohort.band) else 0
-  learned.rate(cohort.step, waiting, @min_history, @margin)
+  learned.rate(cohort.place, waiting, @min_history, @margin)
 }
 
 // Whether these differ from the others only in having at least as much clustering.
@@ -185,7 +186,7 @@ pub proof fn every_rate_rises(before: Rates, after: Rates, cohort: Cohort) {
   if before.histories.get(cohort.class) is some(learned) {
     spec waiting = before.waiting.get(cohort.class)?.get(cohort.band) else 0
     history_rate_rises(
-      learned, cohort.step, waiting, before.min_history, before.margin, after.margin,
+      learned, cohort.place, waiting, before.min_history, before.margin, after.margin,
     )
   }
 }

@@ -4,7 +4,7 @@
 import json { Json }
 import ./margin { Margin }
 import ./promises { Outcome }
-import ./tallies { BandTally, Evidence, Tallies, are_sound_bands, tally_rate_rises }
+import ./tallies { BandTally, Evidence, Place, Tallies, are_sound_bands, tally_rate_rises }
 
 // Open promises are counted in bands of age, eight to each doubling, so that seconds and months are
 // both told apart to within an eighth, with nothing to configure.
@@ -18,9 +18,19 @@ pub fn age_band(age: Duration) -> Size {
 pub type History { answers: Tallies, pub readonly open: Size }
 
 pub History is Json {
+  version = 3
+  fn upgrade(take old: HistoryV2) -> History {
+    History { answers: old.answers.with_age_0_apart(), open: old.open }
+  }
+}
+
+type HistoryV2 { answers: Tallies, open: Size }
+  claim not @answers.has_step_to_0()
+
+pub HistoryV2 is Json {
   version = 2
-  fn upgrade(take old: HistoryV1) -> History {
-    History { answers: Tallies.of_bands(old.all, old.finished), open: old.open }
+  fn upgrade(take old: HistoryV1) -> HistoryV2 {
+    HistoryV2 { answers: Tallies.of_bands(old.all, old.finished), open: old.open }
   }
 }
 
@@ -33,7 +43,7 @@ pub fn History.new() -> History { History { answers: Tallies(), open: 0 } }
 
 pub spec fn History.at_age(self, age: Duration) -> Evidence { @answers.at_age(age) }
 
-pub spec fn History.at_step(self, step: Size) -> Evidence { @answers.all(step).evidence() }
+pub spec fn History.at_place(self, place: Place) -> Evidence { @answers.all(place).evidence() }
 
 pub spec fn History.is_blank(self) -> Bool { @answers.is_blank() }
 
@@ -56,39 +66,39 @@ pub fn History.learn(edit self, outcome: Outcome, age: Duration) {
   @answers.add(outcome, age, is_finished: true)
 }
 
-// Promises whose ages are in the same step are judged by the same answers.
-pub fn History.step_at(self, age: Duration) -> Size { @answers.step_at(age) }
+// Promises whose ages have the same place are judged by the same answers.
+pub fn History.place_at(self, age: Duration) -> Place { @answers.place_at(age) }
 
-// Counts the settled promises that outlasted this step.
-pub fn History.settled(self, step: Size) -> Size { @answers.all(step).settled }
+// Counts the settled promises that outlasted this place.
+pub fn History.settled(self, place: Place) -> Size { @answers.all(place).settled }
 
-// Returns the rate to assume for a promise in this step, while `waiting` open ones are about as old
-// or older.
+// Returns the rate to assume for a promise at this place, while `waiting` open ones are about as
+// old or older.
 //
 // The first answers to arrive aren't a fair sample. People often decline at once and claim at the
 // last minute, so that a rate taken from early answers alone would be near 0.
-pub fn History.rate(self, step: Size, waiting: Size, min_history: Size, margin: Margin) -> F64 {
-  claim if margin.is_in_range() { @at_step(step).share() - 2e-13 <= result <= 1.0 }
+pub fn History.rate(self, place: Place, waiting: Size, min_history: Size, margin: Margin) -> F64 {
+  claim if margin.is_in_range() { @at_place(place).share() - 2e-13 <= result <= 1.0 }
 
-  all = @answers.all(step)
+  all = @answers.all(place)
   if all.settled < min_history { return 1.0 }
 
   // This is safe whatever the open promises do, but it's high when there are many of them.
   worst_case = all.high_rate(margin, more_claimed: waiting)
 
   // Finished history is a fair sample, but may be stale, so newer answers can raise its rate.
-  finished = @answers.finished(step)
+  finished = @answers.finished(place)
   if finished.settled >= min_history {
     return min(worst_case, max(finished.high_rate(margin), all.high_rate(margin)))
   }
 
   // Only finished history can show that nearly all promises are settled at age 0.
-  if @settled(@step_at(1us)) >= min_history { worst_case } else { 1.0 }
+  if @settled(@place_at(1us)) >= min_history { worst_case } else { 1.0 }
 }
 
 pub proof fn history_rate_rises(
   history: History,
-  step: Size,
+  place: Place,
   waiting: Size,
   min_history: Size,
   narrow: Margin,
@@ -96,13 +106,13 @@ pub proof fn history_rate_rises(
 ) {
   require wide.is_as_wide_as(narrow)
   claim 0.0
-    < history.rate(step, waiting, min_history, narrow)
-    <= history.rate(step, waiting, min_history, wide)
-  claim (history.rate(step, waiting, min_history, narrow) < 1.0)
-    == (history.rate(step, waiting, min_history, wide) < 1.0)
+    < history.rate(place, waiting, min_history, narrow)
+    <= history.rate(place, waiting, min_history, wide)
+  claim (history.rate(place, waiting, min_history, narrow) < 1.0)
+    == (history.rate(place, waiting, min_history, wide) < 1.0)
 
   // The rate is made of these three by `min` and `max`, and each of them rises.
-  tally_rate_rises(history.answers.all(step), narrow, wide, waiting)
-  tally_rate_rises(history.answers.all(step), narrow, wide, 0)
-  tally_rate_rises(history.answers.finished(step), narrow, wide, 0)
+  tally_rate_rises(history.answers.all(place), narrow, wide, waiting)
+  tally_rate_rises(history.answers.all(place), narrow, wide, 0)
+  tally_rate_rises(history.answers.finished(place), narrow, wide, 0)
 }

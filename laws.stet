@@ -6,7 +6,7 @@
 part of overcommit
 
 spec fn is_guess(told: [Answer], class: Str, age: Duration, min_history: Int) -> Bool {
-  evidence_in(told, class, age).settled < min_history
+  evidence_for(told, class, age).settled < min_history
 }
 
 // The units of the open promises that too few answers have outlasted.
@@ -37,9 +37,7 @@ internal proof fn nobody_is_overbooked_on_a_guess(
   }
 
   guesses_are_found(open, now, adviser.histories, told, min_history)
-  prove if is_guess(told, class, 0s, min_history) {
-    forecast.lacks_history(adviser.histories, min_history, class, 0)
-  }
+  prove if is_guess(told, class, 0s, min_history) { adviser.guesses_at_new(class) }
 }
 
 proof fn guesses_are_found(
@@ -54,8 +52,9 @@ proof fn guesses_are_found(
     <= forecast.guessed_units(open, now, histories, min_history)
 }
 
-// A promise never looks less likely to be claimed than the promises that outlasted it were, apart
-// from rounding. This holds whatever is open, so it covers the rates behind every decision.
+// A rate is never below the share that was claimed of the later answers together with the claims at
+// exactly that age, apart from rounding. This holds whatever is open, so it covers the rates behind
+// every decision.
 internal proof fn outlasted_answers_never_lower_a_rate(
   rates: Rates,
   told: [Answer],
@@ -67,14 +66,38 @@ internal proof fn outlasted_answers_never_lower_a_rate(
     rates.margin.is_in_range(),
     told.size <= Size.largest()
 
-  spec later = evidence_in(told, class, age)
-  spec cohort = Cohort(rates.histories, class, age, size)
-  claim later.share() - 1e-12 <= rates.get(cohort) <= 1.0
+  spec ahead = evidence_for(told, class, age)
+  claim ahead.share() - 1e-12 <= rates.get(Cohort(rates.histories, class, age, size)) <= 1.0
 
-  spec kept = evidence_kept(rates.histories, class, age)
-  share_rises(later.claims, later.others, kept.claims, kept.others)
-  prove kept.share() - 2e-13 <= rates.get(cohort) <= 1.0
-  roundings_add_up(later.share(), kept.share(), rates.get(cohort))
+  rate_covers(rates, told, class, age, size, ahead.claims, ahead.others)
+}
+
+// The same goes for any share that has no more claims than that, and no fewer others.
+proof fn rate_covers(
+  rates: Rates,
+  told: [Answer],
+  class: Str,
+  age: Duration,
+  size: Units,
+  claims: Int,
+  others: Int,
+) {
+  spec ahead = evidence_for(told, class, age)
+  spec rate = rates.get(Cohort(rates.histories, class, age, size))
+
+  require are_true_to(rates.histories, told), rates.margin.is_in_range()
+  require 0 <= claims <= ahead.claims, ahead.others <= others <= Size.largest()
+
+  claim share(claims, others) - 1e-12 <= rate <= 1.0
+
+  spec kept_claims = evidence_kept(rates.histories, class, max(age, 0s) - 1us).claims
+  spec kept_others =
+    evidence_kept(rates.histories, class, if age <= 0s { -1us } else { age }).others
+  prove ahead.claims <= evidence_in(told, class, max(age, 0s) - 1us).claims <= kept_claims
+  prove kept_others <= ahead.others
+  share_rises(claims, others, kept_claims, kept_others)
+  prove share(kept_claims, kept_others) - 2e-13 <= rate <= 1.0
+  roundings_add_up(share(claims, others), share(kept_claims, kept_others), rate)
 }
 
 // The share that was claimed of this class's answers that came at this age or a greater one.
@@ -108,12 +131,7 @@ internal proof fn ties_never_lower_a_rate(
   spec claims = told.count(answer => has_lasted(answer, class, age) and answer.outcome is :claimed)
   spec others =
     told.count(answer => has_lasted(answer, class, age) and answer.outcome is not :claimed)
-  spec kept = evidence_kept(rates.histories, class, age)
-  prove kept.is_as_wary_as(evidence_in(told, class, age))
-  prove claims <= kept.claims and kept.others <= others
-  share_rises(claims, others, kept.claims, kept.others)
-  prove kept.share() - 2e-13 <= rate <= 1.0
-  roundings_add_up(share(claims, others), kept.share(), rate)
+  rate_covers(rates, told, class, age, size, claims, others)
 }
 
 // Of two advisers that know the same things, the one with more overflows behind it never has the

@@ -8,10 +8,10 @@ pub module
 part laws
 
 import json { Json }
-import ./answers { Answer, are_true_to, evidence_in, evidence_kept }
+import ./answers { Answer, are_true_to, evidence_for, evidence_in, evidence_kept }
 import ./caution { Caution, levels_add_clustering }
 import ./demand
-import ./forecast { Cohort, Rates, cohorts_of, demand_of }
+import ./forecast { Cohort, Rates, cohorts_of, demand_of, place_at }
 import ./history { History }
 import ./ledger { Ledger }
 import ./margin { Margin, roundings_add_up, share, share_rises }
@@ -297,11 +297,7 @@ pub fn Adviser.refusal(self, class: Str, size: Units, count: Count, now: Moment)
   claim if result is none {
     @claimed()
         + forecast.guessed_units(@books.open.values(), now, @histories, @policy.min_history)
-        + (if forecast.lacks_history(@histories, @policy.min_history, class, 0) {
-          size * count
-        } else {
-          0
-        })
+        + (if @guesses_at_new(class) { size * count } else { 0 })
       <= @policy.capacity
   }
 
@@ -310,6 +306,11 @@ pub fn Adviser.refusal(self, class: Str, size: Units, count: Count, now: Moment)
 
   risk = @risk_after(class, size, count, now)
   if risk <= @policy.max_risk { none } else { :too_risky(risk) }
+}
+
+// Whether a promise that's about to be made lacks history.
+spec fn Adviser.guesses_at_new(self, class: Str) -> Bool {
+  forecast.lacks_history(@histories, @policy.min_history, class, place_at(@histories, class, 0s))
 }
 
 fn Adviser.risk_after(self, class: Str, size: Units, count: Count, now: Moment) -> F64 {
@@ -335,11 +336,9 @@ fn Adviser.cohorts_with(
   size: Units,
   count: Count,
 ) -> Map<Cohort, Size> {
-  spec is_guessed = forecast.lacks_history(@histories, @policy.min_history, class, 0)
-
   claim forecast.guessed_in(result, @histories, @policy.min_history)
     == forecast.guessed_in(old cohorts, @histories, @policy.min_history)
-      + if is_guessed { size * count } else { 0 }
+      + if @guesses_at_new(class) { size * count } else { 0 }
 
   cohorts.get_or_insert(Cohort(@histories, class, 0s, size), 0) += size * count
   cohorts
@@ -483,14 +482,14 @@ pub fn Adviser.expected_demand(self, now: Moment) -> F64 { @open_demand(now).mea
 pub fn Adviser.claim_rate(self, class: Str, age: Duration, now: Moment) -> F64 {
   claim every told: List<Answer> {
     if are_true_to(@histories, told) {
-      evidence_in(told, class, age).share() - 1e-12 <= result <= 1.0
+      evidence_for(told, class, age).share() - 1e-12 <= result <= 1.0
     }
   }
 
   rates = @rates(cohorts_of(@books.open, now, @histories))
   prove every told: List<Answer> {
     if are_true_to(@histories, told) {
-      evidence_in(told, class, age).share() - 1e-12
+      evidence_for(told, class, age).share() - 1e-12
         <= rates.get(Cohort(@histories, class, age, 1))
         <= 1.0
     }

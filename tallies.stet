@@ -50,8 +50,9 @@ pub fn Tally.widened(self, younger: Tally) -> Tally {
   Tally { ..self, most_claimed: max(@most_claimed, younger.most_claimed) }
 }
 
-// Whether an answer that came at one age counts for a promise that's still open at another.
-pub spec fn outlasts(answered: Duration, age: Duration) -> Bool { age <= 0s or answered > age }
+// Whether an answer that came at one age is in the tally for another. An answer from before its
+// promise was made came at age 0, so the tally for any age below 0 has every answer.
+pub spec fn outlasts(answered: Duration, age: Duration) -> Bool { max(answered, 0s) > age }
 
 // What a tally has to show for a promise: how much history there is, and the claims and the others
 // that its rate comes from.
@@ -76,8 +77,8 @@ pub spec fn Evidence.is_as_wary_as(self, other: Evidence) -> Bool {
   @settled <= other.settled and @claims >= other.claims and @others <= other.others
 }
 
-// An age above 0, in microseconds.
-pub type Micros = Int where it >= 1
+// An age, in microseconds.
+pub type Micros = Int where it >= 0
 
 // The tallies for the ages from the end of the step before, up to but not including `until`.
 // `finished` leaves out what has been settled since the class last had nothing open.
@@ -103,8 +104,17 @@ pub Tallies is Json
 
 pub fn Tallies.new() -> Tallies { Tallies {} }
 
-// Returns the position of the step for a promise of this age. That's 0 for an age of 0 or less.
-pub fn Tallies.step_at(self, age: Duration) -> Size {
+// Where a promise's age is among the steps. These differ if answers came at exactly that age: its
+// own step leaves them out, and the step that it was in a microsecond before still has them.
+pub data Place { step: Size, step_before: Size }
+
+pub fn Tallies.place_at(self, age: Duration) -> Place {
+  if age <= 0s { return Place { step: 0, step_before: 0 } }
+  Place { step: @step_at(age), step_before: @step_at(age - 1us) }
+}
+
+// Returns the position of the step that this age is in. That's 0 for an age below 0.
+fn Tallies.step_at(self, age: Duration) -> Size {
   claim result <= @steps.size
   claim every at, step in @steps { (at < result) == (step.until <= age.micros()) }
 
@@ -113,12 +123,23 @@ pub fn Tallies.step_at(self, age: Duration) -> Size {
 
 pub spec fn Tallies.is_blank(self) -> Bool { @steps.is_empty() }
 
-// The tally that a promise of this age is judged by.
-pub spec fn Tallies.at_age(self, age: Duration) -> Evidence { @all(@step_at(age)).evidence() }
+// What the tallies show of the answers that outlasted this age.
+pub spec fn Tallies.at_age(self, age: Duration) -> Evidence { @all_in(@step_at(age)).evidence() }
 
-pub fn Tallies.all(self, at: Size) -> Tally { @steps.get(at)?.all else Tally {} }
+// The tally that a promise is judged by. Claims that came at exactly its age are still to come, but
+// aren't history, and declines and lapses that did are past.
+pub fn Tallies.all(self, place: Place) -> Tally {
+  Tally { ..@all_in(place.step), most_claimed: @all_in(place.step_before).most_claimed }
+}
 
-pub fn Tallies.finished(self, at: Size) -> Tally { @steps.get(at)?.finished else Tally {} }
+// The same, of the answers that have finished.
+pub fn Tallies.finished(self, place: Place) -> Tally {
+  Tally { ..@finished_in(place.step), most_claimed: @finished_in(place.step_before).most_claimed }
+}
+
+fn Tallies.all_in(self, at: Size) -> Tally { @steps.get(at)?.all else Tally {} }
+
+fn Tallies.finished_in(self, at: Size) -> Tally { @steps.get(at)?.finished else Tally {} }
 
 pub fn Tallies.add(edit self, outcome: Outcome, age: Duration, is_finished: Bool) {
   // An answer never counts as history, or as unclaimed, for a promise that it didn't outlast. A
@@ -127,10 +148,10 @@ pub fn Tallies.add(edit self, outcome: Outcome, age: Duration, is_finished: Bool
     @at_age(other).is_as_wary_as((old self).at_age(other).counting(outcome, outlasts(age, other)))
   }
 
-  claim @at_age(0s) == (old self).at_age(0s).counting(outcome, true)
+  // Each answer is counted exactly once.
+  claim @at_age(-1us) == (old self).at_age(-1us).counting(outcome, true)
 
-  // An answer that came at once counts for a promise of age 0, and for no other.
-  at = @end_step_at(max(age.micros(), 1))
+  at = @end_step_at(max(age.micros(), 0))
   @count_up_to(at, outcome, is_finished)
   for middle in reverse max(at - 1, 1)..at + 2 { @join_if_close(middle) }
 }
@@ -142,7 +163,7 @@ fn Tallies.end_step_at(edit self, until: Micros) -> Size {
 
   at = @steps.partition_point(step => step.until < until)
   if @steps.get(at)?.until != until {
-    @steps.insert(at, Step { until, all: @all(at), finished: @finished(at) })
+    @steps.insert(at, Step { until, all: @all_in(at), finished: @finished_in(at) })
   }
 
   at
@@ -164,7 +185,7 @@ fn Tallies.count_up_to(edit self, last: Size, outcome: Outcome, is_finished: Boo
 // Joins this step to the next, if together they'd be narrow.
 fn Tallies.join_if_close(edit self, at: Size) {
   require at >= 1
-  claim @at_age(0s) == (old self).at_age(0s)
+  claim @at_age(-1us) == (old self).at_age(-1us)
   claim every age: Duration { @at_age(age).is_as_wary_as((old self).at_age(age)) }
 
   if at + 1 >= @steps.size or not are_close(@steps[at - 1].until, @steps[at + 1].until) { return }
@@ -186,6 +207,29 @@ pub fn Tallies.finish(edit self) {
   for edit step in @steps { step.finished = step.all }
 }
 
+// Answers at age 0 were once kept with those at a microsecond, so no step ended at 0.
+pub fn Tallies.has_step_to_0(self) -> Bool { @steps.first()?.until == 0 }
+
+// Splits the step that those answers shared. They may have come at either age, so their claims
+// count at both, and their declines and lapses at neither.
+pub fn Tallies.with_age_0_apart(self) -> Tallies {
+  claim never panics
+
+  shared_steps = @step_at(1us)
+  if shared_steps == 0 { return self }
+
+  first = Step { until: 0, all: @all_in(0), finished: @finished_in(0) }
+  second = Step {
+    until: 1,
+    all: @all_in(shared_steps).widened(first.all),
+    finished: @finished_in(shared_steps).widened(first.finished),
+  }
+
+  var steps: List<Step> = [first, second]
+  steps.extend(@steps[shared_steps..])
+  Tallies { steps }
+}
+
 // Before there were steps, there was a tally for each of history.stet's age bands, of the promises
 // that were settled in it or a later one.
 pub data BandTally { settled: Size = 0, claimed: Size = 0 } where claimed <= settled
@@ -202,6 +246,7 @@ pub fn are_sound_bands(all: [BandTally], finished: [BandTally]) -> Bool {
 // Each band becomes a step, since its answers may have come at any age in it.
 pub fn Tallies.of_bands(all: [BandTally], finished: [BandTally]) -> Tallies {
   proved require are_sound_bands(all, finished)
+  claim not result.has_step_to_0()
 
   var steps: List<Step> = [
     Step { until: 1, all: from_band(all, 0), finished: from_band(finished, 0) },

@@ -15,6 +15,6 @@ test "the oddest ages have steps" {
   forever = Duration.from_ms(Int.max_value())
   tallies.add(:claimed, -forever, true)
   tallies.add(:lapsed, forever, true)
-  expect [-forever, 0s, 1us, forever].map(age => tallies.all(tallies.step_at(age)).settled)
+  expect [-forever, 0s, 1us, forever].map(age => tallies.all(tallies.place_at(age)).settled)
     == [2, 2, 1, 0]
 }

@@ -59,16 +59,20 @@ fn ages_around(waves: [Wave], scale: Duration) -> List<Duration> {
   })
 }
 
-// The share that was claimed of those who lasted longer, with the safety margin. That comes from a
-// new adviser, which is told of just those answers, and not of their ages.
+// The share that was claimed of the later answers and the claims at exactly this age, with the
+// safety margin. That comes from a new adviser, which is told of just those, and not of their ages.
 fn fair_rate(answers: [Answer], age: Duration) -> F64 {
   later = answers.filter(answer => age <= 0s or answer.age > age)
   if later.size < min_history { return 1.0 }
 
+  ahead = later + answers.filter(answer => {
+    age > 0s and answer.age == age and answer.outcome == :claimed
+  })
+
   var fresh = Adviser(policy)
-  for answer in later { fresh.learn("guest", answer.outcome, 1h) }
+  for answer in ahead { fresh.learn("guest", answer.outcome, 1h) }
   rate = fresh.claim_rate("guest", 0s, start)
-  expect rate >= F64(later.count(answer => answer.outcome == :claimed)) / F64(later.size)
+  expect rate >= F64(ahead.count(answer => answer.outcome == :claimed)) / F64(ahead.size)
   rate
 }
 
@@ -94,7 +98,7 @@ test "a promise never looks less likely to be claimed than those that outlasted 
     >= open.map(when => fair_rate(answers, when.age(scale))).sum() - 1e-12
 }
 
-test "a rate only errs high where an answer came less than a thirtieth of the age after it" (
+test "a rate only errs high where other answers came within a thirtieth of the age of it" (
   waves: [Wave; 12],
   doublings: Doublings,
   base: u8,
@@ -103,7 +107,7 @@ test "a rate only errs high where an answer came less than a thirtieth of the ag
   var adviser = Adviser(policy)
   answers = report(edit adviser, waves, scale)
   for age in ages_around(waves, scale) {
-    if answers.any(answer => answer.age > age and (answer.age - age) * 30 < age) { continue }
+    if answers.any(answer => answer.age != age and (answer.age - age).abs() * 30 < age) { continue }
     expect adviser.claim_rate("guest", age, start).is_near(fair_rate(answers, age), 1e-12)
   }
 }
@@ -143,6 +147,37 @@ test "history that the first version saved errs high, and only within an eighth 
     expect rate >= fair_rate(answers, age) - 1e-12
     if age <= 0s or answers.all(answer => (answer.age - age).abs() > age / 8 + 1ms) {
       expect rate.is_near(fair_rate(answers, age), 1e-12)
+    }
+  }
+}
+
+// The second version had the same steps, but kept the answers at age 0 with those at a microsecond.
+fn saved_by_second_version(answers: [Answer]) -> Text {
+  var adviser = Adviser(policy)
+  for answer in answers { adviser.learn("guest", answer.outcome, max(answer.age, 1us)) }
+  text = json.encode(adviser)
+  expect text.contains(`"stet_version":3`)
+  text.replace(`"stet_version":3`, `"stet_version":2`)
+}
+
+test "history that the second version saved is as good as new, after the first microsecond" (
+  waves: [Wave; 12],
+  doublings: Doublings,
+  base: u8,
+) {
+  scale = (Int(base) << doublings) * 1us
+  var fresh = Adviser(policy)
+  old_answers = report(edit fresh, waves[..8], scale)
+  var opened = json.decode<Adviser>(saved_by_second_version(old_answers))
+  answers = old_answers + report(edit opened, waves[8..], scale)
+  _ = report(edit fresh, waves[8..], scale)
+
+  // Only the two ages that shared a step can be mistaken for each other.
+  for age in ages_around(waves, scale) + [0s, 1us, 2us] {
+    rate = opened.claim_rate("guest", age, start)
+    expect rate >= fair_rate(answers, age) - 1e-12
+    if age > 1us or old_answers.all(answer => answer.age != if age == 1us { 0s } else { 1us }) {
+      expect rate == fresh.claim_rate("guest", age, start)
     }
   }
 }

@@ -27,7 +27,7 @@ test "a saved adviser whose books don't add up is refused" {
     (`"class":"guest"`, `"class":"other"`),
     (`"open":1`, `"open":0`),
     (`"settled":1`, `"settled":0`),
-    (`"until":1`, `"until":0`),
+    (`"until":0`, `"until":-1`),
     (`"max_risk":0.01`, `"max_risk":"NaN"`),
   )
 
@@ -120,4 +120,10 @@ test "an adviser that the second version saved still expects the claims that are
   expect adviser.promised() == 160 and adviser.claimed() == 0
   expect adviser.room("guest", 1, now + 24h) == 0
   expect json.decode<Adviser>(json.encode(adviser)) == adviser
+}
+
+test "a second version's history with a step that ends at age 0 is refused" {
+  text = second_version.utf8_lossy()
+  expect text.contains(`"until":86400000000`)
+  expect json.decode<Adviser>(text.replace(`"until":86400000000`, `"until":0`)) fails _
 }

@@ -28,13 +28,18 @@ fn high_rate(answers: [Answer], more_claims: Int, deviations: F64) -> F64 {
 fn plain_rate(answers: [Answer], waiting: Int, age: Duration, deviations: F64) -> F64 {
   later = answers.filter(answer => age == 0s or answer.age > age)
   finished = later.filter(answer => answer.is_finished)
+  due = answers.filter(answer => age > 0s and answer.age == age and answer.outcome == :claimed)
+  worst_case = high_rate(later, due.size + waiting, deviations)
   if finished.size >= min_history {
-    usual = max(high_rate(finished, 0, deviations), high_rate(later, 0, deviations))
-    return min(usual, high_rate(later, waiting, deviations))
+    usual = max(
+      high_rate(finished, due.count(answer => answer.is_finished), deviations),
+      high_rate(later, due.size, deviations),
+    )
+    return min(usual, worst_case)
   }
 
   if later.count(answer => answer.age > 0s) < min_history { return 1.0 }
-  high_rate(later, waiting, deviations)
+  worst_case
 }
 
 test "rates agree with a plain list, with promises open at any age" (
