@@ -122,6 +122,16 @@ test "an adviser that the second version saved still expects the claims that are
   expect json.decode<Adviser>(json.encode(adviser)) == adviser
 }
 
+// It also saved this. It had learned of 300 declines at age 0, and 350 claims and 350 lapses at 30
+// days. Of three promises, one had been declined at once.
+const second_version_at_once: [u8] = embed "adviser_v2_at_once.json"
+
+test "an adviser that the second version saved isn't swayed by declines that came at once" {
+  adviser = json.decode<Adviser>(second_version_at_once)
+  expect adviser.promised() == 2 and adviser.is_settled(PromiseId(0))
+  expect adviser.room("guest", 1, now) == 158 - 2
+}
+
 test "a second version's history with a step that ends at age 0 is refused" {
   text = second_version.utf8_lossy()
   expect text.contains(`"until":86400000000`)

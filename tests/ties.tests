@@ -39,6 +39,37 @@ test "claims that are due at this very moment don't make up the minimum history"
   expect (adviser.claim_rate("guest", day, start) == 1.0) == is_guess
 }
 
+test "declines that come at once make room when they're reported, and not before" {
+  (lapses, room, declines) = each((0, 100, 30), (350, 158, 47))
+  var adviser =
+    taught([(300, :declined, 0s), (700 - lapses, :claimed, 30 * day), (lapses, :lapsed, 30 * day)])
+
+  for id in fill(edit adviser, room)[..declines] { adviser.settle(id, :declined, start) }
+  expect adviser.room("guest", 1, start) == declines
+}
+
+test "answers at age 0 don't make up the minimum history" {
+  (count, lapse_age) = each((500, 0s), (20, 30 * day))
+  adviser = taught([(count, :claimed, 0s), (count, :lapsed, lapse_age)])
+  expect adviser.room("guest", 1, start) == 100
+}
+
+test "claims that come at once are expected of a new promise, and not a moment later" {
+  adviser = taught([(300, :claimed, 0s), (700, :lapsed, 30 * day)])
+  expect adviser.room("guest", 1, start) == 247
+  expect adviser.claim_rate("guest", 1us, start) < 0.01
+}
+
+test "answers after a microsecond are history for a new promise" {
+  expect taught([(500, :claimed, 1us), (500, :lapsed, 1us)]).room("guest", 1, start) == 160
+}
+
+test "answers from before their promise was made came at age 0" {
+  adviser = taught([(300, :declined, -1h), (350, :claimed, -1h), (350, :lapsed, day)])
+  expect adviser.claim_rate("guest", each(-2h, -1h, 0s), start)
+    == taught([(350, :claimed, day), (350, :lapsed, day)]).claim_rate("guest", 0s, start)
+}
+
 const seats = 20
 
 type Days = Int where 0 <= it <= 3
