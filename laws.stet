@@ -6,7 +6,7 @@
 part of overcommit
 
 spec fn is_guess(told: [Answer], class: Str, age: Duration, min_history: Int) -> Bool {
-  evidence_for(told, class, age).settled < min_history
+  told.count(answer => answer.class == class and answer.age > max(age, 0s)) < min_history
 }
 
 // The units of the open promises that too few answers have outlasted.
@@ -100,37 +100,35 @@ proof fn rate_covers(
   roundings_add_up(share(claims, others), share(kept_claims, kept_others), rate)
 }
 
-// The share that was claimed of this class's answers that came at this age or a greater one.
-spec fn share_that_lasted(told: [Answer], class: Str, age: Duration) -> F64 {
-  share(
-    told.count(answer => has_lasted(answer, class, age) and answer.outcome is :claimed),
-    told.count(answer => has_lasted(answer, class, age) and answer.outcome is not :claimed),
-  )
-}
-
-spec fn has_lasted(answer: Answer, class: Str, age: Duration) -> Bool {
-  answer.class == class and max(answer.age, 0s) >= max(age, 0s)
+// Whether this answer came at a greater age, or at exactly this one if ties are counted.
+spec fn has_lasted(answer: Answer, class: Str, age: Duration, counts_ties: Bool) -> Bool {
+  answer.class == class
+    and if counts_ties { max(answer.age, 0s) >= age } else { answer.age > max(age, 0s) }
 }
 
 // A promise never looks less likely to be claimed than those that lasted as long were, apart from
-// rounding. This doesn't use the adviser's rule for ties, so it can't share a mistake in that.
+// rounding, whether the answers at exactly its age are counted or left out. This doesn't use the
+// adviser's rule for ties, so it can't share a mistake in that.
 internal proof fn ties_never_lower_a_rate(
   rates: Rates,
   told: [Answer],
   class: Str,
   age: Duration,
   size: Units,
+  counts_ties: Bool,
 ) {
   require are_true_to(rates.histories, told),
     rates.margin.is_in_range(),
     told.size <= Size.largest()
 
-  spec rate = rates.get(Cohort(rates.histories, class, age, size))
-  claim share_that_lasted(told, class, age) - 1e-12 <= rate
+  spec claims =
+    told.count(answer => has_lasted(answer, class, age, counts_ties) and answer.outcome is :claimed)
+  spec others = told.count(answer => {
+    has_lasted(answer, class, age, counts_ties) and answer.outcome is not :claimed
+  })
 
-  spec claims = told.count(answer => has_lasted(answer, class, age) and answer.outcome is :claimed)
-  spec others =
-    told.count(answer => has_lasted(answer, class, age) and answer.outcome is not :claimed)
+  claim share(claims, others) - 1e-12 <= rates.get(Cohort(rates.histories, class, age, size))
+
   rate_covers(rates, told, class, age, size, claims, others)
 }
 

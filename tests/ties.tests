@@ -78,11 +78,17 @@ type Several = Int where 0 <= it <= 30
 data Wave { count: Several, outcome: Outcome, days: Days }
 data Answer { outcome: Outcome, age: Duration }
 
-// The share that was claimed of those that lasted as long.
+fn share_claimed(answers: [Answer]) -> F64 {
+  if answers.is_empty() { return 1.0 }
+  F64(answers.count(answer => answer.outcome == :claimed)) / F64(answers.size)
+}
+
+// The share that was claimed of those that lasted as long, with the ties or without them.
 fn share_that_lasted(answers: [Answer], age: Duration) -> F64 {
-  lasted = answers.filter(answer => answer.age >= age)
-  if lasted.is_empty() { return 1.0 }
-  F64(lasted.count(answer => answer.outcome == :claimed)) / F64(lasted.size)
+  max(
+    share_claimed(answers.filter(answer => answer.age >= age)),
+    share_claimed(answers.filter(answer => answer.age > age)),
+  )
 }
 
 // The chance that more come than there are seats, if each guest comes with one of these chances.
