@@ -26,7 +26,7 @@ pub spec fn evidence_in(answers: [Answer], class: Str, age: Duration) -> Evidenc
 // its rate alone, the claims that came at exactly its age.
 pub spec fn evidence_for(answers: [Answer], class: Str, age: Duration) -> Evidence {
   Evidence {
-    ..evidence_in(answers, class, if age <= 0s { -1us } else { age }),
+    ..evidence_in(answers, class, max(age, 0s)),
     claims: answers.count(answer => {
       answer.class == class and max(answer.age, 0s) >= age and answer.outcome is :claimed
     }),
@@ -39,11 +39,12 @@ pub spec fn evidence_kept(histories: Map<Text, History>, class: Str, age: Durati
   learned.at_age(age)
 }
 
-// Whether the histories count each of these answers exactly once, and err only toward more claims
-// in saying which of them outlasted an age.
+// Whether the histories count each of these answers exactly once, know exactly which came after age
+// 0, and err only toward more claims at any other age.
 pub spec fn are_true_to(histories: Map<Text, History>, answers: [Answer]) -> Bool {
   every class: Text {
     evidence_kept(histories, class, -1us) == evidence_in(answers, class, -1us)
+      and evidence_kept(histories, class, 0s) == evidence_in(answers, class, 0s)
       and every age: Duration {
         evidence_kept(histories, class, age).is_as_wary_as(evidence_in(answers, class, age))
       }

@@ -70,7 +70,7 @@ pub fn History.learn(edit self, outcome: Outcome, age: Duration) {
 pub fn History.place_at(self, age: Duration) -> Place { @answers.place_at(age) }
 
 // Counts the settled promises that outlasted this place.
-pub fn History.settled(self, place: Place) -> Size { @answers.all(place).settled }
+pub spec fn History.settled(self, place: Place) -> Size { @answers.all(place).settled }
 
 // Returns the rate to assume for a promise at this place, while `waiting` open ones are about as
 // old or older.
@@ -88,12 +88,8 @@ pub fn History.rate(self, place: Place, waiting: Size, min_history: Size, margin
 
   // Finished history is a fair sample, but may be stale, so newer answers can raise its rate.
   finished = @answers.finished(place)
-  if finished.settled >= min_history {
-    return min(worst_case, max(finished.high_rate(margin), all.high_rate(margin)))
-  }
-
-  // Only finished history can show that nearly all promises are settled at age 0.
-  if @settled(@place_at(1us)) >= min_history { worst_case } else { 1.0 }
+  if finished.settled < min_history { return worst_case }
+  min(worst_case, max(finished.high_rate(margin), all.high_rate(margin)))
 }
 
 pub proof fn history_rate_rises(

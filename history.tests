@@ -76,13 +76,13 @@ test "early declines say nothing of what happens after them" {
   expect history.plain_rate(1m, 900) == 1.0
 }
 
-test "declines that came at once say nothing of those who are left, until a round has finished" {
+test "declines that came at once say nothing of those who are left, even when a round has finished" {
   var history = History()
   for _ in 0..1000 { history.add_open() }
   for _ in 0..100 { history.settle(:declined, 0s) }
   expect history.plain_rate(0s, 900) == 1.0
 
   for _ in 0..900 { history.settle(:claimed, 1h) }
-  expect history.plain_rate(0s) == 0.9
+  expect history.plain_rate(0s) == 1.0
   expect history.plain_rate(1us) == 1.0
 }

@@ -37,7 +37,7 @@ internal proof fn nobody_is_overbooked_on_a_guess(
   }
 
   guesses_are_found(open, now, adviser.histories, told, min_history)
-  prove if is_guess(told, class, 0s, min_history) { adviser.guesses_at_new(class) }
+  guess_is_found(adviser.histories, told, class, 0s, min_history)
 }
 
 proof fn guesses_are_found(
@@ -50,6 +50,27 @@ proof fn guesses_are_found(
   require are_true_to(histories, told), min_history >= 1
   claim true_guesses(open, now, told, min_history)
     <= forecast.guessed_units(open, now, histories, min_history)
+
+  if open.last() is some(made) {
+    guesses_are_found(open[..open.size - 1], now, histories, told, min_history)
+    guess_is_found(histories, told, made.class, now - made.made_at, min_history)
+  }
+}
+
+proof fn guess_is_found(
+  histories: Map<Text, History>,
+  told: [Answer],
+  class: Str,
+  age: Duration,
+  min_history: Int,
+) {
+  require are_true_to(histories, told), min_history >= 1
+  claim if is_guess(told, class, age, min_history) {
+    forecast.lacks_history(histories, min_history, class, place_at(histories, class, age))
+  }
+
+  prove evidence_kept(histories, class, max(age, 0s)).settled
+    <= evidence_in(told, class, max(age, 0s)).settled
 }
 
 // A rate is never below the share that was claimed of the later answers together with the claims at
@@ -91,8 +112,7 @@ proof fn rate_covers(
   claim share(claims, others) - 1e-12 <= rate <= 1.0
 
   spec kept_claims = evidence_kept(rates.histories, class, max(age, 0s) - 1us).claims
-  spec kept_others =
-    evidence_kept(rates.histories, class, if age <= 0s { -1us } else { age }).others
+  spec kept_others = evidence_kept(rates.histories, class, max(age, 0s)).others
   prove ahead.claims <= evidence_in(told, class, max(age, 0s) - 1us).claims <= kept_claims
   prove kept_others <= ahead.others
   share_rises(claims, others, kept_claims, kept_others)

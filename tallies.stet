@@ -109,8 +109,9 @@ pub fn Tallies.new() -> Tallies { Tallies {} }
 pub data Place { step: Size, step_before: Size }
 
 pub fn Tallies.place_at(self, age: Duration) -> Place {
-  if age <= 0s { return Place { step: 0, step_before: 0 } }
-  Place { step: @step_at(age), step_before: @step_at(age - 1us) }
+  // A clock that's set back makes a promise new again.
+  reached = max(age, 0s)
+  Place { step: @step_at(reached), step_before: @step_at(reached - 1us) }
 }
 
 // Returns the position of the step that this age is in. That's 0 for an age below 0.
@@ -148,8 +149,9 @@ pub fn Tallies.add(edit self, outcome: Outcome, age: Duration, is_finished: Bool
     @at_age(other).is_as_wary_as((old self).at_age(other).counting(outcome, outlasts(age, other)))
   }
 
-  // Each answer is counted exactly once.
+  // Each answer is counted exactly once, and it's known exactly which came after age 0.
   claim @at_age(-1us) == (old self).at_age(-1us).counting(outcome, true)
+  claim @at_age(0s) == (old self).at_age(0s).counting(outcome, age > 0s)
 
   at = @end_step_at(max(age.micros(), 0))
   @count_up_to(at, outcome, is_finished)
@@ -185,7 +187,7 @@ fn Tallies.count_up_to(edit self, last: Size, outcome: Outcome, is_finished: Boo
 // Joins this step to the next, if together they'd be narrow.
 fn Tallies.join_if_close(edit self, at: Size) {
   require at >= 1
-  claim @at_age(-1us) == (old self).at_age(-1us)
+  claim @at_age(-1us) == (old self).at_age(-1us) and @at_age(0s) == (old self).at_age(0s)
   claim every age: Duration { @at_age(age).is_as_wary_as((old self).at_age(age)) }
 
   if at + 1 >= @steps.size or not are_close(@steps[at - 1].until, @steps[at + 1].until) { return }

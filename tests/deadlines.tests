@@ -51,9 +51,9 @@ test "declines that are past don't make up the minimum history" {
   expect adviser.claim_rate("guest", 29 * day + 1h, start) == 1.0
 }
 
-test "a new promise is judged by all history" {
-  age = each(24h, 0s)
-  expect taught([(500, :claimed, age), (500, :lapsed, age)]).room("guest", 1, start) == 160
+test "a new promise is judged by all history after age 0" {
+  (age, room) = each((24h, 160), (0s, 100))
+  expect taught([(500, :claimed, age), (500, :lapsed, age)]).room("guest", 1, start) == room
 }
 
 // Of those invited, 30% decline by the deadline, 5% don't show up, and the rest come.

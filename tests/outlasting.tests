@@ -62,12 +62,11 @@ fn ages_around(waves: [Wave], scale: Duration) -> List<Duration> {
 // The share that was claimed of the later answers and the claims at exactly this age, with the
 // safety margin. That comes from a new adviser, which is told of just those, and not of their ages.
 fn fair_rate(answers: [Answer], age: Duration) -> F64 {
-  later = answers.filter(answer => age <= 0s or answer.age > age)
+  later = answers.filter(answer => answer.age > max(age, 0s))
   if later.size < min_history { return 1.0 }
 
-  ahead = later + answers.filter(answer => {
-    age > 0s and answer.age == age and answer.outcome == :claimed
-  })
+  due = answers.filter(answer => answer.age == max(age, 0s) and answer.outcome == :claimed)
+  ahead = later + due
 
   var fresh = Adviser(policy)
   for answer in ahead { fresh.learn("guest", answer.outcome, 1h) }
@@ -145,9 +144,15 @@ test "history that the first version saved errs high, and only within an eighth 
   for age in ages_around(waves, scale).flat_map(age => [age - age / 7, age, age + age / 7]) {
     rate = adviser.claim_rate("guest", age, start)
     expect rate >= fair_rate(answers, age) - 1e-12
-    if age <= 0s or answers.all(answer => (answer.age - age).abs() > age / 8 + 1ms) {
-      expect rate.is_near(fair_rate(answers, age), 1e-12)
+
+    // That version couldn't tell the rest of the first millisecond from age 0.
+    is_exact = if age <= 0s {
+      not old_answers.any(answer => 0s < answer.age < 1ms)
+    } else {
+      answers.all(answer => (answer.age - age).abs() > age / 8 + 1ms)
     }
+
+    if is_exact { expect rate.is_near(fair_rate(answers, age), 1e-12) }
   }
 }
 

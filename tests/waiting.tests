@@ -26,20 +26,16 @@ fn high_rate(answers: [Answer], more_claims: Int, deviations: F64) -> F64 {
 }
 
 fn plain_rate(answers: [Answer], waiting: Int, age: Duration, deviations: F64) -> F64 {
-  later = answers.filter(answer => age == 0s or answer.age > age)
-  finished = later.filter(answer => answer.is_finished)
-  due = answers.filter(answer => age > 0s and answer.age == age and answer.outcome == :claimed)
-  worst_case = high_rate(later, due.size + waiting, deviations)
-  if finished.size >= min_history {
-    usual = max(
-      high_rate(finished, due.count(answer => answer.is_finished), deviations),
-      high_rate(later, due.size, deviations),
-    )
-    return min(usual, worst_case)
-  }
+  later = answers.filter(answer => answer.age > age)
+  if later.size < min_history { return 1.0 }
 
-  if later.count(answer => answer.age > 0s) < min_history { return 1.0 }
-  worst_case
+  finished = later.filter(answer => answer.is_finished)
+  due = answers.filter(answer => answer.age == age and answer.outcome == :claimed)
+  worst_case = high_rate(later, due.size + waiting, deviations)
+  if finished.size < min_history { return worst_case }
+
+  finished_rate = high_rate(finished, due.count(answer => answer.is_finished), deviations)
+  min(max(finished_rate, high_rate(later, due.size, deviations)), worst_case)
 }
 
 test "rates agree with a plain list, with promises open at any age" (
