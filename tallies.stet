@@ -109,9 +109,15 @@ pub fn Tallies.new() -> Tallies { Tallies {} }
 pub data Place { step: Size, step_before: Size }
 
 pub fn Tallies.place_at(self, age: Duration) -> Place {
+  claim result.step == @step_at(max(age, 0s)) and result.step_before == @step_at(max(age, 0s) - 1us)
+
   // A clock that's set back makes a promise new again.
   reached = max(age, 0s)
-  Place { step: @step_at(reached), step_before: @step_at(reached - 1us) }
+  step = @step_at(reached)
+
+  // This runs for every open promise, so only a tie pays for a second search.
+  is_tie = step > 0 and @steps[step - 1].until == reached.micros()
+  Place { step, step_before: if is_tie { @step_at(reached - 1us) } else { step } }
 }
 
 // Returns the position of the step that this age is in. That's 0 for an age below 0.
