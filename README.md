@@ -55,22 +55,23 @@ been answered. Don't give its early answers to `learn`, which trusts them as a f
 The package reads no clock and no file. Save an adviser with `json.encode`, and restore it with
 `json.decode<Adviser>`. An id only means something to the adviser that issued it.
 
-An adviser that the first version saved opens with the same books. That version only kept ages to
-within an eighth, or a millisecond, so rates may err high that close to its answers, on either side.
-It can't read what this version saves.
+An adviser that an earlier version saved opens with the same books, and follows the rules below. The
+first version only kept ages to within an eighth, or a millisecond, so rates may err high that close
+to its answers, on either side. The second couldn't tell an answer at age 0 from one at a
+microsecond, so rates may err high at those two ages. Neither can read what this version saves.
 
 ## How it decides
 - **Rates.** An open promise is judged by those of its class that were settled at a greater age than
-  it has now, and its rate is never below the share of them that were claimed. If they're fewer than
-  `min_history` (30 by default), it's assumed to be claimed. Rates get a safety margin, which is
-  wider for a short history or a low risk limit. Early answers aren't taken as a fair sample of
-  those who haven't answered yet.
-- **Ages.** An answer that came at exactly a promise's age counts as passed, so you can report
-  declines and top up at the same moment. At age 0, all history counts. A rate may err high, up to
-  1, where answers came less than a thirtieth of the promise's age after it.
-- **Ties.** Use exact times, and not whole days. Claims at exactly a promise's age count as passed
-  too, so report the claims that are due at a moment before you top up at it. And declines that came
-  at age 0 only count as passed from a microsecond later, so top up no sooner than that.
+  it has now. If they're fewer than `min_history` (30 by default), it's assumed to be claimed. Rates
+  get a safety margin, which is wider for a short history or a low risk limit. Early answers aren't
+  taken as a fair sample of those who haven't answered yet.
+- **Ties.** At every age, 0 included, declines and lapses that came at exactly a promise's age count
+  as passed, and claims count as still to come. Its rate is never below the share that was claimed
+  of those claims and all later answers together, but only the later ones count toward
+  `min_history`. So you can report declines and top up at the same moment. A new promise isn't
+  discounted for declines that come at once, and their seats are free as soon as you report them.
+- **Ages.** A rate may err high, up to 1, where other answers came within a thirtieth of the
+  promise's age of it, before or after.
 - **Demand.** Claimed units count in full until they're released, and each open promise adds its
   whole size with the chance given by its rate. The distribution is exact if it fits on a grid of
   about 4,096 points, as it does for some 200,000 promises of one size. Otherwise the risk is an
@@ -78,6 +79,13 @@ It can't read what this version saves.
 - **Caution.** Each overflow about doubles the margin for clustered claims, in every class. At a
   risk limit of 1%, one overflow wears off after the capacity has been claimed 100 times over
   without another.
+
+The rule for ties gives less room in two places:
+- **Records whose answers are all at age 0 allow no overbooking.** If you don't know the ages of
+  your old answers, give `learn` the age of their deadline, and not 0.
+- **At the very moment of a wave of claims, the promises of that age are still expected to claim,**
+  even once you've reported the wave. To top up after it, report all of its claims, and then give a
+  later time than theirs. A microsecond is enough, unless other answers came close to that age.
 
 The risk is an estimate from the past. A surge of a kind that it has never seen can still overflow,
 and `max_promised` is what limits the damage.
@@ -105,10 +113,13 @@ These hold for every call that returns.
 **History.** These count from a plain list of every answer given to `settle` or `learn` since the
 adviser was new. That it survives saving and restoring is only tested.
 - Nothing is approved unless the capacity would hold all claimed units together with every promise,
-  old or new, that fewer than `min_history` answers of its class have outlasted.
-- A rate is never below the share that was claimed of the answers that outlasted that age, apart
-  from 1e-12 for rounding. How far above it may be is only tested.
-- At age 0, every answer of the class is counted, exactly once.
+  old or new, for which fewer than `min_history` answers of its class came at a greater age.
+- A rate is never below the share that was claimed of the claims at exactly that age and all later
+  answers together, apart from 1e-12 for rounding. How far above it may be is only tested.
+- Nor is it below the share that was claimed of those that lasted as long, whether the answers at
+  exactly that age are counted or left out.
+- Every answer is counted in its class's history exactly once, and the history knows exactly how
+  many claims and other answers came after age 0.
 
 **Books**
 - An open promise can be settled, and stays settled for good. A second report fails, and changes
@@ -138,7 +149,10 @@ adviser was new. That it survives saving and restoring is only tested.
 - Whether `record` ends an overflow, and how fast caution wears off.
 - That real overflows stay under the limit, for simulated crowds that are independent, clustered or
   changing.
-- That a saved adviser comes back the same, and that one from the first version opens.
+- That with times in whole days, no top-up takes the risk past the limit when it's worked out from
+  the records alone.
+- That a saved adviser comes back the same, and that one from an earlier version opens and follows
+  the same rules.
 - That no call is slow with 20,000 classes.
 
 ## What's checked as it runs

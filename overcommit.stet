@@ -428,6 +428,7 @@ pub fn Adviser.release_all(edit self) {
 
 // Learns from a promise in your old records, which was settled at this age. It uses no capacity.
 // These are trusted as a fair sample, so for a round that's under way, use `record` and `settle`.
+// If you don't know the age, give that of its deadline: answers at age 0 allow no overbooking.
 pub fn Adviser.learn(edit self, class: Str, outcome: Outcome, age: Duration) {
   claim every told: List<Answer> {
     if are_true_to(old @histories, told) {
