@@ -4,17 +4,22 @@
 None.
 
 ## Rules that must always hold
-1. No promise is approved that takes the total promised past my limit.
-2. No promise is approved that takes the estimated risk of overflow past my limit.
+1. No promise is approved that takes its pool's total promised past that pool's limit.
+2. No promise is approved that takes its pool's estimated risk of overflow past that pool's limit.
 3. A class without enough history is assumed to claim everything, so I'm never overbooked on a guess.
 4. Each promise is settled once. Reporting it again changes nothing.
 5. Claimed units are always counted in full, even past capacity.
-6. An overflow makes the adviser more cautious, and never bolder.
+6. An overflow makes the adviser more cautious, and never makes any pool bolder.
 7. A promise that's within both limits is approved.
 8. Declines and lapses that a promise has already outlasted never make it look less likely to be
    claimed than the promises that outlasted it were.
 9. A promise never looks less likely to be claimed than those that lasted as long were, whether
    the answers that came at exactly its age are counted or left out.
+10. A named pool's answers speak for no other pool until it's closed, and then each counts exactly
+    once in every pool. Those of a pool that's called off never do.
+11. Making a promise never changes another pool's books or risk.
+
+Rules 3, 8 and 9 are about the answers that a pool is judged by: its own, and the shared ones.
 
 ## Other rules that a user would notice
 - The total promised is the units of the open promises, plus the claimed units that haven't been
@@ -28,7 +33,11 @@ None.
   new one and claim that. Its class then learns of both a lapse and a claim.
 - A decline and a lapse teach the same thing. Rates count promises and not units, so sizes that
   behave differently belong in different classes.
-- Class names are compared exactly, with their case.
+- Class names and pool names are compared exactly, with their case. Any text is a pool's name, even
+  an empty one, and none of them means the adviser's own pool.
+- A call that names no pool and takes no id is about the adviser's own pool, and isn't a total over
+  all of them. The list of open pools leaves that one out.
+- Ending a pool gives the ids that were still open in the order that they were made.
 - Ages are told apart to the microsecond. A time before a promise was made counts as age 0.
 - A promise that outlives its class's history is assumed to be claimed.
 - Until a class has had a moment with nothing open and enough history, or has been taught by
@@ -38,10 +47,17 @@ None.
 - The claim that overflows is learned from, like any other. It may be the one that gives its class
   enough history, or finishes a round, and then there can be more room after it than before. Rule 6
   compares with an adviser that has the same history and didn't overflow.
-- An overflow lasts until the next promise is made with claims within capacity, and counts once.
+- An overflow that adds a level is under way in every pool that's open then, the adviser's own
+  included. It ends in each when a promise is made or recorded there with claims within capacity,
+  and in all of them when the level returns to 0. Until then, that pool's claims neither add a level
+  nor wear one off.
+- Each other claim within capacity wears off its size times its pool's `max_risk`, over its pool's
+  capacity, of a level. These add up across pools, ended ones included, and start again from nothing
+  when the level changes. After a change of policy, that pool's next such claim weighs its earlier
+  ones by the new policy too.
 - Lowering the capacity below the claimed units isn't an overflow until the next claim.
 - A saved adviser is refused if its books don't add up, or if its history contradicts itself. An
   edit that leaves it consistent isn't noticed.
 - Chances below about 1e-20 are counted as overflows, so a risk limit near that allows no
   overcommitment. Those chances may add up to a little less after an overflow or one more promise.
-- Sizes and totals go up to 2^56, the most that Stet's `Size` holds.
+- Sizes and each pool's totals go up to 2^56, the most that Stet's `Size` holds.
