@@ -137,3 +137,38 @@ test "a second version's history with a step that ends at age 0 is refused" {
   expect text.contains(`"until":86400000000`)
   expect json.decode<Adviser>(text.replace(`"until":86400000000`, `"until":0`)) fails _
 }
+
+// The third version, the last without pools, saved this. It had learned of 500 claims and 500
+// lapses at 24 hours, and had just made 160 promises.
+const third_version: [u8] = embed "adviser_v3.json"
+
+test "an adviser that the third version saved opens with the same books" {
+  var adviser = json.decode<Adviser>(third_version)
+  expect adviser.promised() == 160 and adviser.room("guest", 1, now) == 0
+  expect Int(adviser.record("guest", 1, now)) == 160
+}
+
+// It also saved this. It had the same records, an overflow, and then 60 full houses of another
+// class. Of 50 guests, 48 had declined after an hour, and two were still open.
+const third_version_wary: [u8] = embed "adviser_v3_wary.json"
+
+test "caution that the third version saved wears off when it would have" {
+  var adviser = json.decode<Adviser>(third_version_wary)
+  for _ in 0..40 {
+    expect adviser.caution() == 1
+    adviser.settle(adviser.record("crowd", 100, now), :claimed, now)
+    adviser.release_all()
+  }
+
+  expect adviser.caution() == 0
+}
+
+test "an overflow that was under way when the third version saved isn't counted again" {
+  (is_overflowing, level) = each((true, 1), (false, 2))
+  text = third_version_wary.utf8_lossy()
+    .replace(`false,"calm_units":6000`, "{is_overflowing},\"calm_units\":0")
+  var adviser = json.decode<Adviser>(text)
+  adviser.set_policy(Policy { ..adviser.policy, capacity: 0 })
+  adviser.settle(PromiseId(109), :claimed, now)
+  expect adviser.caution() == level
+}
