@@ -18,26 +18,26 @@ spec fn true_guesses(open: [Promise], now: Moment, told: [Answer], min_history: 
 
 // If every promise without enough history were claimed, there would still be room for them all.
 internal proof fn nobody_is_overbooked_on_a_guess(
-  adviser: Adviser,
+  outlook: Outlook,
   told: [Answer],
   class: Str,
   size: Units,
   count: Count,
   now: Moment,
 ) {
-  require are_true_to(adviser.histories, told)
+  require are_true_to(outlook.histories, told)
 
-  spec min_history = adviser.policy.min_history
-  spec open = adviser.books.open.values()
+  spec min_history = outlook.policy.min_history
+  spec open = outlook.books.open.values()
   spec added = if is_guess(told, class, 0s, min_history) { size * count } else { 0 }
 
-  claim if adviser.refusal(class, size, count, now) returns none {
-    adviser.claimed() + true_guesses(open, now, told, min_history) + added
-      <= adviser.policy.capacity
+  claim if outlook.refusal(class, size, count, now) returns none {
+    outlook.books.claimed + true_guesses(open, now, told, min_history) + added
+      <= outlook.policy.capacity
   }
 
-  guesses_are_found(open, now, adviser.histories, told, min_history)
-  guess_is_found(adviser.histories, told, class, 0s, min_history)
+  guesses_are_found(open, now, outlook.histories, told, min_history)
+  guess_is_found(outlook.histories, told, class, 0s, min_history)
 }
 
 proof fn guesses_are_found(
@@ -152,17 +152,17 @@ internal proof fn ties_never_lower_a_rate(
   rate_covers(rates, told, class, age, size, claims, others)
 }
 
-// Of two advisers that know the same things, the one with more overflows behind it never has the
+// Of two pools that know the same things, the one with more overflows behind it never has the
 // lower rate for any promise. They're in doubt about the same promises, so they round the same ones
 // to the grid. That higher rates give a higher risk is only tested.
 internal proof fn caution_never_lowers_a_rate(
-  before: Adviser,
-  after: Adviser,
+  before: Outlook,
+  after: Outlook,
   cohorts: Map<Cohort, Size>,
   cohort: Cohort,
 ) {
   require identical(before.policy, after.policy), identical(before.histories, after.histories)
-  require before.caution() <= after.caution()
+  require before.wariness.level <= after.wariness.level
 
   claim if before.rates(cohorts) returns low and after.rates(cohorts) returns high {
     low.get(cohort) <= high.get(cohort) and low.doubts(cohort) == high.doubts(cohort)
@@ -174,21 +174,21 @@ internal proof fn caution_never_lowers_a_rate(
   }
 }
 
-// Whether this is the earlier adviser with this many more of one promise open, as far as a forecast
+// Whether this is the earlier outlook with this many more of one promise open, as far as a forecast
 // can tell.
-spec fn Adviser.has_added(self, before: Adviser, made: Promise, count: Int) -> Bool {
+spec fn Outlook.has_added(self, before: Outlook, made: Promise, count: Int) -> Bool {
   identical(@policy, before.policy)
-    and @claimed() == before.claimed()
-    and @caution() == before.caution()
-    and @promised() == before.promised() + made.size * count
+    and @books.claimed == before.books.claimed
+    and @wariness.level == before.wariness.level
+    and @books.promised == before.books.promised + made.size * count
     and forecast.have_same_answers(before.histories, @histories)
     and forecast.is_extended(before.books.open.values(), @books.open.values(), made, count)
 }
 
 // The risk that a decision is made on is the one that `risk` shows once the promises are open.
 proof fn risk_is_as_foreseen(
-  before: Adviser,
-  after: Adviser,
+  before: Outlook,
+  after: Outlook,
   class: Str,
   size: Units,
   count: Size,
@@ -205,7 +205,7 @@ proof fn risk_is_as_foreseen(
     }
   }
 
-  if count == 0 or after.promised() <= after.policy.capacity { return }
+  if count == 0 or after.books.promised <= after.policy.capacity { return }
   forecast.cohorts_grow(
     before.books.open, before.histories, after.books.open, after.histories, made, count,
   )
@@ -220,7 +220,7 @@ proof fn risk_is_as_foreseen(
     )
     forecast.entries_are_the_same(foreseen, cohorts)
     if before.rates(foreseen) returns old_rates and after.rates(cohorts) returns rates {
-      forecast.demands_are_identical(after.claimed(), foreseen, cohorts, old_rates, rates)
+      forecast.demands_are_identical(after.books.claimed, foreseen, cohorts, old_rates, rates)
     }
   }
 }

@@ -5,7 +5,7 @@
 
 pub module
 
-part laws
+part outlook, laws
 
 import json { Json }
 import ./answers { Answer, are_true_to, evidence_for, evidence_in, evidence_kept }
@@ -158,7 +158,8 @@ pub fn Adviser.promise(edit self, class: Str, size: Units, now: Moment) -> Promi
   // The risk that was approved is the one that `risk` now shows.
   claim if succeeds {
     if @risk(now) returns risk {
-      risk <= @policy.max_risk and identical(risk, (old self).risk_after(class, size, 1, now))
+      risk <= @policy.max_risk
+        and identical(risk, (old self).outlook().risk_after(class, size, 1, now))
     }
   }
 
@@ -167,7 +168,7 @@ pub fn Adviser.promise(edit self, class: Str, size: Units, now: Moment) -> Promi
 
   if @refusal(class, size, 1, now) is some(reason) { fail reason }
   id = @add(Promise { class, size, made_at: now })
-  proof risk_is_as_foreseen(old self, self, class, size, 1, now)
+  proof risk_is_as_foreseen((old self).outlook(), @outlook(), class, size, 1, now)
   id
 }
 
@@ -199,7 +200,8 @@ pub fn Adviser.promise_many(
   claim if succeeds and count > 0 { not @wariness.is_overflowing }
   claim if succeeds and count > 0 {
     if @risk(now) returns risk {
-      risk <= @policy.max_risk and identical(risk, (old self).risk_after(class, size, count, now))
+      risk <= @policy.max_risk
+        and identical(risk, (old self).outlook().risk_after(class, size, count, now))
     }
   }
 
@@ -207,7 +209,8 @@ pub fn Adviser.promise_many(
 
   var ids = List<PromiseId>()
   for done in 0..count {
-    invariant @has_added(old self, Promise { class, size, made_at: now }, done)
+    invariant @outlook()
+      .has_added((old self).outlook(), Promise { class, size, made_at: now }, done)
     invariant @books.issued == old @books.issued + done and ids.size == done
     invariant every at, id in ids {
       Int(id) == old @books.issued + at
@@ -217,7 +220,7 @@ pub fn Adviser.promise_many(
     ids.push(@add(Promise { class, size, made_at: now }))
   }
 
-  proof risk_is_as_foreseen(old self, self, class, size, count, now)
+  proof risk_is_as_foreseen((old self).outlook(), @outlook(), class, size, count, now)
   ids
 }
 
@@ -244,12 +247,12 @@ pub fn Adviser.record(edit self, class: Str, size: Units, made_at: Moment) -> Pr
 
   if @promised() + size > Size.largest() { fail TooManyUnits {} }
   id = @add(Promise { class, size, made_at })
-  proof risk_is_as_foreseen(old self, self, class, size, 1, made_at)
+  proof risk_is_as_foreseen((old self).outlook(), @outlook(), class, size, 1, made_at)
   id
 }
 
 fn Adviser.add(edit self, take made: Promise) -> PromiseId {
-  claim @has_added(old self, old made, 1)
+  claim @outlook().has_added((old self).outlook(), old made, 1)
 
   if @claimed() <= @policy.capacity { @wariness.end_overflow() }
   @histories.get_or_insert(made.class, History()).add_open()
@@ -261,87 +264,12 @@ pub fn Adviser.room(self, class: Str, size: Units, now: Moment) -> Size {
   claim result == 0 or @refusal(class, size, result, now) is none
   claim result == Size.largest() or @refusal(class, size, result + 1, now) is not none
 
-  most = max(@policy.max_promised - @promised(), 0) / size
-  if most == 0 or @promised() + size * most <= @policy.capacity { return most }
-
-  cohorts = cohorts_of(@books.open, now, @histories)
-  var approved = 0, refused = most + 1
-  while refused - approved > 1 {
-    invariant 0 <= approved < refused <= most + 1
-    invariant approved == 0 or @risk_after(class, size, approved, now) <= @policy.max_risk
-    invariant refused > most or not (@risk_after(class, size, refused, now) <= @policy.max_risk)
-
-    count = (approved + refused) / 2
-    fits = @promised() + size * count <= @policy.capacity
-      or @risk_with(copy cohorts, class, size, count) <= @policy.max_risk
-    if fits { approved = count } else { refused = count }
-  }
-
-  approved
+  @outlook().room(class, size, now)
 }
 
 // Says why this many more promises would be refused, or returns none if they'd be approved.
 pub fn Adviser.refusal(self, class: Str, size: Units, count: Count, now: Moment) -> Refusal? {
-  spec total = @promised() + size * count
-
-  claim (result is none)
-    == (total <= @policy.max_promised and @risk_after(class, size, count, now) <= @policy.max_risk)
-  claim (result == :over_max_promised) == (total > @policy.max_promised)
-  claim if result is some(:too_risky(risk)) {
-    identical(risk, @risk_after(class, size, count, now))
-  }
-
-  claim if total <= min(@policy.capacity, @policy.max_promised) { result is none }
-
-  // Nobody is overbooked on a guess.
-  claim if result is none {
-    @claimed()
-        + forecast.guessed_units(@books.open.values(), now, @histories, @policy.min_history)
-        + (if @guesses_at_new(class) { size * count } else { 0 })
-      <= @policy.capacity
-  }
-
-  // This divides, since the product could overflow.
-  if count > (@policy.max_promised - @promised()) / size { return :over_max_promised }
-
-  risk = @risk_after(class, size, count, now)
-  if risk <= @policy.max_risk { none } else { :too_risky(risk) }
-}
-
-// Whether a promise that's about to be made lacks history.
-spec fn Adviser.guesses_at_new(self, class: Str) -> Bool {
-  forecast.lacks_history(@histories, @policy.min_history, class, place_at(@histories, class, 0s))
-}
-
-fn Adviser.risk_after(self, class: Str, size: Units, count: Count, now: Moment) -> F64 {
-  if @promised() + size * count <= @policy.capacity { return 0.0 }
-  @risk_with(cohorts_of(@books.open, now, @histories), class, size, count)
-}
-
-// The risk if these new promises joined the open ones.
-fn Adviser.risk_with(
-  self,
-  take cohorts: Map<Cohort, Size>,
-  class: Str,
-  size: Units,
-  count: Count,
-) -> F64 {
-  @demand(@cohorts_with(cohorts, class, size, count)).chance_above(@policy.capacity)
-}
-
-fn Adviser.cohorts_with(
-  self,
-  take cohorts: Map<Cohort, Size>,
-  class: Str,
-  size: Units,
-  count: Count,
-) -> Map<Cohort, Size> {
-  claim forecast.guessed_in(result, @histories, @policy.min_history)
-    == forecast.guessed_in(old cohorts, @histories, @policy.min_history)
-      + if @guesses_at_new(class) { size * count } else { 0 }
-
-  cohorts.get_or_insert(Cohort(@histories, class, 0s, size), 0) += size * count
-  cohorts
+  @outlook().refusal(class, size, count, now)
 }
 
 // Reports how a promise ended, and learns from it. A claim is never refused, even past capacity.
@@ -466,18 +394,18 @@ pub fn Adviser.claimed(self) -> Size {
 pub fn Adviser.caution(self) -> Size { @wariness.level }
 
 // The estimated chance that claims will exceed capacity, if no more is promised or released.
-pub fn Adviser.risk(self, now: Moment) -> F64 { @chance_above(@policy.capacity, now) }
+pub fn Adviser.risk(self, now: Moment) -> F64 { @outlook().risk(now) }
 
 // The distribution of total demand: the estimated chance that claims will exceed this many units.
 pub fn Adviser.chance_above(self, units: Size, now: Moment) -> F64 {
   claim if units < @claimed() { result == 1.0 }
   claim if units >= @promised() { result == 0.0 }
 
-  @open_demand(now).chance_above(units)
+  @outlook().chance_above(units, now)
 }
 
 // The mean of that distribution. Like the rates that it comes from, it errs on the high side.
-pub fn Adviser.expected_demand(self, now: Moment) -> F64 { @open_demand(now).mean() }
+pub fn Adviser.expected_demand(self, now: Moment) -> F64 { @outlook().expected_demand(now) }
 
 // The chance, with its safety margin, that a promise that's still open at this age will be claimed.
 pub fn Adviser.claim_rate(self, class: Str, age: Duration, now: Moment) -> F64 {
@@ -487,39 +415,9 @@ pub fn Adviser.claim_rate(self, class: Str, age: Duration, now: Moment) -> F64 {
     }
   }
 
-  rates = @rates(cohorts_of(@books.open, now, @histories))
-  prove every told: List<Answer> {
-    if are_true_to(@histories, told) {
-      evidence_for(told, class, age).share() - 1e-12
-        <= rates.get(Cohort(@histories, class, age, 1))
-        <= 1.0
-    }
-  } by {
-    outlasted_answers_never_lower_a_rate(rates, told, class, age, 1)
-  }
-
-  rates.get(Cohort(@histories, class, age, 1))
+  @outlook().claim_rate(class, age, now)
 }
 
-fn Adviser.open_demand(self, now: Moment) -> demand.Demand {
-  // Every unit that's promised is in the distribution, and no other.
-  claim result.most() == @promised() and result.certain >= @claimed()
-
-  // Each open promise goes in with the rate for its cohort.
-  claim if cohorts_of(@books.open, now, @histories) returns cohorts
-      and @rates(cohorts) returns rates {
-    forecast.is_demand_of(result, @claimed(), cohorts.entry_list(), rates)
-  }
-
-  @demand(cohorts_of(@books.open, now, @histories))
-}
-
-fn Adviser.demand(self, cohorts: Map<Cohort, Size>) -> demand.Demand {
-  demand_of(@claimed(), cohorts, @rates(cohorts))
-}
-
-fn Adviser.rates(self, cohorts: Map<Cohort, Size>) -> Rates {
-  claim identical(result.histories, @histories) and result.margin.is_in_range()
-
-  Rates(@histories, cohorts, @policy.min_history, Margin(@policy.max_risk, @wariness.clustering()))
+fn Adviser.outlook(self) -> Outlook {
+  Outlook { policy: @policy, books: @books, histories: @histories, wariness: @wariness }
 }
