@@ -3,17 +3,6 @@
 import json { Json }
 import ./promises { Outcome, Promise, PromiseId, Units }
 
-pub type SettleError = unknown_promise | already_settled
-
-SettleError is Shown {
-  fn text(self) -> Text {
-    match self {
-      :unknown_promise => "no promise has that id"
-      :already_settled => "that promise is already settled"
-    }
-  }
-}
-
 // The promise is still open, wasn't claimed, has been released already or was never made.
 pub data NothingToRelease {}
 
@@ -21,13 +10,25 @@ NothingToRelease is Shown {
   fn text(self) -> Text { "that promise holds no claimed units" }
 }
 
-// Ids count up from 0 and are never reused. So an id below `issued` that isn't open has been
-// settled, and a settled promise that holds no units takes no memory.
+// A settled promise that holds no units takes no memory.
 pub type Ledger {
   pub readonly open: Map<PromiseId, Promise> = Map(),
   pub readonly claims: Map<PromiseId, Units> = Map(),
   pub readonly promised: Size = 0,
   pub readonly claimed: Size = 0,
+}
+  claim @claimed == @claims.values().sum()
+  claim @promised == @claimed + @open.values().sum(promise => promise.size)
+  claim every id, _ in @open { not @claims.has(id) }
+
+pub Ledger is Json
+
+// Before there were pools, the one ledger issued the ids.
+pub type LedgerV1 {
+  pub readonly open: Map<PromiseId, Promise> = Map(),
+  pub readonly claims: Map<PromiseId, Units> = Map(),
+  promised: Size = 0,
+  claimed: Size = 0,
   pub readonly issued: Size = 0,
 }
   claim @claimed == @claims.values().sum()
@@ -35,28 +36,28 @@ pub type Ledger {
   claim every id, _ in @open { 0 <= Int(id) < @issued and not @claims.has(id) }
   claim every id, _ in @claims { 0 <= Int(id) < @issued }
 
-pub Ledger is Json
+pub LedgerV1 is Json
+
+pub fn LedgerV1.upgraded(self) -> Ledger {
+  Ledger { open: @open, claims: @claims, promised: @promised, claimed: @claimed }
+}
 
 pub fn Ledger.new() -> Ledger { Ledger {} }
 
-pub fn Ledger.is_settled(self, id: PromiseId) -> Bool {
-  0 <= Int(id) < @issued and not @open.has(id)
-}
+// Whether this promise is open, or claimed and not yet released.
+pub fn Ledger.holds(self, id: PromiseId) -> Bool { @open.has(id) or @claims.has(id) }
 
-pub fn Ledger.add(edit self, take promise: Promise) -> PromiseId {
+pub fn Ledger.add(edit self, id: PromiseId, take promise: Promise) {
+  proved require not @holds(id)
   require @promised + promise.size <= Size.largest()
 
-  id = PromiseId(@issued)
-  @issued += 1
   @promised += promise.size
   @open[id] = promise
-  id
 }
 
-// Closes an open promise, and returns it.
-pub fn Ledger.settle(edit self, id: PromiseId, outcome: Outcome) -> Promise fails SettleError {
-  if @is_settled(id) { fail :already_settled }
-  promise = @open.swap_remove(id) else fail :unknown_promise
+// Closes an open promise and returns it, or returns none if it isn't open.
+pub fn Ledger.settle(edit self, id: PromiseId, outcome: Outcome) -> Promise? {
+  promise = try @open.swap_remove(id)
   match outcome {
     :claimed => {
       @claims[id] = promise.size

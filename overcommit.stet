@@ -13,8 +13,9 @@ import ./caution { Caution, levels_add_clustering }
 import ./demand
 import ./forecast { Cohort, Rates, cohorts_of, demand_of, place_at }
 import ./history { History }
-import ./ledger { Ledger }
+import ./ledger { Ledger, LedgerV1 }
 import ./margin { Margin, roundings_add_up, share, share_rises }
+import ./pool { Pool, know_what_is_open }
 import ./promises { Promise }
 
 pub type Units = promises.Units
@@ -23,7 +24,6 @@ pub type Units = promises.Units
 pub type PromiseId = promises.PromiseId
 pub type Outcome = promises.Outcome
 pub type Risk = margin.Risk
-pub type SettleError = ledger.SettleError
 pub type NothingToRelease = ledger.NothingToRelease
 
 // A number of promises.
@@ -51,6 +51,17 @@ Refusal is Shown {
   }
 }
 
+pub type SettleError = unknown_promise | already_settled
+
+SettleError is Shown {
+  fn text(self) -> Text {
+    match self {
+      :unknown_promise => "no promise has that id"
+      :already_settled => "that promise is already settled"
+    }
+  }
+}
+
 pub data TooManyUnits {}
 
 TooManyUnits is Shown {
@@ -62,13 +73,13 @@ TooManyUnits is Shown {
 // Advises on one pool of capacity, which all classes of promise share.
 pub type Adviser {
   pub readonly policy: Policy,
-  books: Ledger,
-  histories: Map<Text, History>,
+  own: Pool,
+  // Ids count up from 0 and are never reused. So an id below this that isn't open has been settled.
+  issued: Size,
   wariness: Caution,
 }
-  // Each class's history knows how many of its promises are open.
-  claim every _, made in @books.open { @histories.has(made.class) }
-  claim know_what_is_open(@histories, @books.open)
+  claim every id, _ in @own.books.open { 0 <= Int(id) < @issued }
+  claim every id, _ in @own.books.claims { 0 <= Int(id) < @issued }
   // A settled promise stays settled, and an open one keeps its size until it's settled.
   claim every pub method {
     every id: PromiseId {
@@ -76,7 +87,7 @@ pub type Adviser {
     }
   }
   claim every pub method except [settle] {
-    every id, made in old @books.open { @books.open.get(id) == made }
+    every id, made in old @own.books.open { @own.books.open.get(id) == made }
   }
   // Only a release takes claimed units off the books.
   claim every pub method except [release, release_all] { @claimed() >= (old self).claimed() }
@@ -95,42 +106,36 @@ pub type Adviser {
   // History changes only by an answer. See `settle` and `learn` for how.
   claim every pub method except [settle, learn] {
     every told: List<Answer> {
-      if are_true_to(old @histories, told) { are_true_to(@histories, told) }
+      if are_true_to(old @own.histories, told) { are_true_to(@own.histories, told) }
     }
   }
 
-// Opening a saved adviser runs this, so it counts all classes in one pass.
-fn know_what_is_open(histories: Map<Text, History>, open: Map<PromiseId, Promise>) -> Bool {
-  claim never panics
-  claim terminates
-  claim result == every class, learned in histories {
-    learned.open == open.values().count(made => made.class == class)
-  }
-
-  var counts = List.filled(histories.size, 0)
-  for at in 0..open.size {
-    invariant every class: Text {
-      if histories.position(class) is some(place) {
-        counts[place] == open.values()[..at].count(made => made.class == class)
-      }
+// `json.encode` writes all that an adviser knows, and `json.decode<Adviser>` reads it back.
+pub Adviser is Json {
+  is_saved = true
+  version = 2
+  fn upgrade(take old: AdviserV1) -> Adviser {
+    Adviser {
+      policy: old.policy,
+      issued: old.books.issued,
+      own: Pool.of(old.books.upgraded(), old.histories),
+      wariness: old.wariness,
     }
-
-    if histories.position(open.value_at(at).class) is some(place) { counts[place] += 1 }
-  }
-
-  every class, learned in histories {
-    histories.position(class) is some(place) and learned.open == counts[place]
   }
 }
 
-// `json.encode` writes all that an adviser knows, and `json.decode<Adviser>` reads it back.
-pub Adviser is Json { is_saved = true }
+// An adviser from before there were pools.
+type AdviserV1 { policy: Policy, books: LedgerV1, histories: Map<Text, History>, wariness: Caution }
+  claim every _, made in @books.open { @histories.has(made.class) }
+  claim know_what_is_open(@histories, @books.open)
+
+pub AdviserV1 is Json
 
 pub fn Adviser.new(policy: Policy) -> Adviser {
   claim identical(result.policy, policy) and result.promised() == 0 and result.caution() == 0
-  claim are_true_to(result.histories, [])
+  claim are_true_to(result.own.histories, [])
 
-  Adviser { policy, books: Ledger(), histories: Map(), wariness: Caution() }
+  Adviser { policy, own: Pool(), issued: 0, wariness: Caution() }
 }
 
 // Changes the capacity or the limits. Promises that were already made still stand.
@@ -150,7 +155,7 @@ pub fn Adviser.promise(edit self, class: Str, size: Units, now: Moment) -> Promi
   }
 
   claim if succeeds {
-    @books.open.get(result) == Promise { class, size, made_at: now }
+    @own.books.open.get(result) == Promise { class, size, made_at: now }
       and not (old self).is_open(result)
       and not (old self).is_settled(result)
   }
@@ -191,8 +196,8 @@ pub fn Adviser.promise_many(
   // Each id is new, and is for one of these promises.
   claim if succeeds {
     every at, id in result {
-      Int(id) == old @books.issued + at
-        and @books.open.get(id) == Promise { class, size, made_at: now }
+      Int(id) == old @issued + at
+        and @own.books.open.get(id) == Promise { class, size, made_at: now }
     }
   }
 
@@ -211,10 +216,10 @@ pub fn Adviser.promise_many(
   for done in 0..count {
     invariant @outlook()
       .has_added((old self).outlook(), Promise { class, size, made_at: now }, done)
-    invariant @books.issued == old @books.issued + done and ids.size == done
+    invariant @issued == old @issued + done and ids.size == done
     invariant every at, id in ids {
-      Int(id) == old @books.issued + at
-        and @books.open.get(id) == Promise { class, size, made_at: now }
+      Int(id) == old @issued + at
+        and @own.books.open.get(id) == Promise { class, size, made_at: now }
     }
 
     ids.push(@add(Promise { class, size, made_at: now }))
@@ -232,7 +237,7 @@ pub fn Adviser.record(edit self, class: Str, size: Units, made_at: Moment) -> Pr
   claim if fails {
     identical(self, old self)
   } else {
-    @books.open.get(result) == Promise { class, size, made_at }
+    @own.books.open.get(result) == Promise { class, size, made_at }
       and @promised() == (old self).promised() + size
       and not (old self).is_open(result)
       and not (old self).is_settled(result)
@@ -255,9 +260,13 @@ fn Adviser.add(edit self, take made: Promise) -> PromiseId {
   claim @outlook().has_added((old self).outlook(), old made, 1)
 
   if @claimed() <= @policy.capacity { @wariness.end_overflow() }
-  @histories.get_or_insert(made.class, History()).add_open()
-  @books.add(made)
+  id = PromiseId(@issued)
+  @issued += 1
+  @own.add(id, made)
+  id
 }
+
+fn Adviser.has_issued(self, id: PromiseId) -> Bool { 0 <= Int(id) < @issued }
 
 // Returns how many more promises of this class and size can be made now.
 pub fn Adviser.room(self, class: Str, size: Units, now: Moment) -> Size {
@@ -279,14 +288,14 @@ pub fn Adviser.settle(edit self, id: PromiseId, outcome: Outcome, now: Moment) f
   claim (fails :already_settled) == (old self).is_settled(id)
   claim every other: PromiseId {
     other == id
-      or (@books.open.get(other) == (old @books).open.get(other)
-        and @books.claims.get(other) == (old @books).claims.get(other))
+      or (@own.books.open.get(other) == (old @own.books).open.get(other)
+        and @own.books.claims.get(other) == (old @own.books).claims.get(other))
   }
 
   // A claim counts in full, and nothing else counts as one.
-  claim if (old @books).open.get(id) is some(made) {
+  claim if (old @own.books).open.get(id) is some(made) {
     if outcome is :claimed {
-      @books.claims.get(id) == made.size
+      @own.books.claims.get(id) == made.size
         and @claimed() == (old self).claimed() + made.size
         and @promised() == (old self).promised()
     } else {
@@ -310,19 +319,19 @@ pub fn Adviser.settle(edit self, id: PromiseId, outcome: Outcome, now: Moment) f
   }
 
   // It learns of this one answer, at the age that the promise had.
-  claim if (old @books).open.get(id) is some(made) {
+  claim if (old @own.books).open.get(id) is some(made) {
     every told: List<Answer> {
-      if are_true_to(old @histories, told) {
+      if are_true_to(old @own.histories, told) {
         are_true_to(
-          @histories,
+          @own.histories,
           told + [Answer { class: made.class, outcome, age: now - made.made_at }],
         )
       }
     }
   }
 
-  settled = @books.settle(id, outcome)
-  @histories[settled.class].settle(outcome, now - settled.made_at)
+  if not @has_issued(id) { fail :unknown_promise }
+  settled = @own.settle(id, outcome, now) else fail :already_settled
   if outcome is not :claimed { return }
 
   if @claimed() > @policy.capacity {
@@ -334,24 +343,24 @@ pub fn Adviser.settle(edit self, id: PromiseId, outcome: Outcome, now: Moment) f
 
 // Gives back a claimed promise's units, once they're no longer in use.
 pub fn Adviser.release(edit self, id: PromiseId) fails NothingToRelease {
-  claim if (old @books).claims.get(id) is some(size) {
-    succeeds and @claimed() == (old self).claimed() - size and not @books.claims.has(id)
+  claim if (old @own.books).claims.get(id) is some(size) {
+    succeeds and @claimed() == (old self).claimed() - size and not @own.books.claims.has(id)
   } else {
     fails and identical(self, old self)
   }
 
   claim every other: PromiseId {
-    other == id or @books.claims.get(other) == (old @books).claims.get(other)
+    other == id or @own.books.claims.get(other) == (old @own.books).claims.get(other)
   }
 
-  @books.release(id)
+  @own.release(id)
 }
 
 // Gives back all claimed units, as when an event is over. Open promises stay open.
 pub fn Adviser.release_all(edit self) {
   claim @claimed() == 0 and @promised() == (old self).promised() - (old self).claimed()
 
-  @books.release_all()
+  @own.release_all()
 }
 
 // Learns from a promise in your old records, which was settled at this age. It uses no capacity.
@@ -359,35 +368,35 @@ pub fn Adviser.release_all(edit self) {
 // If you don't know the age, give that of its deadline: answers at age 0 allow no overbooking.
 pub fn Adviser.learn(edit self, class: Str, outcome: Outcome, age: Duration) {
   claim every told: List<Answer> {
-    if are_true_to(old @histories, told) {
-      are_true_to(@histories, told + [Answer { class, outcome, age }])
+    if are_true_to(old @own.histories, told) {
+      are_true_to(@own.histories, told + [Answer { class, outcome, age }])
     }
   }
 
-  @histories.get_or_insert(class, History()).learn(outcome, age)
+  @own.learn(class, outcome, age)
 }
 
 // Whether this promise is waiting for its outcome.
-pub fn Adviser.is_open(self, id: PromiseId) -> Bool { @books.open.has(id) }
+pub fn Adviser.is_open(self, id: PromiseId) -> Bool { @own.books.open.has(id) }
 
 pub fn Adviser.is_settled(self, id: PromiseId) -> Bool {
-  claim result == (0 <= Int(id) < @books.issued and not @is_open(id))
+  claim result == (0 <= Int(id) < @issued and not @is_open(id))
 
-  @books.is_settled(id)
+  @has_issued(id) and not @is_open(id)
 }
 
 // The units that are open, or claimed and not yet released.
 pub fn Adviser.promised(self) -> Size {
-  claim result == @claimed() + @books.open.values().sum(made => made.size)
+  claim result == @claimed() + @own.books.open.values().sum(made => made.size)
 
-  @books.promised
+  @own.books.promised
 }
 
 // The units that are claimed and not yet released. They may be more than the capacity.
 pub fn Adviser.claimed(self) -> Size {
-  claim result == @books.claims.values().sum()
+  claim result == @own.books.claims.values().sum()
 
-  @books.claimed
+  @own.books.claimed
 }
 
 // How many overflows are still making the adviser more cautious.
@@ -410,7 +419,7 @@ pub fn Adviser.expected_demand(self, now: Moment) -> F64 { @outlook().expected_d
 // The chance, with its safety margin, that a promise that's still open at this age will be claimed.
 pub fn Adviser.claim_rate(self, class: Str, age: Duration, now: Moment) -> F64 {
   claim every told: List<Answer> {
-    if are_true_to(@histories, told) {
+    if are_true_to(@own.histories, told) {
       evidence_for(told, class, age).share() - 1e-12 <= result <= 1.0
     }
   }
@@ -419,5 +428,5 @@ pub fn Adviser.claim_rate(self, class: Str, age: Duration, now: Moment) -> F64 {
 }
 
 fn Adviser.outlook(self) -> Outlook {
-  Outlook { policy: @policy, books: @books, histories: @histories, wariness: @wariness }
+  Outlook { policy: @policy, books: @own.books, histories: @own.histories, wariness: @wariness }
 }

@@ -81,6 +81,21 @@ test "a repeated report teaches nothing" {
   expect adviser == before
 }
 
+test "an id that was never issued is unknown" {
+  var adviser = taught(10)
+  _ = adviser.promise("guest", 3, start)
+  expect adviser.settle(PromiseId(each(-1, 1)), :claimed, start) fails :unknown_promise
+}
+
+test "a released promise stays settled, and its id isn't used again" {
+  var adviser = taught(10)
+  id = adviser.promise("guest", 3, start)
+  adviser.settle(id, :claimed, start)
+  adviser.release(id)
+  expect adviser.settle(id, :claimed, start) fails :already_settled
+  expect adviser.promise("guest", 3, start) != id
+}
+
 test "promises that go quiet make room, until they outlive the history" {
   var adviser = Adviser(Policy { capacity: 100, max_promised: 1000 })
   for _ in 0..500 {

@@ -172,3 +172,18 @@ test "an overflow that was under way when the third version saved isn't counted 
   adviser.settle(PromiseId(109), :claimed, now)
   expect adviser.caution() == level
 }
+
+test "a third version's adviser whose books don't add up is refused" {
+  (good, bad) = each(
+    (`"promised":2`, `"promised":1`),
+    (`"claimed":0`, `"claimed":1`),
+    (`"issued":111`, `"issued":110`),
+    (`"class":"guest"`, `"class":"other"`),
+    (`"open":2`, `"open":1`),
+    (`"level":1,"is_overflowing":false`, `"level":0,"is_overflowing":true`),
+  )
+
+  text = third_version_wary.utf8_lossy()
+  expect text.contains(good)
+  expect json.decode<Adviser>(text.replace(good, bad)) fails _
+}

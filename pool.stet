@@ -1,0 +1,68 @@
+// Keeps one pool's books, and the history that its answers go into.
+
+import json { Json }
+import ./history { History }
+import ./ledger { Ledger, NothingToRelease }
+import ./promises { Outcome, Promise, PromiseId }
+
+pub type Pool { pub readonly books: Ledger, pub readonly histories: Map<Text, History> }
+  // Each class's history knows how many of its promises are open.
+  claim every _, made in @books.open { @histories.has(made.class) }
+  claim know_what_is_open(@histories, @books.open)
+
+pub Pool is Json
+
+// Opening a saved adviser runs this, so it counts all classes in one pass.
+pub fn know_what_is_open(histories: Map<Text, History>, open: Map<PromiseId, Promise>) -> Bool {
+  claim never panics
+  claim terminates
+  claim result == every class, learned in histories {
+    learned.open == open.values().count(made => made.class == class)
+  }
+
+  var counts = List.filled(histories.size, 0)
+  for at in 0..open.size {
+    invariant every class: Text {
+      if histories.position(class) is some(place) {
+        counts[place] == open.values()[..at].count(made => made.class == class)
+      }
+    }
+
+    if histories.position(open.value_at(at).class) is some(place) { counts[place] += 1 }
+  }
+
+  every class, learned in histories {
+    histories.position(class) is some(place) and learned.open == counts[place]
+  }
+}
+
+pub fn Pool.new() -> Pool { Pool { books: Ledger(), histories: Map() } }
+
+pub fn Pool.of(take books: Ledger, take histories: Map<Text, History>) -> Pool {
+  proved require every _, made in books.open { histories.has(made.class) }
+  proved require know_what_is_open(histories, books.open)
+
+  Pool { books, histories }
+}
+
+pub fn Pool.add(edit self, id: PromiseId, take made: Promise) {
+  proved require not @books.holds(id)
+
+  @histories.get_or_insert(made.class, History()).add_open()
+  @books.add(id, made)
+}
+
+// Settles an open promise and returns it, or returns none if it isn't open.
+pub fn Pool.settle(edit self, id: PromiseId, outcome: Outcome, now: Moment) -> Promise? {
+  settled = try @books.settle(id, outcome)
+  @histories[settled.class].settle(outcome, now - settled.made_at)
+  settled
+}
+
+pub fn Pool.release(edit self, id: PromiseId) fails NothingToRelease { @books.release(id) }
+
+pub fn Pool.release_all(edit self) { @books.release_all() }
+
+pub fn Pool.learn(edit self, class: Str, outcome: Outcome, age: Duration) {
+  @histories.get_or_insert(class, History()).learn(outcome, age)
+}
