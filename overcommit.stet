@@ -9,7 +9,7 @@ part outlook, laws
 
 import json { Json }
 import ./answers { Answer, are_true_to, evidence_for, evidence_in, evidence_kept }
-import ./caution { Caution, levels_add_clustering }
+import ./caution { Caution, CautionV1, levels_add_clustering }
 import ./demand
 import ./forecast { Cohort, Rates, cohorts_of, demand_of, place_at }
 import ./history { History }
@@ -80,6 +80,7 @@ pub type Adviser {
 }
   claim every id, _ in @own.books.open { 0 <= Int(id) < @issued }
   claim every id, _ in @own.books.claims { 0 <= Int(id) < @issued }
+  claim @own.standing.as_of <= @wariness.changes
   // A settled promise stays settled, and an open one keeps its size until it's settled.
   claim every pub method {
     every id: PromiseId {
@@ -100,8 +101,7 @@ pub type Adviser {
   claim every pub method except [set_policy] { identical(@policy, old @policy) }
   // Only a claim changes the caution, or starts an overflow.
   claim every pub method except [settle] {
-    @caution() == (old self).caution()
-      and (old @wariness.is_overflowing or not @wariness.is_overflowing)
+    @caution() == (old self).caution() and ((old self).is_overflowing() or not @is_overflowing())
   }
   // History changes only by an answer. See `settle` and `learn` for how.
   claim every pub method except [settle, learn] {
@@ -115,17 +115,23 @@ pub Adviser is Json {
   is_saved = true
   version = 2
   fn upgrade(take old: AdviserV1) -> Adviser {
+    (wariness, standing) = old.wariness.upgraded(old.policy.capacity, old.policy.max_risk)
     Adviser {
       policy: old.policy,
       issued: old.books.issued,
-      own: Pool.of(old.books.upgraded(), old.histories),
-      wariness: old.wariness,
+      own: Pool.of(old.books.upgraded(), old.histories, standing),
+      wariness,
     }
   }
 }
 
 // An adviser from before there were pools.
-type AdviserV1 { policy: Policy, books: LedgerV1, histories: Map<Text, History>, wariness: Caution }
+type AdviserV1 {
+  policy: Policy,
+  books: LedgerV1,
+  histories: Map<Text, History>,
+  wariness: CautionV1,
+}
   claim every _, made in @books.open { @histories.has(made.class) }
   claim know_what_is_open(@histories, @books.open)
 
@@ -135,7 +141,7 @@ pub fn Adviser.new(policy: Policy) -> Adviser {
   claim identical(result.policy, policy) and result.promised() == 0 and result.caution() == 0
   claim are_true_to(result.own.histories, [])
 
-  Adviser { policy, own: Pool(), issued: 0, wariness: Caution() }
+  Adviser { policy, own: Pool(Caution()), issued: 0, wariness: Caution() }
 }
 
 // Changes the capacity or the limits. Promises that were already made still stand.
@@ -169,7 +175,7 @@ pub fn Adviser.promise(edit self, class: Str, size: Units, now: Moment) -> Promi
   }
 
   // The next claim past capacity will count as a new overflow.
-  claim if succeeds { not @wariness.is_overflowing }
+  claim if succeeds { not @is_overflowing() }
 
   if @refusal(class, size, 1, now) is some(reason) { fail reason }
   id = @add(Promise { class, size, made_at: now })
@@ -202,7 +208,7 @@ pub fn Adviser.promise_many(
   }
 
   claim if succeeds and count > 0 { @promised() <= @policy.max_promised }
-  claim if succeeds and count > 0 { not @wariness.is_overflowing }
+  claim if succeeds and count > 0 { not @is_overflowing() }
   claim if succeeds and count > 0 {
     if @risk(now) returns risk {
       risk <= @policy.max_risk
@@ -259,12 +265,13 @@ pub fn Adviser.record(edit self, class: Str, size: Units, made_at: Moment) -> Pr
 fn Adviser.add(edit self, take made: Promise) -> PromiseId {
   claim @outlook().has_added((old self).outlook(), old made, 1)
 
-  if @claimed() <= @policy.capacity { @wariness.end_overflow() }
   id = PromiseId(@issued)
   @issued += 1
-  @own.add(id, made)
+  @own.add(id, made, @policy, @wariness)
   id
 }
+
+spec fn Adviser.is_overflowing(self) -> Bool { @wariness.is_overflowing(@own.standing) }
 
 fn Adviser.has_issued(self, id: PromiseId) -> Bool { 0 <= Int(id) < @issued }
 
@@ -306,16 +313,16 @@ pub fn Adviser.settle(edit self, id: PromiseId, outcome: Outcome, now: Moment) f
   // Any claim past capacity leaves the adviser cautious, and a new overflow adds a level.
   claim if succeeds and outcome is :claimed and @claimed() > @policy.capacity {
     @caution() > 0
-      and @caution() == (old self).caution() + if old @wariness.is_overflowing { 0 } else { 1 }
+      and @caution() == (old self).caution() + if (old self).is_overflowing() { 0 } else { 1 }
   }
 
   // Nothing else adds a level, and only a claim within capacity can take one off.
   claim if succeeds and outcome is :claimed {
     @claimed() > @policy.capacity
       or (0 <= (old self).caution() - @caution() <= 1
-        and @wariness.is_overflowing == old @wariness.is_overflowing)
+        and @is_overflowing() == (old self).is_overflowing())
   } else {
-    identical(@wariness, old @wariness)
+    identical(@wariness, old @wariness) and identical(@own.standing, old @own.standing)
   }
 
   // It learns of this one answer, at the age that the promise had.
@@ -331,14 +338,7 @@ pub fn Adviser.settle(edit self, id: PromiseId, outcome: Outcome, now: Moment) f
   }
 
   if not @has_issued(id) { fail :unknown_promise }
-  settled = @own.settle(id, outcome, now) else fail :already_settled
-  if outcome is not :claimed { return }
-
-  if @claimed() > @policy.capacity {
-    @wariness.note_overflow()
-  } else {
-    @wariness.note_calm_claim(settled.size, @policy.capacity, @policy.max_risk)
-  }
+  @own.settle(id, outcome, now, @policy, edit @wariness)
 }
 
 // Gives back a claimed promise's units, once they're no longer in use.

@@ -1,11 +1,17 @@
-// Keeps one pool's books, and the history that its answers go into.
+// Keeps one pool's books, the history that its answers go into, and its part in the caution.
 
 import json { Json }
+import ./caution { Caution, Standing }
 import ./history { History }
 import ./ledger { Ledger, NothingToRelease }
+import ./overcommit { Policy, SettleError }
 import ./promises { Outcome, Promise, PromiseId }
 
-pub type Pool { pub readonly books: Ledger, pub readonly histories: Map<Text, History> }
+pub type Pool {
+  pub readonly books: Ledger,
+  pub readonly histories: Map<Text, History>,
+  pub readonly standing: Standing,
+}
   // Each class's history knows how many of its promises are open.
   claim every _, made in @books.open { @histories.has(made.class) }
   claim know_what_is_open(@histories, @books.open)
@@ -36,27 +42,42 @@ pub fn know_what_is_open(histories: Map<Text, History>, open: Map<PromiseId, Pro
   }
 }
 
-pub fn Pool.new() -> Pool { Pool { books: Ledger(), histories: Map() } }
+pub fn Pool.new(caution: Caution) -> Pool {
+  Pool { books: Ledger(), histories: Map(), standing: caution.new_standing() }
+}
 
-pub fn Pool.of(take books: Ledger, take histories: Map<Text, History>) -> Pool {
+pub fn Pool.of(take books: Ledger, take histories: Map<Text, History>, standing: Standing) -> Pool {
   proved require every _, made in books.open { histories.has(made.class) }
   proved require know_what_is_open(histories, books.open)
 
-  Pool { books, histories }
+  Pool { books, histories, standing }
 }
 
-pub fn Pool.add(edit self, id: PromiseId, take made: Promise) {
+pub fn Pool.add(edit self, id: PromiseId, take made: Promise, policy: Policy, caution: Caution) {
   proved require not @books.holds(id)
 
+  if @books.claimed <= policy.capacity { @standing.catch_up(caution) }
   @histories.get_or_insert(made.class, History()).add_open()
   @books.add(id, made)
 }
 
-// Settles an open promise and returns it, or returns none if it isn't open.
-pub fn Pool.settle(edit self, id: PromiseId, outcome: Outcome, now: Moment) -> Promise? {
-  settled = try @books.settle(id, outcome)
+pub fn Pool.settle(
+  edit self,
+  id: PromiseId,
+  outcome: Outcome,
+  now: Moment,
+  policy: Policy,
+  edit caution: Caution,
+) fails SettleError {
+  settled = @books.settle(id, outcome) else fail :already_settled
   @histories[settled.class].settle(outcome, now - settled.made_at)
-  settled
+  if outcome is not :claimed { return }
+
+  if @books.claimed > policy.capacity {
+    caution.note_overflow(@standing)
+  } else {
+    caution.note_calm_claim(edit @standing, settled.size, policy.capacity, policy.max_risk)
+  }
 }
 
 pub fn Pool.release(edit self, id: PromiseId) fails NothingToRelease { @books.release(id) }
