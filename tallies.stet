@@ -45,6 +45,14 @@ fn Tally.add(edit self, outcome: Outcome) {
   }
 }
 
+fn Tally.plus(self, other: Tally) -> Tally {
+  Tally {
+    settled: @settled + other.settled,
+    claimed: @claimed + other.claimed,
+    most_claimed: @most_claimed + other.most_claimed,
+  }
+}
+
 // Makes this tally hold for the ages of the one before it too.
 pub fn Tally.widened(self, younger: Tally) -> Tally {
   Tally { ..self, most_claimed: max(@most_claimed, younger.most_claimed) }
@@ -213,6 +221,43 @@ pub fn Tallies.finish(edit self) {
   claim every age: Duration { @at_age(age) == (old self).at_age(age) }
 
   for edit step in @steps { step.finished = step.all }
+}
+
+// The tallies of the finished answers alone, without the ends that only the others needed.
+pub fn Tallies.only_finished(self) -> Tallies {
+  var steps = List<Step>()
+  for at, step in @steps {
+    if step.finished != @finished_in(at + 1) { steps.push(Step { ..step, all: step.finished }) }
+  }
+
+  Tallies { steps }
+}
+
+// The tallies that adding the other's answers to these, one at a time, would lead to.
+pub fn Tallies.plus(self, other: Tallies) -> Tallies {
+  var sum = Tallies(), mine = 0, theirs = 0
+  while mine < @steps.size or theirs < other.steps.size {
+    until = min(@end_of(mine), other.end_of(theirs))
+    sum.append(Step {
+      until,
+      all: @all_in(mine).plus(other.all_in(theirs)),
+      finished: @finished_in(mine).plus(other.finished_in(theirs)),
+    })
+
+    if @steps.get(mine)?.until == until { mine += 1 }
+    if other.steps.get(theirs)?.until == until { theirs += 1 }
+  }
+
+  sum
+}
+
+// Past the last step, the tallies are empty for good.
+fn Tallies.end_of(self, at: Size) -> Micros { @steps.get(at)?.until else Int.max_value() }
+
+// Adds a step for the ages after those that have one.
+fn Tallies.append(edit self, step: Step) {
+  @steps.push(step)
+  if @steps.size >= 3 { @join_if_close(@steps.size - 2) }
 }
 
 // Answers at age 0 were once kept with those at a microsecond, so no step ended at 0.

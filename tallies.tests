@@ -29,3 +29,45 @@ test "each answer is counted once, even at age 0" (answers: List<(Outcome, i8, B
   expect tallies.all_in(0) == Tally { settled: answers.size, claimed, most_claimed: claimed }
   expect tallies.finished_in(0).settled == answers.count(answer => answer.2)
 }
+
+type Few = Int where 0 <= it <= 20
+
+// Sixteen of these ages share a thirty-second of a doubling. Others are around 0.
+data Told { outcome: Outcome, offset: Few, is_early: Bool, is_finished: Bool }
+
+fn Told.age(self) -> Duration {
+  (if @is_early { @offset - 2 } else { 1024 + 2 * @offset }) * 1us
+}
+
+fn tallies_of(answers: [Told]) -> Tallies {
+  var tallies = Tallies()
+  for answer in answers {
+    tallies.add(answer.outcome, answer.age(), answer.is_finished)
+  }
+
+  tallies
+}
+
+test "a sum of tallies is the tallies of all their answers" (mine: List<Told>, theirs: List<Told>) {
+  expect tallies_of(mine).plus(tallies_of(theirs)) == tallies_of(mine + theirs)
+}
+
+test "the finished tallies are those of the finished answers, unless others came close to them" (
+  answers: List<Told>,
+) {
+  finished = answers.filter(answer => answer.is_finished)
+  alone = tallies_of(finished)
+  kept = tallies_of(answers).only_finished()
+  for micros in 0..1100 {
+    age = micros * 1us
+    (tally, exact) = (kept.all(kept.place_at(age)), alone.all(alone.place_at(age)))
+    expect tally.settled <= exact.settled and tally.most_claimed >= exact.most_claimed
+    expect tally.settled - tally.claimed <= exact.settled - exact.claimed
+    if not finished.any(answer => answer.age() != age and (answer.age() - age).abs() * 30 < age) {
+      expect tally == exact
+    }
+  }
+
+  expect tallies_of(finished + answers.filter(answer => answer.is_early)).only_finished()
+    == tallies_of(finished + finished.filter(answer => answer.is_early))
+}
