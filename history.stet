@@ -66,6 +66,12 @@ pub fn History.learn(edit self, outcome: Outcome, age: Duration) {
   @answers.add(outcome, age, is_finished: true)
 }
 
+// The answers that other pools may go by: those that have finished.
+pub fn History.shared(self) -> History { History { answers: @answers.only_finished(), open: 0 } }
+
+// Adds another pool's answers. Those that have finished there count as old records.
+pub fn History.take_in(edit self, other: History) { @answers = @answers.plus(other.answers) }
+
 // Promises whose ages have the same place are judged by the same answers.
 pub fn History.place_at(self, age: Duration) -> Place { @answers.place_at(age) }
 

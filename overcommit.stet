@@ -5,7 +5,7 @@
 
 pub module
 
-part outlook, laws
+part named, outlook, laws
 
 import json { Json }
 import ./answers { Answer, are_true_to, evidence_for, evidence_in, evidence_kept }
@@ -70,17 +70,37 @@ TooManyUnits is Shown {
   }
 }
 
-// Advises on one pool of capacity, which all classes of promise share.
+// Advises on a pool of its own, and on any that are opened by name. All classes of promise in a
+// pool share its capacity.
 pub type Adviser {
   pub readonly policy: Policy,
+  // What has finished in this pool's histories is what all pools share.
   own: Pool,
   // Ids count up from 0 and are never reused. So an id below this that isn't open has been settled.
   issued: Size,
   wariness: Caution,
+  pools: Map<Text, Named> = Map(),
+  pools_opened: Size = 0,
+  // The pool of each promise that's on a named pool's books.
+  homes: Map<PromiseId, Text> = Map(),
 }
-  claim every id, _ in @own.books.open { 0 <= Int(id) < @issued }
-  claim every id, _ in @own.books.claims { 0 <= Int(id) < @issued }
+  // Each promise that's on the books is in one pool, and can be found by its id.
+  claim every id, _ in @own.books.open { 0 <= Int(id) < @issued and not @homes.has(id) }
+  claim every id, _ in @own.books.claims { 0 <= Int(id) < @issued and not @homes.has(id) }
+  claim every id, name in @homes {
+    0 <= Int(id) < @issued and @pools.get(name) is some(named) and named.pool.books.holds(id)
+  }
+  claim every name, named in @pools {
+    every id, _ in named.pool.books.open { @homes.get(id) == name }
+  }
+  claim every name, named in @pools {
+    every id, _ in named.pool.books.claims { @homes.get(id) == name }
+  }
+  // The next overflow that's counted will be under way in every pool.
   claim @own.standing.as_of <= @wariness.changes
+  claim every _, named in @pools { named.pool.standing.as_of <= @wariness.changes }
+  // The next pool that's opened will be listed last.
+  claim every _, named in @pools { named.number < @pools_opened }
   // A settled promise stays settled, and an open one keeps its size until it's settled.
   claim every pub method {
     every id: PromiseId {
@@ -288,7 +308,8 @@ pub fn Adviser.refusal(self, class: Str, size: Units, count: Count, now: Moment)
   @outlook().refusal(class, size, count, now)
 }
 
-// Reports how a promise ended, and learns from it. A claim is never refused, even past capacity.
+// Reports how a promise in any pool ended, and learns from it. A claim is never refused, even past
+// capacity.
 pub fn Adviser.settle(edit self, id: PromiseId, outcome: Outcome, now: Moment) fails SettleError {
   claim succeeds == (old self).is_open(id)
   claim if fails { identical(self, old self) } else { @is_settled(id) }
@@ -338,10 +359,16 @@ pub fn Adviser.settle(edit self, id: PromiseId, outcome: Outcome, now: Moment) f
   }
 
   if not @has_issued(id) { fail :unknown_promise }
-  @own.settle(id, outcome, now, @policy, edit @wariness)
+  if @homes.get(id) is some(name) {
+    edit named = @pools[name]
+    named.pool.settle(id, outcome, now, named.policy, edit @wariness)
+    if outcome is not :claimed { @homes.swap_remove(id) }
+  } else {
+    @own.settle(id, outcome, now, @policy, edit @wariness)
+  }
 }
 
-// Gives back a claimed promise's units, once they're no longer in use.
+// Gives back a claimed promise's units to its pool, once they're no longer in use.
 pub fn Adviser.release(edit self, id: PromiseId) fails NothingToRelease {
   claim if (old @own.books).claims.get(id) is some(size) {
     succeeds and @claimed() == (old self).claimed() - size and not @own.books.claims.has(id)
@@ -353,17 +380,23 @@ pub fn Adviser.release(edit self, id: PromiseId) fails NothingToRelease {
     other == id or @own.books.claims.get(other) == (old @own.books).claims.get(other)
   }
 
-  @own.release(id)
+  if @homes.get(id) is some(name) {
+    @pools[name].pool.release(id)
+    @homes.swap_remove(id)
+  } else {
+    @own.release(id)
+  }
 }
 
-// Gives back all claimed units, as when an event is over. Open promises stay open.
+// Gives back all claimed units in the adviser's own pool, as when an event is over. Open promises
+// stay open.
 pub fn Adviser.release_all(edit self) {
   claim @claimed() == 0 and @promised() == (old self).promised() - (old self).claimed()
 
   @own.release_all()
 }
 
-// Learns from a promise in your old records, which was settled at this age. It uses no capacity.
+// Has every pool learn from an old promise, which was settled at this age. It uses no capacity.
 // These are trusted as a fair sample, so for a round that's under way, use `record` and `settle`.
 // If you don't know the age, give that of its deadline: answers at age 0 allow no overbooking.
 pub fn Adviser.learn(edit self, class: Str, outcome: Outcome, age: Duration) {
@@ -376,8 +409,11 @@ pub fn Adviser.learn(edit self, class: Str, outcome: Outcome, age: Duration) {
   @own.learn(class, outcome, age)
 }
 
-// Whether this promise is waiting for its outcome.
-pub fn Adviser.is_open(self, id: PromiseId) -> Bool { @own.books.open.has(id) }
+// Whether this promise is waiting for its outcome, in any pool.
+pub fn Adviser.is_open(self, id: PromiseId) -> Bool {
+  name = @homes.get(id) else return @own.books.open.has(id)
+  @pools[name].pool.books.open.has(id)
+}
 
 pub fn Adviser.is_settled(self, id: PromiseId) -> Bool {
   claim result == (0 <= Int(id) < @issued and not @is_open(id))

@@ -1,5 +1,6 @@
 import json
 import overcommit { Adviser, Policy, PromiseId }
+import ./hall { taught }
 
 const now = Moment.epoch()
 
@@ -146,6 +147,20 @@ test "an adviser that the third version saved opens with the same books" {
   var adviser = json.decode<Adviser>(third_version)
   expect adviser.promised() == 160 and adviser.room("guest", 1, now) == 0
   expect Int(adviser.record("guest", 1, now)) == 160
+}
+
+test "a pool that's opened in an earlier version's adviser gets its finished history" {
+  first_records = taught([(300, :declined, 1h), (650, :claimed, 1h), (50, :lapsed, 1h)])
+  (text, room) = each(
+    (first_version, first_records.room("guest", 1, now)),
+    (second_version, 160),
+    (third_version, 160),
+    (third_version_wary, 152),
+  )
+
+  var adviser = json.decode<Adviser>(text)
+  adviser.open_pool("mon", adviser.policy)
+  expect adviser.room_in("mon", "guest", 1, now) == room
 }
 
 // It also saved this. It had the same records, an overflow, and then 60 full houses of another

@@ -1,0 +1,120 @@
+// Events that are on sale together. Each of the ticket's cases is run straight through, and again
+// with the adviser saved and restored after each step.
+import json
+import overcommit { Adviser, Outcome, Policy, PoolAlreadyOpen, PoolNotOpen, PromiseId }
+import ./hall { taught }
+
+const start = Moment.epoch()
+const policy = Policy { capacity: 100, max_promised: 1000, max_risk: 0.01, min_history: 30 }
+
+// A season of events, which may be restarted after each change.
+type Season { adviser: Adviser, restarts: Bool }
+
+fn Season.new(records: [(Size, Outcome, Duration)]) -> Season {
+  var season = Season { adviser: taught(records), restarts: each(false, true) }
+  season.restart()
+  season
+}
+
+fn Season.with_the_records() -> Season { Season([(500, :claimed, 24h), (500, :lapsed, 24h)]) }
+
+fn Season.restart(edit self) {
+  if not @restarts { return }
+  restored = json.decode<Adviser>(json.encode(@adviser))
+  expect restored == @adviser
+  @adviser = restored
+}
+
+fn Season.open(edit self, name: Str, capacity: Size = 100) {
+  @adviser.open_pool(name, Policy { ..policy, capacity })
+  @restart()
+}
+
+fn Season.make(edit self, name: Str, count: Size, now: Moment = start) -> List<PromiseId> {
+  ids = @adviser.promise_many_in(name, "guest", 1, count, now)
+  @restart()
+  ids
+}
+
+fn Season.settle(edit self, ids: [PromiseId], outcome: Outcome, now: Moment) {
+  for id in ids { @adviser.settle(id, outcome, now) }
+  @restart()
+}
+
+fn Season.room(self, name: Str, now: Moment = start) -> Size {
+  @adviser.room_in(name, "guest", 1, now)
+}
+
+fn Season.own_room(self, now: Moment = start) -> Size { @adviser.room("guest", 1, now) }
+
+test "each pool has its own limits, and all of them have the records" {
+  var season = Season.with_the_records()
+  season.open("mon")
+  season.open("tue", 50)
+  expect (season.room("mon"), season.room("tue")) == (160, 75)
+
+  _ = season.make("mon", 160)
+  expect (season.room("mon"), season.room("tue"), season.own_room()) == (0, 75, 160)
+  expect season.adviser.open_pool("mon", policy) fails PoolAlreadyOpen { name: "mon" }
+  expect season.adviser.promise_in("Mon", "guest", 1, start) fails PoolNotOpen { name: "Mon" }
+}
+
+test "early declines in many pools speak for no other" {
+  var season = Season([]), ids = List<PromiseId>()
+  for i in 0..40 {
+    season.open("event {i}")
+    ids += season.make("event {i}", 1)
+  }
+
+  season.settle(ids, :declined, start + 1h)
+  season.open("one more")
+  expect (season.room("one more", start + 1h), season.own_room(start + 1h)) == (100, 100)
+}
+
+test "the adviser's own answers are shared once it has nothing of their class open" {
+  var season = Season([])
+  season.open("tue")
+  ids = season.adviser.promise_many("guest", 1, 100, start)
+  season.restart()
+  season.settle(ids[..60], :claimed, start + 24h)
+  season.settle(ids[60..99], :lapsed, start + 24h)
+  expect season.room("tue", start + 24h) == 100
+
+  season.settle(ids[99..], :lapsed, start + 24h)
+  expect season.room("tue", start + 24h) == 125
+}
+
+test "a name that's in use, or that isn't open, changes nothing" {
+  var adviser = taught([])
+  adviser.open_pool("mon", policy)
+  _ = adviser.promise_in("mon", "guest", 1, start)
+  before = adviser
+  name = each("", "Mon", "mon ")
+  expect adviser.open_pool("mon", Policy { ..policy, capacity: 1 }) fails PoolAlreadyOpen { .. }
+  expect adviser.set_policy_in(name, policy) fails PoolNotOpen { .. }
+  expect adviser.promise_in(name, "guest", 1, start) fails PoolNotOpen { .. }
+  expect adviser.promise_many_in(name, "guest", 1, each(0, 1), start) fails PoolNotOpen { .. }
+  expect adviser.record_in(name, "guest", 1, start) fails PoolNotOpen { .. }
+  expect adviser.release_all_in(name) fails PoolNotOpen { .. }
+  expect adviser.policy_in(name) fails PoolNotOpen { .. }
+  expect adviser.promised_in(name) fails PoolNotOpen { .. }
+  expect adviser.claimed_in(name) fails PoolNotOpen { .. }
+  expect adviser.room_in(name, "guest", 1, start) fails PoolNotOpen { .. }
+  expect adviser.refusal_in(name, "guest", 1, 1, start) fails PoolNotOpen { .. }
+  expect adviser.risk_in(name, start) fails PoolNotOpen { .. }
+  expect adviser.chance_above_in(name, 0, start) fails PoolNotOpen { .. }
+  expect adviser.expected_demand_in(name, start) fails PoolNotOpen { .. }
+  expect adviser.claim_rate_in(name, "guest", 0s, start) fails PoolNotOpen { .. }
+  expect adviser == before
+}
+
+test "each pool can hold the most units that can be counted" {
+  var adviser = taught([])
+  _ = adviser.record("guest", 1 << 56, start)
+  for name in ["mon", "tue"] {
+    adviser.open_pool(name, policy)
+    _ = adviser.record_in(name, "guest", 1 << 56, start)
+    expect adviser.record_in(name, "guest", 1, start) fails overcommit.TooManyUnits {}
+    expect adviser.refusal_in(name, "guest", 1 << 56, 1 << 56, start) == :over_max_promised
+  }
+}
