@@ -72,6 +72,13 @@ pub fn History.shared(self) -> History { History { answers: @answers.only_finish
 // Adds another pool's answers. Those that have finished there count as old records.
 pub fn History.take_in(edit self, other: History) { @answers = @answers.plus(other.answers) }
 
+// Adds all of a closed pool's answers, as old records.
+pub fn History.learn_from(edit self, closed: History) {
+  var answers = closed.answers
+  answers.finish()
+  @answers = @answers.plus(answers)
+}
+
 // Promises whose ages have the same place are judged by the same answers.
 pub fn History.place_at(self, age: Duration) -> Place { @answers.place_at(age) }
 

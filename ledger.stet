@@ -47,6 +47,9 @@ pub fn Ledger.new() -> Ledger { Ledger {} }
 // Whether this promise is open, or claimed and not yet released.
 pub fn Ledger.holds(self, id: PromiseId) -> Bool { @open.has(id) or @claims.has(id) }
 
+// The open promises, in the order that they were made.
+pub fn Ledger.open_ids(self) -> List<PromiseId> { @open.keys().sorted_by(id => Int(id)) }
+
 pub fn Ledger.add(edit self, id: PromiseId, take promise: Promise) {
   proved require not @holds(id)
   require @promised + promise.size <= Size.largest()

@@ -31,6 +31,27 @@ pub fn Adviser.pool_names(self) -> List<Text> {
   @pools.keys().sorted_by(name => @pools[name].number)
 }
 
+// Ends a pool whose event is over. Its open promises lapse now, its claims are released, and every
+// pool learns its answers. Returns the promises that were still open, in the order they were made.
+pub fn Adviser.close_pool(edit self, name: Str, now: Moment) -> List<PromiseId> fails PoolNotOpen {
+  closed = @remove_pool(name)
+  @own.learn_from(closed, now)
+  closed.books.open_ids()
+}
+
+// Ends a pool whose event won't happen, so no pool ever learns its answers. Its open promises are
+// settled with no outcome, and its claims are released. Returns the same as `close_pool`.
+pub fn Adviser.call_off_pool(edit self, name: Str) -> List<PromiseId> fails PoolNotOpen {
+  @remove_pool(name).books.open_ids()
+}
+
+fn Adviser.remove_pool(edit self, name: Str) -> Pool fails PoolNotOpen {
+  named = @pools.swap_remove(name) else fail PoolNotOpen { name }
+  for id, _ in named.pool.books.open { @homes.swap_remove(id) }
+  for id, _ in named.pool.books.claims { @homes.swap_remove(id) }
+  named.pool
+}
+
 fn Adviser.named(self, name: Str) -> read Named fails PoolNotOpen {
   from self
 

@@ -87,3 +87,12 @@ pub fn Pool.release_all(edit self) { @books.release_all() }
 pub fn Pool.learn(edit self, class: Str, outcome: Outcome, age: Duration) {
   @histories.get_or_insert(class, History()).learn(outcome, age)
 }
+
+// Learns a closed pool's answers as old records, and that its open promises lapsed at this time.
+pub fn Pool.learn_from(edit self, closed: Pool, now: Moment) {
+  for class, learned in closed.histories {
+    @histories.get_or_insert(class, History()).learn_from(learned)
+  }
+
+  for _, made in closed.books.open { @learn(made.class, :lapsed, now - made.made_at) }
+}
