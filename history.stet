@@ -43,6 +43,8 @@ pub fn History.new() -> History { History { answers: Tallies(), open: 0 } }
 
 pub spec fn History.at_age(self, age: Duration) -> Evidence { @answers.at_age(age) }
 
+pub spec fn History.finished_at(self, age: Duration) -> Evidence { @answers.finished_at(age) }
+
 pub spec fn History.at_place(self, place: Place) -> Evidence { @answers.all(place).evidence() }
 
 pub spec fn History.is_blank(self) -> Bool { @answers.is_blank() }
@@ -66,11 +68,10 @@ pub fn History.learn(edit self, outcome: Outcome, age: Duration) {
   @answers.add(outcome, age, is_finished: true)
 }
 
-// The answers that other pools may go by: those that have finished.
-pub fn History.shared(self) -> History { History { answers: @answers.only_finished(), open: 0 } }
-
-// Adds another pool's answers. Those that have finished there count as old records.
-pub fn History.take_in(edit self, other: History) { @answers = @answers.plus(other.answers) }
+// These answers, with those that have finished in the shared history as old records.
+pub fn History.with_shared(self, shared: History) -> History {
+  History { answers: shared.answers.only_finished().plus(@answers), open: @open }
+}
 
 // Adds all of a closed pool's answers, as old records.
 pub fn History.learn_from(edit self, closed: History) {

@@ -1,9 +1,32 @@
 // The rules that span several calls, or that speak of every answer that an adviser was ever told.
 //
-// `are_true_to(adviser.histories, told)` holds of a new adviser and no answers, and each method
-// claims to keep it, as `settle` and `learn` add theirs.
+// `are_true_to(pool.histories, told)` holds of a new pool and no answers, and each method claims to
+// keep it, as `settle`, `learn` and `close_pool` add theirs. The same goes for `have_finished`,
+// which in the adviser's own pool says what's shared. answers.stet has the lemmas for those three.
 
 part of overcommit
+
+// The named pool, or with no name the adviser's own.
+spec fn Adviser.pool_at(self, home: Text?) -> Pool {
+  name = home else return @own
+  @pools.get(name)?.pool else @own
+}
+
+spec fn Adviser.is_past_capacity(self, home: Text?) -> Bool {
+  name = home else return @own.books.claimed > @policy.capacity
+  @pools.get(name) is some(named) and named.pool.books.claimed > named.policy.capacity
+}
+
+spec fn Adviser.is_overflowing(self, home: Text?) -> Bool {
+  @wariness.is_overflowing(@pool_at(home).standing)
+}
+
+// Whether every other pool is just as it was. If this one is named, so is all that's shared.
+spec fn Adviser.keeps_all_but(self, before: Adviser, home: Text?) -> Bool {
+  (home is none or identical(@own, before.own)) and every other: Text {
+    other == home or identical(@pools.get(other), before.pools.get(other))
+  }
+}
 
 spec fn is_guess(told: [Answer], class: Str, age: Duration, min_history: Int) -> Bool {
   told.count(answer => answer.class == class and answer.age > max(age, 0s)) < min_history

@@ -47,9 +47,17 @@ pub fn Adviser.call_off_pool(edit self, name: Str) -> List<PromiseId> fails Pool
 
 fn Adviser.remove_pool(edit self, name: Str) -> Pool fails PoolNotOpen {
   named = @pools.swap_remove(name) else fail PoolNotOpen { name }
-  for id, _ in named.pool.books.open { @homes.swap_remove(id) }
-  for id, _ in named.pool.books.claims { @homes.swap_remove(id) }
+  forget(edit @homes, named.pool.books.open)
+  forget(edit @homes, named.pool.books.claims)
   named.pool
+}
+
+fn forget<V>(edit homes: Map<PromiseId, Text>, gone: Map<PromiseId, V>) {
+  claim every id: PromiseId {
+    homes.get(id) == if gone.has(id) { none } else { (old homes).get(id) }
+  }
+
+  for id, _ in gone { homes.swap_remove(id) }
 }
 
 fn Adviser.named(self, name: Str) -> read Named fails PoolNotOpen {
@@ -114,7 +122,7 @@ fn Adviser.add_in(edit self, name: Str, take made: Promise) -> PromiseId {
 
 pub fn Adviser.release_all_in(edit self, name: Str) fails PoolNotOpen {
   edit named = @pools.get(name) else fail PoolNotOpen { name }
-  for id, _ in named.pool.books.claims { @homes.swap_remove(id) }
+  forget(edit @homes, named.pool.books.claims)
   named.pool.release_all()
 }
 
@@ -188,7 +196,8 @@ fn Adviser.histories_for(self, named: Named, asked: Str?) -> Map<Text, History> 
 }
 
 fn Adviser.history_for(self, named: Named, class: Str) -> History {
-  var history = @own.histories.get(class)?.shared() else History()
-  if named.pool.histories.get(class) is some(learned) { history.take_in(learned) }
-  history
+  learned = named.pool.histories.get(class) else no_history
+  learned.with_shared(@own.histories.get(class) else no_history)
 }
+
+const no_history: History = History()

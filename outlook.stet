@@ -142,6 +142,8 @@ fn Outlook.open_demand(self, now: Moment) -> demand.Demand {
 }
 
 fn Outlook.demand(self, cohorts: Map<Cohort, Size>) -> demand.Demand {
+  claim result.certain >= @books.claimed
+
   demand_of(@books.claimed, cohorts, @rates(cohorts))
 }
 

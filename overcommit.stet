@@ -8,7 +8,10 @@ pub module
 part named, outlook, laws
 
 import json { Json }
-import ./answers { Answer, are_true_to, evidence_for, evidence_in, evidence_kept }
+import ./answers {
+  Answer, are_true_for, are_true_to, evidence_finished, evidence_for, evidence_in, evidence_kept,
+  have_finished, lapses_of,
+}
 import ./caution { Caution, CautionV1, levels_add_clustering }
 import ./demand
 import ./forecast { Cohort, Rates, cohorts_of, demand_of, place_at }
@@ -121,10 +124,14 @@ pub type Adviser {
   claim every pub method except [set_policy] { identical(@policy, old @policy) }
   // Only a claim changes the caution, or starts an overflow.
   claim every pub method except [settle] {
-    @caution() == (old self).caution() and ((old self).is_overflowing() or not @is_overflowing())
+    @caution() == (old self).caution()
+      and ((old self).is_overflowing(none) or not @is_overflowing(none))
   }
-  // History changes only by an answer. See `settle` and `learn` for how.
-  claim every pub method except [settle, learn] {
+  // History changes only by an answer, or a closed pool's. See those three methods for how.
+  claim every pub method except [settle, learn, close_pool] {
+    forecast.have_same_answers(old @own.histories, @own.histories)
+  }
+  claim every pub method except [settle, learn, close_pool] {
     every told: List<Answer> {
       if are_true_to(old @own.histories, told) { are_true_to(@own.histories, told) }
     }
@@ -159,7 +166,8 @@ pub AdviserV1 is Json
 
 pub fn Adviser.new(policy: Policy) -> Adviser {
   claim identical(result.policy, policy) and result.promised() == 0 and result.caution() == 0
-  claim are_true_to(result.own.histories, [])
+  claim are_true_to(result.own.histories, []) and result.pools.is_empty()
+  claim every class: Text { have_finished(result.own.histories, class, []) }
 
   Adviser { policy, own: Pool(Caution()), issued: 0, wariness: Caution() }
 }
@@ -195,7 +203,7 @@ pub fn Adviser.promise(edit self, class: Str, size: Units, now: Moment) -> Promi
   }
 
   // The next claim past capacity will count as a new overflow.
-  claim if succeeds { not @is_overflowing() }
+  claim if succeeds { not @is_overflowing(none) }
 
   if @refusal(class, size, 1, now) is some(reason) { fail reason }
   id = @add(Promise { class, size, made_at: now })
@@ -228,7 +236,7 @@ pub fn Adviser.promise_many(
   }
 
   claim if succeeds and count > 0 { @promised() <= @policy.max_promised }
-  claim if succeeds and count > 0 { not @is_overflowing() }
+  claim if succeeds and count > 0 { not @is_overflowing(none) }
   claim if succeeds and count > 0 {
     if @risk(now) returns risk {
       risk <= @policy.max_risk
@@ -238,11 +246,19 @@ pub fn Adviser.promise_many(
 
   if count > 0 and @refusal(class, size, count, now) is some(reason) { fail reason }
 
+  prove count == 0 or @claimed() <= @policy.capacity
   var ids = List<PromiseId>()
   for done in 0..count {
     invariant @outlook()
       .has_added((old self).outlook(), Promise { class, size, made_at: now }, done)
     invariant @issued == old @issued + done and ids.size == done
+    invariant identical(@wariness, old @wariness) and @keeps_all_but(old self, none)
+    invariant if done == 0 {
+      identical(self, old self)
+    } else {
+      @own.standing.as_of == @wariness.changes
+    }
+
     invariant every at, id in ids {
       Int(id) == old @issued + at
         and @own.books.open.get(id) == Promise { class, size, made_at: now }
@@ -291,8 +307,6 @@ fn Adviser.add(edit self, take made: Promise) -> PromiseId {
   id
 }
 
-spec fn Adviser.is_overflowing(self) -> Bool { @wariness.is_overflowing(@own.standing) }
-
 fn Adviser.has_issued(self, id: PromiseId) -> Bool { 0 <= Int(id) < @issued }
 
 // Returns how many more promises of this class and size can be made now.
@@ -311,51 +325,60 @@ pub fn Adviser.refusal(self, class: Str, size: Units, count: Count, now: Moment)
 // Reports how a promise in any pool ended, and learns from it. A claim is never refused, even past
 // capacity.
 pub fn Adviser.settle(edit self, id: PromiseId, outcome: Outcome, now: Moment) fails SettleError {
+  spec home = (old @homes).get(id)
+  spec before = (old self).pool_at(home)
+
   claim succeeds == (old self).is_open(id)
   claim if fails { identical(self, old self) } else { @is_settled(id) }
   claim (fails :already_settled) == (old self).is_settled(id)
+  claim @keeps_all_but(old self, home)
   claim every other: PromiseId {
     other == id
-      or (@own.books.open.get(other) == (old @own.books).open.get(other)
-        and @own.books.claims.get(other) == (old @own.books).claims.get(other))
+      or (@pool_at(home).books.open.get(other) == before.books.open.get(other)
+        and @pool_at(home).books.claims.get(other) == before.books.claims.get(other))
   }
 
   // A claim counts in full, and nothing else counts as one.
-  claim if (old @own.books).open.get(id) is some(made) {
+  claim if before.books.open.get(id) is some(made) {
     if outcome is :claimed {
-      @own.books.claims.get(id) == made.size
-        and @claimed() == (old self).claimed() + made.size
-        and @promised() == (old self).promised()
+      @pool_at(home).books.claims.get(id) == made.size
+        and @pool_at(home).books.claimed == before.books.claimed + made.size
+        and @pool_at(home).books.promised == before.books.promised
     } else {
-      @claimed() == (old self).claimed() and @promised() == (old self).promised() - made.size
+      @pool_at(home).books.claimed == before.books.claimed
+        and @pool_at(home).books.promised == before.books.promised - made.size
     }
   }
 
-  // Any claim past capacity leaves the adviser cautious, and a new overflow adds a level.
-  claim if succeeds and outcome is :claimed and @claimed() > @policy.capacity {
-    @caution() > 0
-      and @caution() == (old self).caution() + if (old self).is_overflowing() { 0 } else { 1 }
-  }
-
-  // Nothing else adds a level, and only a claim within capacity can take one off.
-  claim if succeeds and outcome is :claimed {
-    @claimed() > @policy.capacity
-      or (0 <= (old self).caution() - @caution() <= 1
-        and @is_overflowing() == (old self).is_overflowing())
-  } else {
-    identical(@wariness, old @wariness) and identical(@own.standing, old @own.standing)
-  }
-
-  // It learns of this one answer, at the age that the promise had.
-  claim if (old @own.books).open.get(id) is some(made) {
-    every told: List<Answer> {
-      if are_true_to(old @own.histories, told) {
-        are_true_to(
-          @own.histories,
-          told + [Answer { class: made.class, outcome, age: now - made.made_at }],
-        )
-      }
+  // Any claim past capacity leaves the adviser cautious. A new overflow adds a level, and is then
+  // under way in every pool.
+  claim if succeeds and outcome is :claimed and @is_past_capacity(home) {
+    if (old self).is_overflowing(home) {
+      @caution() > 0 and identical(@wariness, old @wariness)
+    } else {
+      @caution() == (old self).caution() + 1 and every any_home: Text? { @is_overflowing(any_home) }
     }
+  }
+
+  // Nothing else adds a level, and only a claim within capacity can take one off, where no overflow
+  // is under way. That ends none unless the level is back to 0.
+  claim if fails or outcome is not :claimed or not @is_past_capacity(home) {
+    if succeeds and outcome is :claimed and not (old self).is_overflowing(home) {
+      0 <= (old self).caution() - @caution() <= 1
+    } else {
+      identical(@wariness, old @wariness) and identical(@pool_at(home).standing, before.standing)
+    }
+  }
+
+  claim if fails or outcome is not :claimed or not @is_past_capacity(home) {
+    every any_home: Text? {
+      @is_overflowing(any_home) == (@caution() > 0 and (old self).is_overflowing(any_home))
+    }
+  }
+
+  // Its pool learns of this one answer, at the age that the promise had.
+  claim if before.books.open.get(id) is some(made) {
+    @pool_at(home).has_heard(before, Answer { class: made.class, outcome, age: now - made.made_at })
   }
 
   if not @has_issued(id) { fail :unknown_promise }
@@ -370,15 +393,22 @@ pub fn Adviser.settle(edit self, id: PromiseId, outcome: Outcome, now: Moment) f
 
 // Gives back a claimed promise's units to its pool, once they're no longer in use.
 pub fn Adviser.release(edit self, id: PromiseId) fails NothingToRelease {
-  claim if (old @own.books).claims.get(id) is some(size) {
-    succeeds and @claimed() == (old self).claimed() - size and not @own.books.claims.has(id)
+  spec home = (old @homes).get(id)
+  spec before = (old self).pool_at(home).books
+
+  claim if before.claims.get(id) is some(size) {
+    succeeds
+      and @pool_at(home).books.claimed == before.claimed - size
+      and not @pool_at(home).books.claims.has(id)
   } else {
     fails and identical(self, old self)
   }
 
   claim every other: PromiseId {
-    other == id or @own.books.claims.get(other) == (old @own.books).claims.get(other)
+    other == id or @pool_at(home).books.claims.get(other) == before.claims.get(other)
   }
+
+  claim @keeps_all_but(old self, home)
 
   if @homes.get(id) is some(name) {
     @pools[name].pool.release(id)
@@ -400,11 +430,7 @@ pub fn Adviser.release_all(edit self) {
 // These are trusted as a fair sample, so for a round that's under way, use `record` and `settle`.
 // If you don't know the age, give that of its deadline: answers at age 0 allow no overbooking.
 pub fn Adviser.learn(edit self, class: Str, outcome: Outcome, age: Duration) {
-  claim every told: List<Answer> {
-    if are_true_to(old @own.histories, told) {
-      are_true_to(@own.histories, told + [Answer { class, outcome, age }])
-    }
-  }
+  claim @own.has_learned(old @own, [Answer { class, outcome, age }])
 
   @own.learn(class, outcome, age)
 }

@@ -1,7 +1,11 @@
 // Keeps one pool's books, the history that its answers go into, and its part in the caution.
 
 import json { Json }
+import ./answers {
+  Answer, are_true_to, evidence_finished, evidence_kept, have_heard, have_learned, lapses_of,
+}
 import ./caution { Caution, Standing }
+import ./forecast { have_same_answers }
 import ./history { History }
 import ./ledger { Ledger, NothingToRelease }
 import ./overcommit { Policy, SettleError }
@@ -55,10 +59,21 @@ pub fn Pool.of(take books: Ledger, take histories: Map<Text, History>, standing:
 
 pub fn Pool.add(edit self, id: PromiseId, take made: Promise, policy: Policy, caution: Caution) {
   proved require not @books.holds(id)
+  claim have_same_answers(old @histories, @histories)
 
   if @books.claimed <= policy.capacity { @standing.catch_up(caution) }
   @histories.get_or_insert(made.class, History()).add_open()
   @books.add(id, made)
+}
+
+// Whether this pool has learned of just this one answer of its own since the earlier one.
+pub spec fn Pool.has_heard(self, before: Pool, answer: Answer) -> Bool {
+  have_heard(
+    before.histories,
+    @histories,
+    answer,
+    not @books.open.values().any(made => made.class == answer.class),
+  )
 }
 
 pub fn Pool.settle(
@@ -69,8 +84,12 @@ pub fn Pool.settle(
   policy: Policy,
   edit caution: Caution,
 ) fails SettleError {
+  claim if (old @books).open.get(id) is some(made) {
+    @has_heard(old self, Answer { class: made.class, outcome, age: now - made.made_at })
+  }
+
   settled = @books.settle(id, outcome) else fail :already_settled
-  @histories[settled.class].settle(outcome, now - settled.made_at)
+  hear(edit @histories, settled.class, outcome, now - settled.made_at)
   if outcome is not :claimed { return }
 
   if @books.claimed > policy.capacity {
@@ -80,19 +99,96 @@ pub fn Pool.settle(
   }
 }
 
+fn hear(edit histories: Map<Text, History>, class: Str, outcome: Outcome, age: Duration) {
+  require histories.has(class)
+  claim have_heard(
+    old histories,
+    histories,
+    Answer { class, outcome, age },
+    histories[class].open == 0,
+  )
+
+  histories[class].settle(outcome, age)
+}
+
 pub fn Pool.release(edit self, id: PromiseId) fails NothingToRelease { @books.release(id) }
 
 pub fn Pool.release_all(edit self) { @books.release_all() }
 
+// Whether this is the earlier pool, and knows these answers too, as old records.
+pub spec fn Pool.has_learned(self, before: Pool, answers: [Answer]) -> Bool {
+  identical(@books, before.books)
+    and identical(@standing, before.standing)
+    and have_learned(before.histories, @histories, answers)
+}
+
 pub fn Pool.learn(edit self, class: Str, outcome: Outcome, age: Duration) {
+  claim @has_learned(old self, [Answer { class, outcome, age }])
+
   @histories.get_or_insert(class, History()).learn(outcome, age)
 }
 
 // Learns a closed pool's answers as old records, and that its open promises lapsed at this time.
 pub fn Pool.learn_from(edit self, closed: Pool, now: Moment) {
-  for class, learned in closed.histories {
-    @histories.get_or_insert(class, History()).learn_from(learned)
+  claim identical(@books, old @books) and identical(@standing, old @standing)
+  claim every answers: List<Answer> {
+    if are_true_to(closed.histories, answers) {
+      @has_learned(old self, answers + lapses_of(closed.books.open.values(), now))
+    }
   }
 
-  for _, made in closed.books.open { @learn(made.class, :lapsed, now - made.made_at) }
+  @learn_histories(closed.histories)
+  @learn_lapses(closed.books.open, now)
+}
+
+fn Pool.learn_histories(edit self, closed: Map<Text, History>) {
+  claim identical(@books, old @books) and identical(@standing, old @standing)
+  claim every answers: List<Answer> {
+    if are_true_to(closed, answers) { @has_learned(old self, answers) }
+  }
+
+  for class, learned in closed {
+    invariant identical(@books, old @books) and identical(@standing, old @standing)
+    invariant every other: Text {
+      if _rest.has(other) or not closed.has(other) {
+        @histories.get(other) == (old @histories).get(other)
+      } else {
+        has_added(old @histories, @histories, closed, other)
+      }
+    }
+
+    @learn_history(class, learned)
+  }
+}
+
+fn Pool.learn_history(edit self, class: Str, closed: History) {
+  @histories.get_or_insert(class, History()).learn_from(closed)
+}
+
+// Whether this class's later history is the earlier one, with all of the closed one as finished.
+spec fn has_added(
+  before: Map<Text, History>,
+  after: Map<Text, History>,
+  closed: Map<Text, History>,
+  class: Str,
+) -> Bool {
+  every age: Duration {
+    evidence_kept(after, class, age)
+        .stands_for(evidence_kept(before, class, age).plus(evidence_kept(closed, class, age)), age)
+      and evidence_finished(after, class, age).stands_for(
+        evidence_finished(before, class, age).plus(evidence_kept(closed, class, age)),
+        age,
+      )
+  }
+}
+
+fn Pool.learn_lapses(edit self, open: Map<PromiseId, Promise>, now: Moment) {
+  claim @has_learned(old self, lapses_of(open.values(), now))
+
+  for at in 0..open.size {
+    invariant @has_learned(old self, lapses_of(open.values()[..at], now))
+
+    made = open.value_at(at)
+    @learn(made.class, :lapsed, now - made.made_at)
+  }
 }

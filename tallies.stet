@@ -53,6 +53,13 @@ fn Tally.plus(self, other: Tally) -> Tally {
   }
 }
 
+// Whether the sum of those two is within this.
+spec fn Tally.covers(self, one: Tally, other: Tally) -> Bool {
+  one.claimed + other.claimed <= @claimed
+    and one.most_claimed + other.most_claimed <= @most_claimed
+    and one.settled - one.claimed + other.settled - other.claimed <= @settled - @claimed
+}
+
 // Makes this tally hold for the ages of the one before it too.
 pub fn Tally.widened(self, younger: Tally) -> Tally {
   Tally { ..self, most_claimed: max(@most_claimed, younger.most_claimed) }
@@ -83,6 +90,19 @@ pub spec fn Evidence.counting(self, outcome: Outcome, does_count: Bool) -> Evide
 
 pub spec fn Evidence.is_as_wary_as(self, other: Evidence) -> Bool {
   @settled <= other.settled and @claims >= other.claims and @others <= other.others
+}
+
+pub spec fn Evidence.plus(self, other: Evidence) -> Evidence {
+  Evidence {
+    settled: @settled + other.settled,
+    claims: @claims + other.claims,
+    others: @others + other.others,
+  }
+}
+
+// Whether this errs only toward more claims at this age, and not at all at age 0 or just below it.
+pub spec fn Evidence.stands_for(self, exact: Evidence, age: Duration) -> Bool {
+  @is_as_wary_as(exact) and if age == -1us or age == 0s { self == exact }
 }
 
 // An age, in microseconds.
@@ -141,6 +161,11 @@ pub spec fn Tallies.is_blank(self) -> Bool { @steps.is_empty() }
 // What the tallies show of the answers that outlasted this age.
 pub spec fn Tallies.at_age(self, age: Duration) -> Evidence { @all_in(@step_at(age)).evidence() }
 
+// The same, of the answers that have finished.
+pub spec fn Tallies.finished_at(self, age: Duration) -> Evidence {
+  @finished_in(@step_at(age)).evidence()
+}
+
 // The tally that a promise is judged by. Claims that came at exactly its age are still to come, but
 // aren't history, and declines and lapses that did are past.
 pub fn Tallies.all(self, place: Place) -> Tally {
@@ -167,6 +192,14 @@ pub fn Tallies.add(edit self, outcome: Outcome, age: Duration, is_finished: Bool
   claim @at_age(-1us) == (old self).at_age(-1us).counting(outcome, true)
   claim @at_age(0s) == (old self).at_age(0s).counting(outcome, age > 0s)
 
+  // The same goes for the finished answers, if it's one.
+  claim every other: Duration {
+    @finished_at(other).stands_for(
+      (old self).finished_at(other).counting(outcome, is_finished and outlasts(age, other)),
+      other,
+    )
+  }
+
   at = @end_step_at(max(age.micros(), 0))
   @count_up_to(at, outcome, is_finished)
   for middle in reverse max(at - 1, 1)..at + 2 { @join_if_close(middle) }
@@ -176,6 +209,7 @@ pub fn Tallies.add(edit self, outcome: Outcome, age: Duration, is_finished: Bool
 fn Tallies.end_step_at(edit self, until: Micros) -> Size {
   claim result < @steps.size and @steps[result].until == until
   claim every age: Duration { @at_age(age) == (old self).at_age(age) }
+  claim every age: Duration { @finished_at(age) == (old self).finished_at(age) }
 
   at = @steps.partition_point(step => step.until < until)
   if @steps.get(at)?.until != until {
@@ -192,6 +226,11 @@ fn Tallies.count_up_to(edit self, last: Size, outcome: Outcome, is_finished: Boo
     @at_age(age) == (old self).at_age(age).counting(outcome, age.micros() < old @steps[last].until)
   }
 
+  claim every age: Duration {
+    @finished_at(age) == (old self).finished_at(age)
+      .counting(outcome, is_finished and age.micros() < old @steps[last].until)
+  }
+
   for edit step in @steps[..last + 1] {
     step.all.add(outcome)
     if is_finished { step.finished.add(outcome) }
@@ -203,6 +242,9 @@ fn Tallies.join_if_close(edit self, at: Size) {
   require at >= 1
   claim @at_age(-1us) == (old self).at_age(-1us) and @at_age(0s) == (old self).at_age(0s)
   claim every age: Duration { @at_age(age).is_as_wary_as((old self).at_age(age)) }
+  claim every age: Duration {
+    @finished_at(age).stands_for((old self).finished_at(age), age)
+  }
 
   if at + 1 >= @steps.size or not are_close(@steps[at - 1].until, @steps[at + 1].until) { return }
   younger = @steps.remove(at)
@@ -219,25 +261,82 @@ fn are_close(younger: Micros, older: Micros) -> Bool {
 
 pub fn Tallies.finish(edit self) {
   claim every age: Duration { @at_age(age) == (old self).at_age(age) }
+  claim every age: Duration { @finished_at(age) == @at_age(age) }
 
   for edit step in @steps { step.finished = step.all }
 }
 
 // The tallies of the finished answers alone, without the ends that only the others needed.
 pub fn Tallies.only_finished(self) -> Tallies {
-  var steps = List<Step>()
+  claim every age: Duration { result.at_age(age) == @finished_at(age) }
+  claim every age: Duration { result.finished_at(age) == @finished_at(age) }
+
+  var kept = Tallies()
   for at, step in @steps {
-    if step.finished != @finished_in(at + 1) { steps.push(Step { ..step, all: step.finished }) }
+    invariant every each in kept.steps { each.all == each.finished }
+    invariant if kept.steps.last() is some(last) {
+      at > 0 and last.until <= @steps[at - 1].until and @finished_in(at).is_within(last.all)
+    }
+
+    invariant every age: Duration {
+      if kept.reaches(age) { kept.at_age(age) == @finished_at(age) }
+    }
+
+    invariant every age: Duration {
+      if not kept.reaches(age) and @step_at(age) <= at {
+        @finished_at(age) == @finished_in(at).evidence()
+      }
+    }
+
+    if step.finished != @finished_in(at + 1) { kept.push(Step { ..step, all: step.finished }) }
   }
 
-  Tallies { steps }
+  kept
 }
 
 // The tallies that adding the other's answers to these, one at a time, would lead to.
 pub fn Tallies.plus(self, other: Tallies) -> Tallies {
+  claim every age: Duration {
+    result.at_age(age).stands_for(@at_age(age).plus(other.at_age(age)), age)
+  }
+
+  claim every age: Duration {
+    result.finished_at(age).stands_for(@finished_at(age).plus(other.finished_at(age)), age)
+  }
+
   var sum = Tallies(), mine = 0, theirs = 0
   while mine < @steps.size or theirs < other.steps.size {
+    invariant 0 <= mine <= @steps.size and 0 <= theirs <= other.steps.size
+    invariant if sum.steps.last() is some(last) {
+      @is_split_by(last.until, mine) and other.is_split_by(last.until, theirs)
+    } else {
+      mine == 0 and theirs == 0
+    }
+
+    invariant if sum.steps.last() is some(last) {
+      last.all.covers(@all_in(mine), other.all_in(theirs))
+        and last.finished.covers(@finished_in(mine), other.finished_in(theirs))
+    }
+
+    invariant every age: Duration {
+      if sum.reaches(age) {
+        sum.at_age(age).stands_for(@at_age(age).plus(other.at_age(age)), age)
+      }
+    }
+
+    invariant every age: Duration {
+      if sum.reaches(age) {
+        sum.finished_at(age).stands_for(@finished_at(age).plus(other.finished_at(age)), age)
+      }
+    }
+
     until = min(@end_of(mine), other.end_of(theirs))
+    prove every age: Duration {
+      if not sum.reaches(age) and age.micros() < until {
+        @step_at(age) == mine and other.step_at(age) == theirs
+      }
+    }
+
     sum.append(Step {
       until,
       all: @all_in(mine).plus(other.all_in(theirs)),
@@ -254,9 +353,60 @@ pub fn Tallies.plus(self, other: Tallies) -> Tallies {
 // Past the last step, the tallies are empty for good.
 fn Tallies.end_of(self, at: Size) -> Micros { @steps.get(at)?.until else Int.max_value() }
 
+spec fn Tallies.is_split_by(self, until: Int, at: Int) -> Bool {
+  (at == 0 or @steps.get(at - 1) is some(before) and before.until <= until)
+    and if @steps.get(at) is some(after) { until <= after.until }
+}
+
+// Whether this age has a step.
+spec fn Tallies.reaches(self, age: Duration) -> Bool {
+  @steps.last() is some(last) and age.micros() < last.until
+}
+
+spec fn Tallies.can_end_with(self, step: Step) -> Bool {
+  step.all.claimed <= step.all.most_claimed
+    and step.finished.claimed <= step.finished.most_claimed
+    and step.finished.is_within(step.all)
+    and if @steps.last() is some(last) {
+      last.until <= step.until
+        and step.all.is_within(last.all)
+        and step.finished.is_within(last.finished)
+    }
+}
+
 // Adds a step for the ages after those that have one.
-fn Tallies.append(edit self, step: Step) {
+fn Tallies.push(edit self, step: Step) {
+  proved require @can_end_with(step)
+  claim @steps == old @steps + [step]
+  claim every age: Duration {
+    if (old self).reaches(age) {
+      @at_age(age) == (old self).at_age(age) and @finished_at(age) == (old self).finished_at(age)
+    } else if @reaches(age) {
+      @at_age(age) == step.all.evidence() and @finished_at(age) == step.finished.evidence()
+    }
+  }
+
   @steps.push(step)
+}
+
+// The same, but joins it to the one before if together they'd be narrow.
+fn Tallies.append(edit self, step: Step) {
+  proved require @can_end_with(step)
+  claim @steps.last() is some(last)
+    and last.until == step.until
+    and step.all.is_within(last.all)
+    and step.finished.is_within(last.finished)
+  claim every age: Duration {
+    if (old self).reaches(age) {
+      @at_age(age).stands_for((old self).at_age(age), age)
+        and @finished_at(age).stands_for((old self).finished_at(age), age)
+    } else if @reaches(age) {
+      @at_age(age).stands_for(step.all.evidence(), age)
+        and @finished_at(age).stands_for(step.finished.evidence(), age)
+    }
+  }
+
+  @push(step)
   if @steps.size >= 3 { @join_if_close(@steps.size - 2) }
 }
 
