@@ -28,6 +28,31 @@ spec fn Adviser.keeps_all_but(self, before: Adviser, home: Text?) -> Bool {
   }
 }
 
+// Whether just this pool is gone, and these are the promises that were open in it, now settled.
+spec fn Adviser.has_ended(self, before: Adviser, name: Str, ids: [PromiseId]) -> Bool {
+  not @pools.has(name)
+    and every other: Text {
+      other == name or identical(@pools.get(other), before.pools.get(other))
+    }
+    and every id: PromiseId { ids.has(id) == before.pool_at(name).books.open.has(id) }
+    and every id: PromiseId {
+      if ids.has(id) { @is_settled(id) }
+    }
+}
+
+// Whether these are the answers that are shared, and those that this named pool was told.
+spec fn Adviser.is_judged_by(self, name: Str, shared: [Answer], told: [Answer]) -> Bool {
+  @pools.get(name) is some(named)
+    and are_true_to(named.pool.histories, told)
+    and every class: Text { have_finished(@own.histories, class, shared) }
+}
+
+// Whether each class that has a history is true to these answers. A named pool's outlook leaves out
+// the classes that it doesn't need.
+spec fn hold_only(histories: Map<Text, History>, told: [Answer]) -> Bool {
+  every class, _ in histories { are_true_for(histories, class, told) }
+}
+
 spec fn is_guess(told: [Answer], class: Str, age: Duration, min_history: Int) -> Bool {
   told.count(answer => answer.class == class and answer.age > max(age, 0s)) < min_history
 }
@@ -48,7 +73,7 @@ internal proof fn nobody_is_overbooked_on_a_guess(
   count: Count,
   now: Moment,
 ) {
-  require are_true_to(outlook.histories, told)
+  require hold_only(outlook.histories, told)
 
   spec min_history = outlook.policy.min_history
   spec open = outlook.books.open.values()
@@ -63,6 +88,40 @@ internal proof fn nobody_is_overbooked_on_a_guess(
   guess_is_found(outlook.histories, told, class, 0s, min_history)
 }
 
+// The same goes for a named pool, counting its own answers and the shared ones.
+internal proof fn no_pool_is_overbooked_on_a_guess(
+  adviser: Adviser,
+  name: Str,
+  shared: List<Answer>,
+  told: List<Answer>,
+  class: Str,
+  size: Units,
+  count: Count,
+  now: Moment,
+) {
+  require adviser.is_judged_by(name, shared, told)
+
+  spec named = adviser.pools[name]
+  spec min_history = named.policy.min_history
+  spec guesses = true_guesses(named.pool.books.open.values(), now, shared + told, min_history)
+  spec added = if is_guess(shared + told, class, 0s, min_history) { size * count } else { 0 }
+
+  claim if adviser.refusal_in(name, class, size, count, now) returns none {
+    named.pool.books.claimed + guesses + added <= named.policy.capacity
+  }
+
+  if adviser.histories_for(named, class) returns histories {
+    nobody_is_overbooked_on_a_guess(
+      adviser.outlook_in(named, histories),
+      shared + told,
+      class,
+      size,
+      count,
+      now,
+    )
+  }
+}
+
 proof fn guesses_are_found(
   open: [Promise],
   now: Moment,
@@ -70,7 +129,7 @@ proof fn guesses_are_found(
   told: [Answer],
   min_history: Int,
 ) {
-  require are_true_to(histories, told), min_history >= 1
+  require hold_only(histories, told), min_history >= 1
   claim true_guesses(open, now, told, min_history)
     <= forecast.guessed_units(open, now, histories, min_history)
 
@@ -87,7 +146,7 @@ proof fn guess_is_found(
   age: Duration,
   min_history: Int,
 ) {
-  require are_true_to(histories, told), min_history >= 1
+  require hold_only(histories, told), min_history >= 1
   claim if is_guess(told, class, age, min_history) {
     forecast.lacks_history(histories, min_history, class, place_at(histories, class, age))
   }
@@ -106,7 +165,7 @@ internal proof fn outlasted_answers_never_lower_a_rate(
   age: Duration,
   size: Units,
 ) {
-  require are_true_to(rates.histories, told),
+  require are_true_for(rates.histories, class, told),
     rates.margin.is_in_range(),
     told.size <= Size.largest()
 
@@ -129,7 +188,7 @@ proof fn rate_covers(
   spec ahead = evidence_for(told, class, age)
   spec rate = rates.get(Cohort(rates.histories, class, age, size))
 
-  require are_true_to(rates.histories, told), rates.margin.is_in_range()
+  require are_true_for(rates.histories, class, told), rates.margin.is_in_range()
   require 0 <= claims <= ahead.claims, ahead.others <= others <= Size.largest()
 
   claim share(claims, others) - 1e-12 <= rate <= 1.0
@@ -160,7 +219,7 @@ internal proof fn ties_never_lower_a_rate(
   size: Units,
   counts_ties: Bool,
 ) {
-  require are_true_to(rates.histories, told),
+  require are_true_for(rates.histories, class, told),
     rates.margin.is_in_range(),
     told.size <= Size.largest()
 
@@ -245,5 +304,71 @@ proof fn risk_is_as_foreseen(
     if before.rates(foreseen) returns old_rates and after.rates(cohorts) returns rates {
       forecast.demands_are_identical(after.books.claimed, foreseen, cohorts, old_rates, rates)
     }
+  }
+}
+
+// Whether this is the earlier adviser with this many more of one promise open in a named pool, and
+// nothing changed for any other pool.
+spec fn Adviser.has_added_in(self, before: Adviser, name: Str, made: Promise, count: Int) -> Bool {
+  @keeps_all_but(before, name)
+    and identical(@policy, before.policy)
+    and identical(@wariness, before.wariness)
+    and @issued == before.issued + count
+    and before.pools.get(name) is some(was)
+    and @pools.get(name) is some(named)
+    and identical(named.policy, was.policy)
+    and named.pool.has_added(was.pool, made, count)
+    and named.pool.standing.as_of
+      == (if count > 0 and not before.is_past_capacity(name) {
+        @wariness.changes
+      } else {
+        was.pool.standing.as_of
+      })
+    and every id: PromiseId {
+      if Int(id) < before.issued {
+        @homes.get(id) == before.homes.get(id)
+          and named.pool.books.open.get(id) == was.pool.books.open.get(id)
+      }
+    }
+}
+
+// A named pool approves exactly the promises that leave it within both of its limits.
+proof fn refusal_in_foresees_the_risk(
+  before: Adviser,
+  after: Adviser,
+  name: Str,
+  class: Str,
+  size: Units,
+  count: Size,
+  now: Moment,
+) {
+  require after.has_added_in(before, name, Promise { class, size, made_at: now }, count)
+
+  spec was = before.pools[name]
+  spec named = after.pools[name]
+  claim if count > 0 {
+    if before.refusal_in(name, class, size, count, now) returns reason
+        and after.risk_in(name, now) returns risk {
+      (reason is none)
+          == (named.pool.books.promised <= named.policy.max_promised
+            and risk <= named.policy.max_risk)
+        and if reason is some(:too_risky(foreseen)) { identical(risk, foreseen) }
+    }
+  }
+
+  if count == 0 { return }
+  sharing.promises_change_no_answers(
+    before.own.histories, was.pool.histories, class, after.own.histories, named.pool.histories,
+  )
+  if before.histories_for(was, class) returns earlier
+      and after.histories_for(named, none) returns later {
+    risk_is_as_foreseen(
+      before.outlook_in(was, earlier),
+      after.outlook_in(named, later),
+      class,
+      size,
+      count,
+      now,
+    )
   }
 }

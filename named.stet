@@ -21,6 +21,16 @@ data Named { policy: Policy, number: Size, pool: Pool }
 
 // Opens a pool with its own capacity and limits. It starts with all that's been shared.
 pub fn Adviser.open_pool(edit self, name: Str, policy: Policy) fails PoolAlreadyOpen {
+  claim fails == (old @pools).has(name)
+  claim if fails { identical(self, old self) } else { @keeps_all_but(old self, name) }
+  claim if succeeds {
+    @pools.get(name) is some(named)
+      and identical(named.policy, policy)
+      and named.pool.books.promised == 0
+      and named.pool.histories.is_empty()
+      and every _, earlier in old @pools { earlier.number < named.number }
+  }
+
   if @pools.has(name) { fail PoolAlreadyOpen { name } }
   @pools[name] = Named { policy, number: @pools_opened, pool: Pool(@wariness) }
   @pools_opened += 1
@@ -34,6 +44,18 @@ pub fn Adviser.pool_names(self) -> List<Text> {
 // Ends a pool whose event is over. Its open promises lapse now, its claims are released, and every
 // pool learns its answers. Returns the promises that were still open, in the order they were made.
 pub fn Adviser.close_pool(edit self, name: Str, now: Moment) -> List<PromiseId> fails PoolNotOpen {
+  claim fails == not (old @pools).has(name)
+  claim if fails { identical(self, old self) } else { @has_ended(old self, name, result) }
+
+  // Each of its answers is shared exactly once, and so is a lapse for each open promise.
+  claim if (old @pools).get(name) is some(named) {
+    every told: List<Answer> {
+      if are_true_to(named.pool.histories, told) {
+        @own.has_learned(old @own, told + lapses_of(named.pool.books.open.values(), now))
+      }
+    }
+  }
+
   closed = @remove_pool(name)
   @own.learn_from(closed, now)
   closed.books.open_ids()
@@ -42,6 +64,10 @@ pub fn Adviser.close_pool(edit self, name: Str, now: Moment) -> List<PromiseId> 
 // Ends a pool whose event won't happen, so no pool ever learns its answers. Its open promises are
 // settled with no outcome, and its claims are released. Returns the same as `close_pool`.
 pub fn Adviser.call_off_pool(edit self, name: Str) -> List<PromiseId> fails PoolNotOpen {
+  claim fails == not (old @pools).has(name)
+  claim if fails { identical(self, old self) } else { @has_ended(old self, name, result) }
+  claim identical(@own, old @own)
+
   @remove_pool(name).books.open_ids()
 }
 
@@ -69,14 +95,40 @@ fn Adviser.named(self, name: Str) -> read Named fails PoolNotOpen {
 pub fn Adviser.policy_in(self, name: Str) -> Policy fails PoolNotOpen { @named(name).policy }
 
 pub fn Adviser.set_policy_in(edit self, name: Str, policy: Policy) fails PoolNotOpen {
+  claim fails == not (old @pools).has(name)
+  claim if fails { identical(self, old self) } else { identical(@pools[name].policy, policy) }
+  claim @keeps_all_but(old self, name)
+
   edit named = @pools.get(name) else fail PoolNotOpen { name }
   named.policy = policy
 }
 
 pub fn Adviser.promise_in(edit self, name: Str, class: Str, size: Units, now: Moment) -> PromiseId
     fails Refusal | PoolNotOpen {
+  claim if (old @pools).has(name) {
+    fails == ((old self).refusal_in(name, class, size, 1, now) is not none)
+  } else {
+    fails PoolNotOpen { .. }
+  }
+
+  claim if fails {
+    identical(self, old self)
+  } else {
+    @has_added_in(old self, name, Promise { class, size, made_at: now }, 1)
+      and Int(result) == old @issued
+      and @pool_at(name).books.open.get(result) == Promise { class, size, made_at: now }
+      and @promised_in(name) <= @policy_in(name).max_promised
+      and not @is_overflowing(name)
+  }
+
+  claim if succeeds {
+    if @risk_in(name, now) returns risk { risk <= @policy_in(name).max_risk }
+  }
+
   if @refusal_in(name, class, size, 1, now) is some(reason) { fail reason }
-  @add_in(name, Promise { class, size, made_at: now })
+  id = @add_in(name, Promise { class, size, made_at: now })
+  proof refusal_in_foresees_the_risk(old self, self, name, class, size, 1, now)
+  id
 }
 
 pub fn Adviser.promise_many_in(
@@ -87,14 +139,49 @@ pub fn Adviser.promise_many_in(
   count: Size,
   now: Moment,
 ) -> List<PromiseId> fails Refusal | PoolNotOpen {
+  spec made = Promise { class, size, made_at: now }
+
+  claim if (old @pools).has(name) {
+    fails == (count > 0 and (old self).refusal_in(name, class, size, count, now) is not none)
+  } else {
+    fails PoolNotOpen { .. }
+  }
+
+  claim if fails {
+    identical(self, old self)
+  } else {
+    @has_added_in(old self, name, made, count) and result.size == count
+  }
+
+  claim if succeeds {
+    every at, id in result {
+      Int(id) == old @issued + at and @pool_at(name).books.open.get(id) == made
+    }
+  }
+
+  claim if succeeds and count > 0 {
+    @promised_in(name) <= @policy_in(name).max_promised and not @is_overflowing(name)
+  }
+
+  claim if succeeds and count > 0 {
+    if @risk_in(name, now) returns risk { risk <= @policy_in(name).max_risk }
+  }
+
   if not @pools.has(name) { fail PoolNotOpen { name } }
   if count > 0 and @refusal_in(name, class, size, count, now) is some(reason) { fail reason }
 
+  prove count == 0 or not @is_past_capacity(name)
   var ids = List<PromiseId>()
-  for _ in 0..count {
+  for done in 0..count {
+    invariant @has_added_in(old self, name, made, done) and ids.size == done
+    invariant every at, id in ids {
+      Int(id) == old @issued + at and @pool_at(name).books.open.get(id) == made
+    }
+
     ids.push(@add_in(name, Promise { class, size, made_at: now }))
   }
 
+  proof refusal_in_foresees_the_risk(old self, self, name, class, size, count, now)
   ids
 }
 
@@ -105,12 +192,24 @@ pub fn Adviser.record_in(
   size: Units,
   made_at: Moment,
 ) -> PromiseId fails TooManyUnits | PoolNotOpen {
+  claim fails
+    == (not (old @pools).has(name) or (old self).promised_in(name) + size > Size.largest())
+  claim if fails {
+    identical(self, old self)
+  } else {
+    @has_added_in(old self, name, Promise { class, size, made_at }, 1)
+      and Int(result) == old @issued
+      and @pool_at(name).books.open.get(result) == Promise { class, size, made_at }
+  }
+
   if @promised_in(name) + size > Size.largest() { fail TooManyUnits {} }
   @add_in(name, Promise { class, size, made_at })
 }
 
 fn Adviser.add_in(edit self, name: Str, take made: Promise) -> PromiseId {
   require @pools.has(name)
+  claim @has_added_in(old self, name, old made, 1)
+  claim Int(result) == old @issued and @pool_at(name).books.open.get(result) == old made
 
   id = PromiseId(@issued)
   @issued += 1
@@ -121,6 +220,18 @@ fn Adviser.add_in(edit self, name: Str, take made: Promise) -> PromiseId {
 }
 
 pub fn Adviser.release_all_in(edit self, name: Str) fails PoolNotOpen {
+  spec before = (old self).pool_at(name).books
+
+  claim fails == not (old @pools).has(name)
+  claim if fails {
+    identical(self, old self)
+  } else {
+    @pool_at(name).books.claimed == 0
+      and @pool_at(name).books.promised == before.promised - before.claimed
+  }
+
+  claim @keeps_all_but(old self, name)
+
   edit named = @pools.get(name) else fail PoolNotOpen { name }
   forget(edit @homes, named.pool.books.claims)
   named.pool.release_all()
@@ -136,6 +247,12 @@ pub fn Adviser.claimed_in(self, name: Str) -> Size fails PoolNotOpen {
 
 pub fn Adviser.room_in(self, name: Str, class: Str, size: Units, now: Moment) -> Size
     fails PoolNotOpen {
+  claim fails == not @pools.has(name)
+  claim if succeeds and result > 0 { @refusal_in(name, class, size, result, now) is none }
+  claim if succeeds and result < Size.largest() {
+    @refusal_in(name, class, size, result + 1, now) is not none
+  }
+
   named = @named(name)
   @outlook_in(named, @histories_for(named, class)).room(class, size, now)
 }
@@ -148,6 +265,13 @@ pub fn Adviser.refusal_in(
   count: Count,
   now: Moment,
 ) -> Refusal? fails PoolNotOpen {
+  claim fails == not @pools.has(name)
+  claim if @pools.get(name) is some(named) and succeeds {
+    total = named.pool.books.promised + size * count
+    (result == :over_max_promised) == (total > named.policy.max_promised)
+      and if total <= min(named.policy.capacity, named.policy.max_promised) { result is none }
+  }
+
   named = @named(name)
 
   // What fits needs no history, so it doesn't pay for gathering that.
@@ -172,6 +296,16 @@ pub fn Adviser.expected_demand_in(self, name: Str, now: Moment) -> F64 fails Poo
 
 pub fn Adviser.claim_rate_in(self, name: Str, class: Str, age: Duration, now: Moment) -> F64
     fails PoolNotOpen {
+  claim if succeeds {
+    every shared: List<Answer> {
+      every told: List<Answer> {
+        if @is_judged_by(name, shared, told) and shared.size + told.size <= 1 << 48 {
+          evidence_for(shared + told, class, age).share() - 1e-12 <= result <= 1.0
+        }
+      }
+    }
+  }
+
   named = @named(name)
   @outlook_in(named, @histories_for(named, class)).claim_rate(class, age, now)
 }
@@ -180,24 +314,6 @@ fn Adviser.outlook_in(self, named: Named, histories: Map<Text, History>) -> Outl
   Outlook { policy: named.policy, books: named.pool.books, histories, wariness: @wariness }
 }
 
-// What a named pool is judged by, for the classes that it has open and any that's asked about. This
-// is gathered for each call, so that sharing an answer doesn't have to visit every pool.
 fn Adviser.histories_for(self, named: Named, asked: Str?) -> Map<Text, History> {
-  var histories = Map<Text, History>()
-  for class, learned in named.pool.histories {
-    if learned.open > 0 { histories[class] = @history_for(named, class) }
-  }
-
-  if asked is some(class) and not histories.has(class) {
-    histories[class] = @history_for(named, class)
-  }
-
-  histories
+  judged_by(@own.histories, named.pool.histories, asked)
 }
-
-fn Adviser.history_for(self, named: Named, class: Str) -> History {
-  learned = named.pool.histories.get(class) else no_history
-  learned.with_shared(@own.histories.get(class) else no_history)
-}
-
-const no_history: History = History()

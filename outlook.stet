@@ -109,14 +109,14 @@ fn Outlook.expected_demand(self, now: Moment) -> F64 { @open_demand(now).mean() 
 
 fn Outlook.claim_rate(self, class: Str, age: Duration, now: Moment) -> F64 {
   claim every told: List<Answer> {
-    if are_true_to(@histories, told) {
+    if are_true_for(@histories, class, told) {
       evidence_for(told, class, age).share() - 1e-12 <= result <= 1.0
     }
   }
 
   rates = @rates(cohorts_of(@books.open, now, @histories))
   prove every told: List<Answer> {
-    if are_true_to(@histories, told) {
+    if are_true_for(@histories, class, told) {
       evidence_for(told, class, age).share() - 1e-12
         <= rates.get(Cohort(@histories, class, age, 1))
         <= 1.0

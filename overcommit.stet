@@ -20,6 +20,7 @@ import ./ledger { Ledger, LedgerV1 }
 import ./margin { Margin, roundings_add_up, share, share_rises }
 import ./pool { Pool, know_what_is_open }
 import ./promises { Promise }
+import ./sharing { judged_by }
 
 pub type Units = promises.Units
 
@@ -134,6 +135,35 @@ pub type Adviser {
   claim every pub method except [settle, learn, close_pool] {
     every told: List<Answer> {
       if are_true_to(old @own.histories, told) { are_true_to(@own.histories, told) }
+    }
+  }
+  // The same rules hold in each named pool, until it's ended.
+  claim every pub method except [close_pool, call_off_pool] {
+    every name, _ in old @pools { @pools.has(name) }
+  }
+  claim every pub method except [settle, close_pool, call_off_pool] {
+    every name, was in old @pools {
+      every id, made in was.pool.books.open { @pool_at(name).books.open.get(id) == made }
+    }
+  }
+  claim every pub method except [settle, release, release_all_in, close_pool, call_off_pool] {
+    every name, was in old @pools { @pool_at(name).books.claimed == was.pool.books.claimed }
+  }
+  claim every pub method except [promise_in, promise_many_in, record_in] {
+    every name, was in old @pools {
+      if @pools.get(name) is some(named) { named.pool.books.promised <= was.pool.books.promised }
+    }
+  }
+  claim every pub method except [set_policy_in] {
+    every name, was in old @pools {
+      if @pools.get(name) is some(named) { identical(named.policy, was.policy) }
+    }
+  }
+  claim every pub method except [settle] {
+    every name, was in old @pools {
+      if @pools.get(name) is some(named) {
+        forecast.have_same_answers(was.pool.histories, named.pool.histories)
+      }
     }
   }
 

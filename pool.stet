@@ -5,11 +5,12 @@ import ./answers {
   Answer, are_true_to, evidence_finished, evidence_kept, have_heard, have_learned, lapses_of,
 }
 import ./caution { Caution, Standing }
-import ./forecast { have_same_answers }
+import ./forecast { have_same_answers, is_extended }
 import ./history { History }
 import ./ledger { Ledger, NothingToRelease }
 import ./overcommit { Policy, SettleError }
 import ./promises { Outcome, Promise, PromiseId }
+import ./sharing { has_open }
 
 pub type Pool {
   pub readonly books: Ledger,
@@ -57,9 +58,21 @@ pub fn Pool.of(take books: Ledger, take histories: Map<Text, History>, standing:
   Pool { books, histories, standing }
 }
 
+// Whether this is the earlier pool with this many more of one promise open.
+pub spec fn Pool.has_added(self, before: Pool, made: Promise, count: Int) -> Bool {
+  @books.claimed == before.books.claimed
+    and @books.promised == before.books.promised + made.size * count
+    and is_extended(before.books.open.values(), @books.open.values(), made, count)
+    and have_same_answers(before.histories, @histories)
+    and every class: Text {
+      has_open(@histories, class)
+        == (has_open(before.histories, class) or (count > 0 and class == made.class))
+    }
+}
+
 pub fn Pool.add(edit self, id: PromiseId, take made: Promise, policy: Policy, caution: Caution) {
   proved require not @books.holds(id)
-  claim have_same_answers(old @histories, @histories)
+  claim @has_added(old self, old made, 1)
 
   if @books.claimed <= policy.capacity { @standing.catch_up(caution) }
   @histories.get_or_insert(made.class, History()).add_open()
