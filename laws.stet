@@ -372,3 +372,66 @@ proof fn refusal_in_foresees_the_risk(
     )
   }
 }
+
+// Making promises in one pool never changes another's risk. Each call that makes them claims what
+// this requires of every other pool.
+internal proof fn promises_change_no_other_risk(
+  before: Adviser,
+  after: Adviser,
+  home: Text?,
+  now: Moment,
+) {
+  require identical(before.wariness, after.wariness), identical(before.policy, after.policy)
+  require after.keeps_all_but(before, home)
+  require forecast.have_same_answers(before.own.histories, after.own.histories)
+
+  claim if home is not none {
+    if before.risk(now) returns was and after.risk(now) returns risk { identical(risk, was) }
+  }
+
+  claim every name, _ in before.pools {
+    if name != home {
+      if before.risk_in(name, now) returns was and after.risk_in(name, now) returns risk {
+        identical(risk, was)
+      }
+    }
+  } by {
+    if name != home { named_risk_is_unchanged(before, after, name, now) }
+  }
+}
+
+proof fn named_risk_is_unchanged(before: Adviser, after: Adviser, name: Str, now: Moment) {
+  require before.pools.has(name), identical(before.pools.get(name), after.pools.get(name))
+  require identical(before.wariness, after.wariness)
+  require forecast.have_same_answers(before.own.histories, after.own.histories)
+  claim if before.risk_in(name, now) returns was and after.risk_in(name, now) returns risk {
+    identical(risk, was)
+  }
+
+  spec named = before.pools[name]
+  sharing.promises_change_no_answers(
+    before.own.histories, named.pool.histories, none, after.own.histories, named.pool.histories,
+  )
+  if before.histories_for(named, none) returns earlier
+      and after.histories_for(named, none) returns later {
+    risk_follows_the_answers(before.outlook_in(named, earlier), after.outlook_in(named, later), now)
+  }
+}
+
+proof fn risk_follows_the_answers(before: Outlook, after: Outlook, now: Moment) {
+  require identical(before.policy, after.policy), identical(before.books, after.books)
+  require identical(before.wariness, after.wariness)
+  require forecast.have_same_answers(before.histories, after.histories)
+  claim if before.risk(now) returns was and after.risk(now) returns risk { identical(risk, was) }
+
+  spec open = before.books.open
+  prove open.values().map(made => forecast.cohort_of(made, now, before.histories))
+    == open.values().map(made => forecast.cohort_of(made, now, after.histories))
+  if cohorts_of(open, now, before.histories) returns earlier
+      and cohorts_of(open, now, after.histories) returns later {
+    forecast.entries_are_the_same(earlier, later)
+    if before.rates(earlier) returns old_rates and after.rates(later) returns rates {
+      forecast.demands_are_identical(after.books.claimed, earlier, later, old_rates, rates)
+    }
+  }
+}

@@ -128,6 +128,7 @@ pub type Adviser {
     @caution() == (old self).caution()
       and ((old self).is_overflowing(none) or not @is_overflowing(none))
   }
+  claim every pub method except [settle] { identical(@wariness, old @wariness) }
   // History changes only by an answer, or a closed pool's. See those three methods for how.
   claim every pub method except [settle, learn, close_pool] {
     forecast.have_same_answers(old @own.histories, @own.histories)
@@ -137,6 +138,19 @@ pub type Adviser {
       if are_true_to(old @own.histories, told) { are_true_to(@own.histories, told) }
     }
   }
+  // The calls on the adviser's own pool leave the named ones alone.
+  claim every pub method except [
+    settle,
+    release,
+    open_pool,
+    close_pool,
+    call_off_pool,
+    set_policy_in,
+    promise_in,
+    promise_many_in,
+    record_in,
+    release_all_in,
+  ] { @keeps_all_but(old self, none) }
   // The same rules hold in each named pool, until it's ended.
   claim every pub method except [close_pool, call_off_pool] {
     every name, _ in old @pools { @pools.has(name) }
