@@ -107,6 +107,8 @@ pub fn Adviser.promise_in(edit self, name: Str, class: Str, size: Units, now: Mo
     fails Refusal | PoolNotOpen {
   claim if (old @pools).has(name) {
     fails == ((old self).refusal_in(name, class, size, 1, now) is not none)
+      and (fails Refusal.over_max_promised)
+        == ((old self).promised_in(name) + size > @policy_in(name).max_promised)
   } else {
     fails PoolNotOpen { .. }
   }
@@ -143,6 +145,9 @@ pub fn Adviser.promise_many_in(
 
   claim if (old @pools).has(name) {
     fails == (count > 0 and (old self).refusal_in(name, class, size, count, now) is not none)
+      and (fails Refusal.over_max_promised)
+        == (count > 0
+          and (old self).promised_in(name) + size * count > @policy_in(name).max_promised)
   } else {
     fails PoolNotOpen { .. }
   }
@@ -285,6 +290,9 @@ pub fn Adviser.risk_in(self, name: Str, now: Moment) -> F64 fails PoolNotOpen {
 }
 
 pub fn Adviser.chance_above_in(self, name: Str, units: Size, now: Moment) -> F64 fails PoolNotOpen {
+  claim if succeeds and units < @claimed_in(name) { result == 1.0 }
+  claim if succeeds and units >= @promised_in(name) { result == 0.0 }
+
   named = @named(name)
   @outlook_in(named, @histories_for(named, none)).chance_above(units, now)
 }
