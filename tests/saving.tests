@@ -36,6 +36,35 @@ test "a saved adviser whose books don't add up is refused" {
   expect json.decode<Adviser>(saved().replace(good, bad)) fails _
 }
 
+// Promise 0 is open in the adviser's own pool. In "mon", 1 is claimed and 2 is open.
+fn saved_with_pools() -> Text {
+  var adviser = Adviser(Policy { capacity: 10, max_promised: 20 })
+  for name in ["mon", "tue"] { adviser.open_pool(name, adviser.policy) }
+  _ = adviser.promise("guest", 1, now)
+  adviser.settle(adviser.promise_in("mon", "guest", 3, now), :claimed, now)
+  _ = adviser.promise_in("mon", "guest", 4, now)
+  json.encode(adviser)
+}
+
+test "a saved adviser whose pools don't add up is refused" {
+  (good, bad) = each(
+    (`"promised":7`, `"promised":4`),
+    (`"issued":3`, `"issued":2`),
+    // An id is in the wrong pool, in none, or in two.
+    (`[2,"mon"]`, `[2,"tue"]`),
+    (`[2,"mon"]`, `[2,"wed"]`),
+    (`[1,"mon"],`, ""),
+    (`,[2,"mon"]`, ""),
+    (`"open":[[0,`, `"open":[[2,`),
+    // A pool is from the future.
+    (`"as_of":0`, `"as_of":1`),
+    (`"pools_opened":2`, `"pools_opened":1`),
+  )
+
+  expect saved_with_pools().contains(good)
+  expect json.decode<Adviser>(saved_with_pools().replace(good, bad)) fails _
+}
+
 // Of the 1,000 answers that it has learned, 100 claims and 200 lapses came after the first hour.
 fn saved_with_history() -> Text {
   var adviser = Adviser(Policy { capacity: 100, max_promised: 1000 })
