@@ -6,7 +6,8 @@ None.
 ## Rules that must always hold
 1. No promise is approved that takes its pool's total promised past that pool's limit.
 2. No promise is approved that takes its pool's estimated risk of overflow past that pool's limit.
-3. A class without enough history is assumed to claim everything, so I'm never overbooked on a guess.
+3. A class without enough history is assumed to claim everything, so I'm never overbooked on a
+   guess.
 4. Each promise is settled once. Reporting it again changes nothing.
 5. Claimed units are always counted in full, even past capacity.
 6. An overflow makes the adviser more cautious, and never makes any pool bolder.

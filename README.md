@@ -58,7 +58,59 @@ The package reads no clock and no file. Save an adviser with `json.encode`, and 
 An adviser that an earlier version saved opens with the same books, and follows the rules below. The
 first version only kept ages to within an eighth, or a millisecond, so rates may err high that close
 to its answers, on either side. The second couldn't tell an answer at age 0 from one at a
-microsecond, so rates may err high at those two ages. Neither can read what this version saves.
+microsecond, so rates may err high at those two ages. No earlier version can read what this one
+saves.
+
+## Events on sale together
+Give each event a pool with its own policy. The pools share what's been learned, and one level of
+caution.
+
+```stet
+import local/overcommit { Adviser, Policy }
+
+fn main() {
+  hall = Policy { capacity: 100, max_promised: 1000, max_risk: 0.01 }
+  var adviser = Adviser(hall)
+  now = Clock.now()
+  for name in ["mon", "tue", "wed"] { adviser.open_pool(name, hall) }
+
+  // With no history, each event has room for just its seats.
+  guests = adviser.promise_many_in("mon", "guest", 1, 100, now)
+  _ = adviser.promise_many_in("wed", "guest", 1, 10, now)
+
+  // An id is enough to settle a promise. Monday's answers speak for no other event yet.
+  later = now + 24h
+  for id in guests[..60] { adviser.settle(id, :claimed, later) }
+  Console.print("{adviser.room_in("tue", "guest", 1, later)}")  // 100
+
+  // Monday is over. The rest of its promises lapse, and every pool learns how it went.
+  lapsed = adviser.close_pool("mon", later)
+  Console.print("{lapsed.size}")  // 40
+  Console.print("{adviser.room_in("tue", "guest", 1, later)}")  // 125
+
+  // Wednesday won't happen, so nothing is learned from it.
+  to_tell = adviser.call_off_pool("wed")
+  Console.print("{to_tell.size}")  // 10
+  Console.print(adviser.pool_names().join(", "))  // tue
+}
+```
+
+| Call | What it does |
+|-|-|
+| `open_pool(name, policy)` | Opens a pool, or fails with `PoolAlreadyOpen`. |
+| `pool_names()` | Lists the open pools, in the order that they were opened. |
+| `promise_in`, `promise_many_in`, `record_in`, `room_in`, `refusal_in`, `release_all_in`, `set_policy_in` | Take a pool's name first, and do there what their namesakes do in the adviser's own pool. |
+| `policy_in`, `promised_in`, `claimed_in`, `risk_in`, `chance_above_in`, `expected_demand_in`, `claim_rate_in` | Read a named pool in the same way. |
+| `close_pool(name, now)` | Lapses its open promises and returns their ids, releases its claims, and shares its answers. |
+| `call_off_pool(name)` | Settles its open promises with no outcome and returns their ids, and releases its claims. Its answers are never shared. |
+
+A call that names a pool that isn't open fails with `PoolNotOpen`, and changes nothing. `settle`,
+`release`, `is_open` and `is_settled` take an id from any pool, and `learn` and `caution` are for
+all of them. The other calls in the first table are about the adviser's own pool, which is always
+open.
+
+Only close a pool whose event has run its course, since its answers are then trusted as a fair
+sample. If it ends early, call it off.
 
 ## How it decides
 - **Rates.** An open promise is judged by those of its class that were settled at a greater age than
@@ -71,14 +123,21 @@ microsecond, so rates may err high at those two ages. Neither can read what this
   `min_history`. So you can report declines and top up at the same moment. A new promise isn't
   discounted for declines that come at once, and their seats are free as soon as you report them.
 - **Ages.** A rate may err high, up to 1, where other answers came within a thirtieth of the
-  promise's age of it, before or after.
+  promise's age of it, before or after. In just those places, a named pool's rate may also be above
+  a lone adviser's, while the adviser's own pool has unshared answers at about that age.
 - **Demand.** Claimed units count in full until they're released, and each open promise adds its
   whole size with the chance given by its rate. The distribution is exact if it fits on a grid of
   about 4,096 points, as it does for some 200,000 promises of one size. Otherwise the risk is an
   upper bound.
-- **Caution.** Each overflow about doubles the margin for clustered claims, in every class. At a
-  risk limit of 1%, one overflow wears off after the capacity has been claimed 100 times over
-  without another.
+- **Sharing.** Old records are shared, and so are the answers of closed pools, and those of the
+  adviser's own pool up to the last moment when it had nothing of their class open. A named pool is
+  judged as a lone adviser would be that had its policy, its promises and answers, and the shared
+  answers as old records. The adviser's own pool gets closed pools' answers as old records too.
+- **Caution.** Each overflow about doubles the margin for clustered claims, in every class and pool.
+  At a risk limit of 1%, one overflow wears off after the capacity has been claimed 100 times over
+  without another, and what each pool wears off adds up. Pools that were filled together are one
+  lesson: after an overflow, an open pool's claims neither add a level nor wear one off until its
+  next promise, or until the level is back to 0.
 
 The rule for ties gives less room in two places:
 - **Records whose answers are all at age 0 allow no overbooking.** If you don't know the ages of
@@ -90,16 +149,18 @@ The rule for ties gives less room in two places:
 The risk is an estimate from the past. A surge of a kind that it has never seen can still overflow,
 and `max_promised` is what limits the damage.
 
-A decision looks at every open promise, so use `promise_many` for a batch. With three classes, one
-decision took about 1 ms with 1,000 open, 10 to 50 ms with 100,000, and 90 to 800 ms with a million,
-where answers had come at every age. With 1,000 classes and 100,000 open, it took 200 ms. `room`
-looks at them once, and then works out up to 57 risks.
+A decision looks at every open promise in its pool, so use `promise_many` for a batch. Neither that
+nor settling looks at other pools, and both took as long beside 1,000 full ones as beside none. With
+three classes, one decision took about 1 ms with 1,000 open, 10 to 50 ms with 100,000, and 90 to 800
+ms with a million, where answers had come at every age. With 1,000 classes and 100,000 open, it took
+200 ms. `room` looks at them once, and then works out up to 57 risks.
 
 ## What's proved
-These hold for every call that returns.
+These hold for every call that returns, in the adviser's own pool and in each named one.
 
 **Limits**
-- No approval takes the total promised past `max_promised`, and only `set_policy` changes a limit.
+- No approval takes its pool's total promised past `max_promised`, and only setting a pool's policy
+  changes its limits.
 - After an approval, `risk` at that moment is within `max_risk`, and is exactly the risk that the
   decision was made on.
 - A promise or a batch is approved exactly when the total and the risk estimated for it are both
@@ -110,27 +171,41 @@ These hold for every call that returns.
   and age. `chance_above` is 1 below the claimed units, and 0 from the total promised up. The
   chances that it gives in between are only tested.
 
-**History.** These count from a plain list of every answer given to `settle` or `learn` since the
-adviser was new. That it survives saving and restoring is only tested.
+**History.** These count from a plain list of the answers that a pool is judged by, since the
+adviser was new. That they survive saving and restoring is only tested.
 - Nothing is approved unless the capacity would hold all claimed units together with every promise,
   old or new, for which fewer than `min_history` answers of its class came at a greater age.
 - A rate is never below the share that was claimed of the claims at exactly that age and all later
   answers together, apart from 1e-12 for rounding. How far above it may be is only tested.
 - Nor is it below the share that was claimed of those that lasted as long, whether the answers at
   exactly that age are counted or left out.
-- Every answer is counted in its class's history exactly once, and the history knows exactly how
-  many claims and other answers came after age 0.
+- Each of those answers is counted in its class's history exactly once, no other is counted, and the
+  history knows exactly how many claims and other answers came after age 0.
 
 **Books**
 - An open promise can be settled, and stays settled for good. A second report fails, and changes
   nothing. Settling one promise leaves the others on the books as they were.
 - A claim adds its whole size to the claimed units, even past capacity. Nothing else raises them,
-  and only a release lowers them.
+  and only a release or the end of their pool lowers them.
+
+**Pools**
+- Settling a promise in a named pool changes no other pool's books or history, and nothing that's
+  shared. Nor does calling a pool off. Closing one shares each of its answers exactly once, with a
+  lapse for each promise that was open.
+- An old record is shared at once, and the answers in the adviser's own pool are shared exactly when
+  it's left with nothing of their class open.
+- Making a promise never changes another pool's books or risk, and no id is in two pools.
+- Ending a pool returns the promises that were open in it and no others, leaves them settled, and
+  frees its name.
+- Opening a pool fails exactly when its name is in use. A call that would change a pool that isn't
+  open fails. Neither changes anything then.
 
 **Caution**
 - A claim past capacity leaves the caution level above 0, and adds a level unless that overflow was
-  already counted. The first one after an approval always adds a level.
-- Nothing else adds a level, and only a claim within capacity can take one off.
+  already under way in its pool. An approval ends any that's under way there.
+- An overflow that adds a level is then under way in every open pool.
+- Nothing else adds a level, and only a claim within capacity can take one off, in a pool where no
+  overflow is under way. So ending a pool takes none off.
 - With the same history, policy and open promises, a higher level never gives a lower rate, or
   changes which promises are certain. That it raises any rate at all, and never gives a lower risk
   or more room, is only tested.
@@ -146,19 +221,24 @@ adviser was new. That it survives saving and restoring is only tested.
 - That one more promise never lowers the risk, with the same exceptions. It follows that a batch
   smaller than `room` is approved too, as are its promises one at a time, and a larger one is
   refused.
-- Whether `record` ends an overflow, and how fast caution wears off.
+- Whether `record` ends an overflow, and how fast caution wears off, in one pool or across many.
+- That a named pool has the very rates, demand and room of a lone adviser. Each pool is compared
+  with one that's built from a plain list of every promise.
+- The order of `pool_names`, and of the ids that ending a pool returns, and that ended pools don't
+  pile up in a saved adviser.
 - That real overflows stay under the limit, for simulated crowds that are independent, clustered or
   changing.
 - That with times in whole days, no top-up takes the risk past the limit when it's worked out from
   the records alone.
 - That a saved adviser comes back the same, and that one from an earlier version opens and follows
   the same rules.
-- That no call is slow with 20,000 classes.
+- That no call is slow with 20,000 classes, and that other pools don't slow a decision or a report.
 
 ## What's checked as it runs
-- A saved adviser is refused unless its books add up and its history makes sense: the tallies never
-  rise with age, what has finished is part of the whole, and the most that were claimed is no less
-  than were claimed. An adviser in memory is proved to keep all of those.
+- A saved adviser is refused unless its books add up, each id is in just one pool, and its history
+  makes sense: the tallies never rise with age, what has finished is part of the whole, and the most
+  that were claimed is no less than were claimed. An adviser in memory is proved to keep all of
+  those.
 - Each margin is checked to be from 0 to 40 standard deviations. The proofs about rates rest on
   that, and a test tries the lowest and highest risk limits.
 
