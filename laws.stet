@@ -196,9 +196,7 @@ proof fn rate_covers(
   spec kept_claims = evidence_kept(rates.histories, class, max(age, 0s) - 1us).claims
   spec kept_others = evidence_kept(rates.histories, class, max(age, 0s)).others
   prove ahead.claims <= evidence_in(told, class, max(age, 0s) - 1us).claims <= kept_claims
-  prove kept_others <= ahead.others
   share_rises(claims, others, kept_claims, kept_others)
-  prove share(kept_claims, kept_others) - 2e-13 <= rate <= 1.0
   roundings_add_up(share(claims, others), share(kept_claims, kept_others), rate)
 }
 

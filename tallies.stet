@@ -53,13 +53,6 @@ fn Tally.plus(self, other: Tally) -> Tally {
   }
 }
 
-// Whether the sum of those two is within this.
-spec fn Tally.covers(self, one: Tally, other: Tally) -> Bool {
-  one.claimed + other.claimed <= @claimed
-    and one.most_claimed + other.most_claimed <= @most_claimed
-    and one.settled - one.claimed + other.settled - other.claimed <= @settled - @claimed
-}
-
 // Makes this tally hold for the ages of the one before it too.
 pub fn Tally.widened(self, younger: Tally) -> Tally {
   Tally { ..self, most_claimed: max(@most_claimed, younger.most_claimed) }
@@ -306,16 +299,10 @@ pub fn Tallies.plus(self, other: Tallies) -> Tallies {
 
   var sum = Tallies(), mine = 0, theirs = 0
   while mine < @steps.size or theirs < other.steps.size {
-    invariant 0 <= mine <= @steps.size and 0 <= theirs <= other.steps.size
     invariant if sum.steps.last() is some(last) {
       @is_split_by(last.until, mine) and other.is_split_by(last.until, theirs)
     } else {
       mine == 0 and theirs == 0
-    }
-
-    invariant if sum.steps.last() is some(last) {
-      last.all.covers(@all_in(mine), other.all_in(theirs))
-        and last.finished.covers(@finished_in(mine), other.finished_in(theirs))
     }
 
     invariant every age: Duration {
@@ -331,6 +318,8 @@ pub fn Tallies.plus(self, other: Tallies) -> Tallies {
     }
 
     until = min(@end_of(mine), other.end_of(theirs))
+
+    // The new step's ages are all in one step of each.
     prove every age: Duration {
       if not sum.reaches(age) and age.micros() < until {
         @step_at(age) == mine and other.step_at(age) == theirs
