@@ -36,8 +36,8 @@ Rules 3, 8 and 9 are about the answers that a pool is judged by: its own, and th
   behave differently belong in different classes.
 - Class names and pool names are compared exactly, with their case. Any text is a pool's name, even
   an empty one, and none of them means the adviser's own pool.
-- A call that names no pool and takes no id is about the adviser's own pool, and isn't a total over
-  all of them. The list of open pools leaves that one out.
+- `promised`, `claimed` and `release_all` are about the adviser's own pool, and not all pools
+  together. The list of open pools leaves that one out.
 - Ending a pool gives the ids that were still open in the order that they were made.
 - Ages are told apart to the microsecond. A time before a promise was made counts as age 0.
 - A promise that outlives its class's history is assumed to be claimed.

@@ -55,6 +55,10 @@ been answered. Don't give its early answers to `learn`, which trusts them as a f
 The package reads no clock and no file. Save an adviser with `json.encode`, and restore it with
 `json.decode<Adviser>`. An id only means something to the adviser that issued it.
 
+If you save it inside a type of your own, give that type `is Json { is_saved = true }`. Otherwise
+Stet records no versions, and this version refuses what an earlier one wrote. Adding the mark won't
+mend such a file, so before you upgrade, have your program save the adviser by itself.
+
 An adviser that an earlier version saved opens with the same books, and follows the rules below. The
 first version only kept ages to within an eighth, or a millisecond, so rates may err high that close
 to its answers, on either side. The second couldn't tell an answer at age 0 from one at a
