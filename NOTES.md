@@ -1,7 +1,10 @@
 # Notes
 
 ## Open questions about the spec
-None.
+- **May a party grow past its pool's limits?** The ticket on changing sizes doesn't say. For now it
+  may not, since a promise of 1 could otherwise be grown to get around rules 1 to 3. So a party that
+  has already turned up larger can be refused, and its extra units then need a `record` of their
+  own, which its class learns from as one more answer.
 
 ## Rules that must always hold
 1. No promise is approved that takes its pool's total promised past that pool's limit.
@@ -19,8 +22,12 @@ None.
 10. A named pool's answers speak for no other pool until it's closed, and then each counts exactly
     once in every pool. Those of a pool that's called off never do.
 11. Making a promise never changes another pool's books or risk.
+12. A change of size that fails changes nothing.
+13. Changing a promise's size changes no other promise, no other pool, and nothing that's been
+    learned.
 
 Rules 3, 8 and 9 are about the answers that a pool is judged by: its own, and the shared ones.
+Rules 1, 2, 3 and 7 also apply to making a promise larger, which is judged at the age that it has.
 
 ## Other rules that a user would notice
 - The total promised is the units of the open promises, plus the claimed units that haven't been
@@ -30,8 +37,12 @@ Rules 3, 8 and 9 are about the answers that a pool is judged by: its own, and th
 - A risk or a total that's exactly at its limit is allowed. Claims that equal the capacity aren't an
   overflow.
 - Risk assumes that nothing will be released before the open promises are settled.
-- A promise is claimed whole or not at all. One that has lapsed can't be claimed late: `record` a
-  new one and claim that. Its class then learns of both a lapse and a claim.
+- A promise is claimed whole, at its latest size, or not at all. One that has lapsed can't be
+  claimed late: `record` a new one and claim that. Its class then learns of both a lapse and a
+  claim.
+- Making an open promise smaller, or giving the size that it has, approves nothing. So it succeeds
+  even in a pool that's past its limits. A settled promise is refused whatever size is given.
+- A change of size leaves caution alone, and ends no overflow, even if it's an approved increase.
 - A decline and a lapse teach the same thing. Rates count promises and not units, so sizes that
   behave differently belong in different classes.
 - Class names and pool names are compared exactly, with their case. Any text is a pool's name, even
