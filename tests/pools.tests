@@ -1,57 +1,9 @@
 // Events that are on sale together. Each of the ticket's cases is run straight through, and again
 // with the adviser saved and restored after each step.
 import json
-import overcommit { Adviser, Outcome, Policy, PoolAlreadyOpen, PoolNotOpen, PromiseId }
+import overcommit { Adviser, Policy, PoolAlreadyOpen, PoolNotOpen, PromiseId }
 import ./hall { taught }
-
-const start = Moment.epoch()
-const policy = Policy { capacity: 100, max_promised: 1000, max_risk: 0.01, min_history: 30 }
-
-// A season of events, which may be restarted after each change.
-type Season { adviser: Adviser, restarts: Bool }
-
-fn Season.new(records: [(Size, Outcome, Duration)]) -> Season {
-  var season = Season { adviser: taught(records), restarts: each(false, true) }
-  season.restart()
-  season
-}
-
-fn Season.with_the_records() -> Season { Season([(500, :claimed, 24h), (500, :lapsed, 24h)]) }
-
-fn Season.restart(edit self) {
-  if not @restarts { return }
-  restored = json.decode<Adviser>(json.encode(@adviser))
-  expect restored == @adviser
-  @adviser = restored
-}
-
-fn Season.open(edit self, name: Str, capacity: Size = 100) {
-  @adviser.open_pool(name, Policy { ..policy, capacity })
-  @restart()
-}
-
-fn Season.make(edit self, name: Str, count: Size, now: Moment = start) -> List<PromiseId> {
-  ids = @adviser.promise_many_in(name, "guest", 1, count, now)
-  @restart()
-  ids
-}
-
-fn Season.settle(edit self, ids: [PromiseId], outcome: Outcome, now: Moment) {
-  for id in ids { @adviser.settle(id, outcome, now) }
-  @restart()
-}
-
-fn Season.close(edit self, name: Str, now: Moment) -> List<PromiseId> {
-  still_open = @adviser.close_pool(name, now)
-  @restart()
-  still_open
-}
-
-fn Season.room(self, name: Str, now: Moment = start) -> Size {
-  @adviser.room_in(name, "guest", 1, now)
-}
-
-fn Season.own_room(self, now: Moment = start) -> Size { @adviser.room("guest", 1, now) }
+import ./season { Season, policy, start }
 
 test "each pool has its own limits, and all of them have the records" {
   var season = Season.with_the_records()
