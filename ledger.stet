@@ -58,6 +58,15 @@ pub fn Ledger.add(edit self, id: PromiseId, take promise: Promise) {
   @open[id] = promise
 }
 
+// Gives an open promise a new size, and leaves it where it is among the others.
+pub fn Ledger.resize(edit self, id: PromiseId, size: Units) {
+  require @open.has(id)
+  require @promised - @open[id].size + size <= Size.largest()
+
+  @promised += size - @open[id].size
+  @open[id].size = size
+}
+
 // Closes an open promise and returns it, or returns none if it isn't open.
 pub fn Ledger.settle(edit self, id: PromiseId, outcome: Outcome) -> Promise? {
   promise = try @open.swap_remove(id)

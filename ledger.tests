@@ -17,6 +17,17 @@ test "only a claim keeps its units" {
   expect (ledger.promised, ledger.claimed) == (10, 10)
 }
 
+test "a promise is claimed at its latest size" {
+  var ledger = Ledger()
+  for id in [first, second] { ledger.add(id, guest(4)) }
+  size = each(1, 4, 6)
+  ledger.resize(first, size)
+  expect ledger.open.values() == [guest(size), guest(4)] and ledger.promised == size + 4
+
+  _ = ledger.settle(first, :claimed)
+  expect (ledger.promised, ledger.claimed) == (size + 4, size)
+}
+
 test "a second report changes nothing" {
   var ledger = Ledger()
   ledger.add(first, guest(3))

@@ -285,6 +285,21 @@ pub fn Adviser.refusal_in(
   @outlook_in(named, @histories_for(named, class)).refusal(class, size, count, now)
 }
 
+fn Adviser.resize_refusal_in(
+  self,
+  named: Named,
+  id: PromiseId,
+  size: Units,
+  now: Moment,
+) -> Refusal? {
+  require named.pool.books.open.has(id)
+
+  // What shrinks or fits needs no history, so it doesn't pay for gathering that.
+  spare = min(named.policy.capacity, named.policy.max_promised) - named.pool.books.promised
+  if size - named.pool.books.open[id].size <= max(spare, 0) { return none }
+  @outlook_in(named, @histories_for(named, none)).resize_refusal(id, size, now)
+}
+
 pub fn Adviser.risk_in(self, name: Str, now: Moment) -> F64 fails PoolNotOpen {
   @chance_above_in(name, @policy_in(name).capacity, now)
 }

@@ -60,6 +60,22 @@ fn Outlook.refusal(self, class: Str, size: Units, count: Count, now: Moment) -> 
   if risk <= @policy.max_risk { none } else { :too_risky(risk) }
 }
 
+// Only an increase promises anything more, so only that can be refused.
+fn Outlook.resize_refusal(self, id: PromiseId, size: Units, now: Moment) -> Refusal? {
+  require @books.open.has(id)
+
+  added = size - @books.open[id].size
+  if added <= 0 { return none }
+  if @books.promised + added > @policy.max_promised { return :over_max_promised }
+  if @books.promised + added <= @policy.capacity { return none }
+
+  // A decision looks at every open promise anyway, so it can afford to try the change on a copy.
+  var books = copy @books
+  books.resize(id, size)
+  risk = Outlook { ..self, books }.risk(now)
+  if risk <= @policy.max_risk { none } else { :too_risky(risk) }
+}
+
 // Whether a promise that's about to be made lacks history.
 spec fn Outlook.guesses_at_new(self, class: Str) -> Bool {
   forecast.lacks_history(@histories, @policy.min_history, class, place_at(@histories, class, 0s))

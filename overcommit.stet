@@ -366,6 +366,22 @@ pub fn Adviser.refusal(self, class: Str, size: Units, count: Count, now: Moment)
   @outlook().refusal(class, size, count, now)
 }
 
+// Changes the size of an open promise in any pool. It keeps its id and its age, and nothing is
+// learned. An increase is refused if it would leave the pool past either limit, as a new promise
+// is. A decrease never is.
+pub fn Adviser.resize(edit self, id: PromiseId, size: Units, now: Moment)
+    fails SettleError | Refusal {
+  if not @has_issued(id) { fail SettleError.unknown_promise }
+  if not @is_open(id) { fail SettleError.already_settled }
+  if @homes.get(id) is some(name) {
+    if @resize_refusal_in(@pools[name], id, size, now) is some(reason) { fail reason }
+    @pools[name].pool.resize(id, size)
+  } else {
+    if @outlook().resize_refusal(id, size, now) is some(reason) { fail reason }
+    @own.resize(id, size)
+  }
+}
+
 // Reports how a promise in any pool ended, and learns from it. A claim is never refused, even past
 // capacity.
 pub fn Adviser.settle(edit self, id: PromiseId, outcome: Outcome, now: Moment) fails SettleError {

@@ -9,7 +9,7 @@ import ./forecast { have_same_answers, is_extended }
 import ./history { History }
 import ./ledger { Ledger, NothingToRelease }
 import ./overcommit { Policy, SettleError }
-import ./promises { Outcome, Promise, PromiseId }
+import ./promises { Outcome, Promise, PromiseId, Units }
 import ./sharing { has_open }
 
 pub type Pool {
@@ -78,6 +78,8 @@ pub fn Pool.add(edit self, id: PromiseId, take made: Promise, policy: Policy, ca
   @histories.get_or_insert(made.class, History()).add_open()
   @books.add(id, made)
 }
+
+pub fn Pool.resize(edit self, id: PromiseId, size: Units) { @books.resize(id, size) }
 
 // Whether this pool has learned of just this one answer of its own since the earlier one.
 pub spec fn Pool.has_heard(self, before: Pool, answer: Answer) -> Bool {

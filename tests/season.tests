@@ -1,6 +1,6 @@
 // Runs the steps of a ticket's case straight through, and again with a restart after each.
 import json
-import overcommit { Adviser, Outcome, Policy, PromiseId }
+import overcommit { Adviser, Outcome, Policy, PromiseId, Units }
 import ./hall { taught }
 
 pub const start = Moment.epoch()
@@ -29,10 +29,23 @@ pub fn Season.open(edit self, name: Str, capacity: Size = 100) {
   @restart()
 }
 
-pub fn Season.make(edit self, name: Str, count: Size, now: Moment = start) -> List<PromiseId> {
-  ids = @adviser.promise_many_in(name, "guest", 1, count, now)
+pub fn Season.make(
+  edit self,
+  name: Str,
+  count: Size,
+  now: Moment = start,
+  size: Units = 1,
+) -> List<PromiseId> {
+  ids = @adviser.promise_many_in(name, "guest", size, count, now)
   @restart()
   ids
+}
+
+pub fn Season.resize(edit self, ids: [PromiseId], size: Units, now: Moment) {
+  for id in ids {
+    @adviser.resize(id, size, now)
+    @restart()
+  }
 }
 
 pub fn Season.settle(edit self, ids: [PromiseId], outcome: Outcome, now: Moment) {
