@@ -41,7 +41,8 @@ Rules 1, 2, 3 and 7 also apply to making a promise larger, which is judged at th
   claimed late: `record` a new one and claim that. Its class then learns of both a lapse and a
   claim.
 - Making an open promise smaller, or giving the size that it has, approves nothing. So it succeeds
-  even in a pool that's past its limits. A settled promise is refused whatever size is given.
+  even in a pool that's past its limits, or where the new size makes the estimated risk a looser
+  bound. A settled promise is refused whatever size is given.
 - A change of size leaves caution alone, and ends no overflow, even if it's an approved increase.
 - A decline and a lapse teach the same thing. Rates count promises and not units, so sizes that
   behave differently belong in different classes.

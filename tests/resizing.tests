@@ -1,7 +1,7 @@
 // Parties that change their size. Each of the ticket's cases is run straight through, and again
 // with the adviser saved and restored after each step.
-import overcommit { PromiseId }
-import ./season { Season, start }
+import overcommit { Policy, PromiseId, Units }
+import ./season { Season, policy, start }
 
 test "a promise is changed, claimed and released by one id" {
   var season = Season([])
@@ -92,4 +92,110 @@ test "a change doesn't end an overflow" {
   season.resize(tue[..1], 1, now)
   season.settle(tue[..51], :claimed, now)
   expect (season.adviser.claimed_in("tue"), season.adviser.caution()) == (101, 1)
+}
+
+test "parties that changed and then all came allow no overbooking" {
+  var season = Season([])
+  ids = season.adviser.promise_many("guest", 1, 50, start)
+  season.resize(ids, 2, start + 1h)
+  season.settle(ids, :claimed, start + 24h)
+  season.adviser.release_all()
+  expect season.own_room(start + 24h) == 100
+}
+
+// Makes promises in the adviser's own pool, and again in a named one.
+fn Season.make_in_either(edit self, limits: Policy, count: Size, size: Units) -> List<PromiseId> {
+  if each(false, true) {
+    @adviser.open_pool("mon", limits)
+    return @make("mon", count, size: size)
+  }
+
+  @adviser.set_policy(limits)
+  @adviser.promise_many("guest", size, count, start)
+}
+
+test "with no history, a party only grows into what exists" {
+  var season = Season([])
+  ids = season.make_in_either(policy, 10, 4)
+  before = season.adviser
+  expect season.adviser.resize(ids[0], 65, start) fails :too_risky(_)
+  expect season.adviser == before
+  season.resize(ids[..1], 64, start)
+}
+
+test "a party grows right up to the limit on the total, however low the risk is" {
+  var season = Season.with_the_records()
+  max_promised = each(50, 110)
+  ids = season.make_in_either(Policy { ..policy, max_promised }, 40, 1)
+  before = season.adviser
+  for size in [max_promised - 38, 1 << 56] {
+    expect season.adviser.resize(ids[0], size, start) fails :over_max_promised
+  }
+
+  expect season.adviser == before
+  season.resize(ids[..1], max_promised - 39, start)
+}
+
+// Only one in ten of those who are still quiet after an hour will claim.
+test "an increase is judged at the age that each promise has then" {
+  var season = Season([(500, :claimed, 1h), (50, :claimed, 24h), (450, :lapsed, 24h)])
+  ids = season.make_in_either(policy, 100, 1)
+  for now in [start - 1h, start, start + 25h] {
+    expect season.adviser.resize(ids[0], 60, now) fails :too_risky(_)
+  }
+
+  season.resize(ids[..1], 60, start + 2h)
+}
+
+test "past the limits, a party may shrink or stay as it is, but not grow" {
+  var season = Season.with_the_records()
+  season.open("mon")
+  ids = [
+    season.adviser.record("guest", 2000, start),
+    season.adviser.record_in("mon", "guest", 2000, start),
+  ]
+
+  before = season.adviser
+  season.resize(ids, 2000, start)
+  expect season.adviser == before
+
+  season.resize(ids, 1999, start)
+  for id in ids {
+    expect season.adviser.resize(id, 2000, start) fails :over_max_promised
+  }
+
+  season.resize(ids, 500, start)
+  for id in ids {
+    expect season.adviser.resize(id, 501, start) fails :too_risky(_)
+  }
+
+  expect (season.adviser.promised(), season.adviser.promised_in("mon")) == (500, 500)
+}
+
+test "a party can grow to the most units that can be counted, and no further" {
+  var season = Season([])
+  ids = season.make_in_either(Policy { capacity: 1 << 56, max_promised: 1 << 56 }, 2, 1)
+  expect season.adviser.resize(ids[0], 1 << 56, start) fails :over_max_promised
+  season.resize(ids[..1], (1 << 56) - 1, start)
+  season.resize(ids[..1], 1, start)
+}
+
+test "an approved increase doesn't end an overflow either" {
+  var season = Season.with_the_records()
+  ids = season.make_in_either(policy, 60, 2)
+  season.open("tue")
+  season.settle([season.adviser.record_in("tue", "crowd", 101, start)], :claimed, start)
+  season.resize(ids[..1], 3, start)
+  season.settle(ids, :claimed, start + 24h)
+  expect season.adviser.caution() == 1
+}
+
+// Sizes with no large common divisor don't fit on the grid, so the risk becomes an upper bound.
+test "a decrease is made even if it leaves a looser estimate of the risk" {
+  gigabyte = 1_000_000_000
+  var season = Season.with_the_records()
+  season.adviser.set_policy(Policy { capacity: 15 * gigabyte, max_promised: 1 << 56 })
+  ids = season.adviser.promise_many("guest", gigabyte, 19, start)
+  season.resize(ids[..1], gigabyte - 1, start)
+  expect season.adviser.promised() == 19 * gigabyte - 1 and season.adviser.risk(start) > 0.01
 }
