@@ -10,6 +10,7 @@ type Entry { id: PromiseId, class: Class, size: Small, made_at: Moment, state: S
 type Step =
   | promise(Class, Small, Small)
   | record(Class, Small)
+  | resize(u8, Small)
   | settle(u8, Outcome)
   | release(u8)
   | release_all
@@ -76,6 +77,27 @@ fn Model.promise(edit self, class: Class, size: Small, count: Small) {
   for id in ids { @add(id, class, size) }
 }
 
+// Rates count promises and not units, so the list alone says what the new size would lead to.
+fn Model.resize(edit self, at: Int, size: Small) {
+  id = @entries[at].id
+  var trial = copy self
+  trial.entries[at].size = size
+  grows = size > @entries[at].size
+  if @entries[at].state != :open {
+    expect @adviser.resize(id, size, @now) fails :already_settled
+  } else if grows and trial.units(:open) + trial.units(:claimed) > 20 {
+    expect @adviser.resize(id, size, @now) fails :over_max_promised
+  } else if grows and trial.risk() > 0.2 {
+    expect @adviser.resize(id, size, @now) fails :too_risky(_)
+  } else {
+    @adviser.resize(id, size, @now)
+    @entries[at].size = size
+    return
+  }
+
+  expect @adviser == trial.adviser
+}
+
 fn Model.settle(edit self, at: Int, outcome: Outcome) {
   id = @entries[at].id
   before = @adviser
@@ -107,6 +129,7 @@ fn Model.step(edit self, step: Step) {
   match step {
     :promise(class, size, count) => @promise(class, size, count)
     :record(class, size) => @add(@adviser.record(class.name, size, @now), class, size)
+    :resize(pick, size) => if @entries.size > 0 { @resize(pick % @entries.size, size) }
     :settle(pick, outcome) => if @entries.size > 0 { @settle(pick % @entries.size, outcome) }
     :release(pick) => if @entries.size > 0 { @release(pick % @entries.size) }
     :release_all => {

@@ -38,6 +38,7 @@ type Step =
   | end(Name, closes: Bool, Hours)
   | promise(Name, Class, Small, Small)
   | record(Name, Class, Small, Hours)
+  | resize(Name, u8, Small)
   | settle(Name, Small, Outcome, Hours)
   | claim_all(Name)
   | release(Name, u8)
@@ -139,6 +140,30 @@ fn Model.promise(edit self, name: Name, class: Class, size: Small, count: Small)
   for id in ids { @add(name, id, class, size, now) }
 }
 
+// An increase is approved if a lone adviser that always had the new size is within both limits.
+fn Model.resize(edit self, name: Name, pick: u8, size: Small) {
+  open = @events[name].entries.filter(entry => entry.state == :open)
+  if open.is_empty() { return }
+  was = open[pick % open.size]
+  var trial = copy self
+  for edit entry in trial.events[name].entries {
+    if entry.id == was.id { entry.size = size }
+  }
+
+  lone = trial.lone(name)
+  if size > was.size and lone.promised() > lone.policy.max_promised {
+    expect @adviser.resize(was.id, size, now) fails :over_max_promised
+  } else if size > was.size and lone.risk(now) > lone.policy.max_risk {
+    expect @adviser.resize(was.id, size, now) fails :too_risky(_)
+  } else {
+    @adviser.resize(was.id, size, now)
+    @events = trial.events
+    return
+  }
+
+  expect @adviser == trial.adviser
+}
+
 // Settles the oldest open promise, if there is one.
 fn Model.settle(edit self, name: Name, outcome: Outcome, at: Moment) {
   edit event = @events[name]
@@ -233,6 +258,7 @@ fn Model.step(edit self, step: Step) {
         @add(name, id, class, size, made_at)
       }
     }
+    :resize(name, pick, size) => if @events.has(name) { @resize(name, pick, size) }
     :settle(name, count, outcome, hours) => if @events.has(name) {
       for _ in 0..count { @settle(name, outcome, now + hours * 1h) }
     }
@@ -305,10 +331,11 @@ test "each pool is judged as a lone adviser would be" (steps: [Step; 50], limits
 
   for id in model.settled {
     expect model.adviser.settle(id, :claimed, now) fails :already_settled
+    expect model.adviser.resize(id, 1, now) fails :already_settled
   }
 }
 
-type Turn = claim | claim_and_release | promise | reopen(Limits)
+type Turn = claim | claim_and_release | promise | resize(Small) | reopen(Limits)
 
 // Every pool has a backlog of promises, so that it can be claimed from without promising.
 test "caution rises and wears off as a plain count in each pool says" (
@@ -329,6 +356,7 @@ test "caution rises and wears off as a plain count in each pool says" (
         model.step(:settle(name, 1, :claimed, 0))
       }
       :promise => model.step(:record(name, :friend, 1, 0))
+      :resize(size) => model.step(:resize(name, 0, size))
       :reopen(new_limits) => {
         if new_limits.is_strict { model.step(:end(name, true, 0)) }
         model.open(name, new_limits.policy())
