@@ -42,6 +42,10 @@ fn run(count: Size, largest_size: Size) {
   check(adviser.promised() > capacity, "it overcommits")
   check(adviser.risk(now) <= 0.01, "the risk is within the limit")
 
+  // The last promise gives its units up, and then takes them back.
+  adviser.resize(ids[ids.size - 1], 1, now)
+  timed("grow one", () => adviser.resize(ids[ids.size - 1], largest_size, now))
+
   timed("save and restore", () => adviser = json.decode<Adviser>(json.encode(adviser)))
   promised = adviser.promised()
   timed("settle them all", () => {

@@ -115,6 +115,21 @@ fn run_large(count: Size, classes: Size) {
   timed("promise", () => _ = adviser.promise_in("hall", "class 0", 1, now))
   check(adviser.risk_in("hall", now) <= 0.01, "the risk is within the limit")
 
+  timed("refuse an increase", () => {
+    adviser.resize(ids[0], count, now) catch overcommit.Refusal.too_risky(_) { return }
+    check(false, "an increase past the capacity is refused")
+  })
+
+  // With room for them all, no change has to look at the other promises.
+  adviser.set_policy_in("hall", Policy { capacity: 1 << 56, max_promised: 1 << 56 })
+  timed("grow and shrink them all", () => {
+    for size in [3, 2] {
+      for id in ids { adviser.resize(id, size, now) }
+    }
+  })
+
+  check(adviser.promised_in("hall") == 2 * count + room, "each promise has its latest size")
+
   timed("save and restore", () => adviser = json.decode<Adviser>(json.encode(adviser)))
   timed("settle half", () => {
     for id in ids[..count / 2] { adviser.settle(id, :claimed, now) }
