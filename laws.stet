@@ -12,6 +12,22 @@ spec fn Adviser.pool_at(self, home: Text?) -> Pool {
   @pools.get(name)?.pool else @own
 }
 
+spec fn Adviser.policy_at(self, home: Text?) -> Policy {
+  name = home else return @policy
+  @pools.get(name)?.policy else @policy
+}
+
+spec fn Adviser.risk_at(self, home: Text?, now: Moment) -> F64 fails PoolNotOpen {
+  name = home else return @risk(now)
+  @risk_in(name, now)
+}
+
+// The risk in this promise's pool, if it had this size.
+spec fn Adviser.risk_if_resized(self, id: PromiseId, size: Units, now: Moment) -> F64 {
+  name = @homes.get(id) else return @outlook().risk_if_resized(id, size, now)
+  @outlook_in(@pools[name], @histories_for(@pools[name], none)).risk_if_resized(id, size, now)
+}
+
 spec fn Adviser.is_past_capacity(self, home: Text?) -> Bool {
   name = home else return @own.books.claimed > @policy.capacity
   @pools.get(name) is some(named) and named.pool.books.claimed > named.policy.capacity
@@ -119,6 +135,43 @@ internal proof fn no_pool_is_overbooked_on_a_guess(
       count,
       now,
     )
+  }
+}
+
+// Nor does a larger size overbook anyone on a guess. `resize` claims that an increase leaves the
+// risk within its limit, and here that's enough.
+internal proof fn no_allowed_risk_rests_on_a_guess(outlook: Outlook, told: [Answer], now: Moment) {
+  require hold_only(outlook.histories, told)
+
+  spec min_history = outlook.policy.min_history
+  spec open = outlook.books.open.values()
+
+  claim if outlook.risk(now) returns risk and risk <= outlook.policy.max_risk {
+    outlook.books.claimed + true_guesses(open, now, told, min_history) <= outlook.policy.capacity
+  }
+
+  guesses_are_found(open, now, outlook.histories, told, min_history)
+}
+
+internal proof fn no_pools_allowed_risk_rests_on_a_guess(
+  adviser: Adviser,
+  name: Str,
+  shared: List<Answer>,
+  told: List<Answer>,
+  now: Moment,
+) {
+  require adviser.is_judged_by(name, shared, told)
+
+  spec named = adviser.pools[name]
+  spec min_history = named.policy.min_history
+  spec guesses = true_guesses(named.pool.books.open.values(), now, shared + told, min_history)
+
+  claim if adviser.risk_in(name, now) returns risk and risk <= named.policy.max_risk {
+    named.pool.books.claimed + guesses <= named.policy.capacity
+  }
+
+  if adviser.histories_for(named, none) returns histories {
+    no_allowed_risk_rests_on_a_guess(adviser.outlook_in(named, histories), shared + told, now)
   }
 }
 
@@ -371,8 +424,8 @@ proof fn refusal_in_foresees_the_risk(
   }
 }
 
-// Making promises in one pool never changes another's risk. Each call that makes them claims what
-// this requires of every other pool.
+// Making or resizing promises in one pool never changes another's risk. Each call that does so
+// claims what this requires of every other pool.
 internal proof fn promises_change_no_other_risk(
   before: Adviser,
   after: Adviser,

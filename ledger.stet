@@ -67,6 +67,13 @@ pub fn Ledger.resize(edit self, id: PromiseId, size: Units) {
   @open[id].size = size
 }
 
+// The books as that change would leave them.
+pub fn Ledger.resized(self, id: PromiseId, size: Units) -> Ledger {
+  var books = copy self
+  books.resize(id, size)
+  books
+}
+
 // Closes an open promise and returns it, or returns none if it isn't open.
 pub fn Ledger.settle(edit self, id: PromiseId, outcome: Outcome) -> Promise? {
   promise = try @open.swap_remove(id)

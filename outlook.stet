@@ -69,11 +69,13 @@ fn Outlook.resize_refusal(self, id: PromiseId, size: Units, now: Moment) -> Refu
   if @books.promised + added > @policy.max_promised { return :over_max_promised }
   if @books.promised + added <= @policy.capacity { return none }
 
-  // A decision looks at every open promise anyway, so it can afford to try the change on a copy.
-  var books = copy @books
-  books.resize(id, size)
-  risk = Outlook { ..self, books }.risk(now)
+  risk = @risk_if_resized(id, size, now)
   if risk <= @policy.max_risk { none } else { :too_risky(risk) }
+}
+
+// A risk looks at every open promise anyway, so it can afford a copy of the books.
+fn Outlook.risk_if_resized(self, id: PromiseId, size: Units, now: Moment) -> F64 {
+  Outlook { ..self, books: @books.resized(id, size) }.risk(now)
 }
 
 // Whether a promise that's about to be made lacks history.

@@ -105,20 +105,20 @@ pub type Adviser {
   claim every _, named in @pools { named.pool.standing.as_of <= @wariness.changes }
   // The next pool that's opened will be listed last.
   claim every _, named in @pools { named.number < @pools_opened }
-  // A settled promise stays settled, and an open one keeps its size until it's settled.
+  // A settled promise stays settled, and an open one stays as it is until it's settled or resized.
   claim every pub method {
     every id: PromiseId {
       if (old self).is_settled(id) { @is_settled(id) }
     }
   }
-  claim every pub method except [settle] {
+  claim every pub method except [settle, resize] {
     every id, made in old @own.books.open { @own.books.open.get(id) == made }
   }
   // Only a release takes claimed units off the books.
   claim every pub method except [release, release_all] { @claimed() >= (old self).claimed() }
-  // Only a claim adds to them, and only a new promise adds to the total.
+  // Only a claim adds to them, and only a new or larger promise adds to the total.
   claim every pub method except [settle] { @claimed() <= (old self).claimed() }
-  claim every pub method except [promise, promise_many, record] {
+  claim every pub method except [promise, promise_many, record, resize] {
     @promised() <= (old self).promised()
   }
   // The limits only change when they're set.
@@ -140,6 +140,7 @@ pub type Adviser {
   }
   // The calls on the adviser's own pool leave the named ones alone.
   claim every pub method except [
+    resize,
     settle,
     release,
     open_pool,
@@ -155,7 +156,7 @@ pub type Adviser {
   claim every pub method except [close_pool, call_off_pool] {
     every name, _ in old @pools { @pools.has(name) }
   }
-  claim every pub method except [settle, close_pool, call_off_pool] {
+  claim every pub method except [settle, resize, close_pool, call_off_pool] {
     every name, was in old @pools {
       every id, made in was.pool.books.open { @pool_at(name).books.open.get(id) == made }
     }
@@ -163,7 +164,7 @@ pub type Adviser {
   claim every pub method except [settle, release, release_all_in, close_pool, call_off_pool] {
     every name, was in old @pools { @pool_at(name).books.claimed == was.pool.books.claimed }
   }
-  claim every pub method except [promise_in, promise_many_in, record_in] {
+  claim every pub method except [promise_in, promise_many_in, record_in, resize] {
     every name, was in old @pools {
       if @pools.get(name) is some(named) { named.pool.books.promised <= was.pool.books.promised }
     }
@@ -371,6 +372,43 @@ pub fn Adviser.refusal(self, class: Str, size: Units, count: Count, now: Moment)
 // is. A decrease never is.
 pub fn Adviser.resize(edit self, id: PromiseId, size: Units, now: Moment)
     fails SettleError | Refusal {
+  spec home = (old @homes).get(id)
+  spec before = (old self).pool_at(home)
+  spec policy = (old self).policy_at(home)
+  spec added = size - (before.books.open.get(id)?.size else size)
+
+  claim (fails SettleError.unknown_promise) == not (0 <= Int(id) < old @issued)
+  claim (fails SettleError.already_settled) == (old self).is_settled(id)
+  claim (fails Refusal.over_max_promised)
+    == (added > 0 and before.books.promised + added > policy.max_promised)
+  claim if (old self).is_open(id) and added <= 0 { succeeds }
+  claim if fails or added == 0 { identical(self, old self) }
+
+  // That one size is all that changes.
+  claim if succeeds { @pool_at(home).has_resized(before, id, size) }
+  claim @keeps_all_but(old self, home) and identical(@homes, old @homes) and @issued == old @issued
+
+  // An increase within the limit on the total is approved exactly if its risk is within the other,
+  // and that's the risk that the pool then shows.
+  claim if added > 0 and before.books.promised + added <= policy.max_promised {
+    if (old self).risk_if_resized(id, size, now) returns foreseen {
+      succeeds == (foreseen <= policy.max_risk)
+    }
+  }
+
+  claim if succeeds {
+    if (old self).risk_if_resized(id, size, now) returns foreseen
+        and @risk_at(home, now) returns risk {
+      identical(risk, foreseen)
+    }
+  }
+
+  // No pool gets past a limit by growing a promise.
+  claim if succeeds and @pool_at(home).books.promised > before.books.promised {
+    @pool_at(home).books.promised <= policy.max_promised
+      and if @risk_at(home, now) returns risk { risk <= policy.max_risk }
+  }
+
   if not @has_issued(id) { fail SettleError.unknown_promise }
   if not @is_open(id) { fail SettleError.already_settled }
   if @homes.get(id) is some(name) {

@@ -79,7 +79,25 @@ pub fn Pool.add(edit self, id: PromiseId, take made: Promise, policy: Policy, ca
   @books.add(id, made)
 }
 
-pub fn Pool.resize(edit self, id: PromiseId, size: Units) { @books.resize(id, size) }
+// Whether this is the earlier pool, but for the size of this open promise.
+pub spec fn Pool.has_resized(self, before: Pool, id: PromiseId, size: Units) -> Bool {
+  before.books.open.get(id) is some(made)
+    and @books.open.get(id) == Promise { ..made, size }
+    and @books.promised == before.books.promised - made.size + size
+    and @books.open.keys() == before.books.open.keys()
+    and identical(@books.claims, before.books.claims)
+    and identical(@histories, before.histories)
+    and identical(@standing, before.standing)
+    and every other: PromiseId {
+      other == id or @books.open.get(other) == before.books.open.get(other)
+    }
+}
+
+pub fn Pool.resize(edit self, id: PromiseId, size: Units) {
+  claim @has_resized(old self, id, size)
+
+  @books.resize(id, size)
+}
 
 // Whether this pool has learned of just this one answer of its own since the earlier one.
 pub spec fn Pool.has_heard(self, before: Pool, answer: Answer) -> Bool {
