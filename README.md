@@ -40,6 +40,7 @@ demo/main.stet runs a hall for 14 weeks, through an overflow. Build it with
 | `promise_many(class, size, count, now)` | Makes all of a batch, or none of it. |
 | `room(class, size, now)` | Says how many more can be made. |
 | `refusal(class, size, count, now)` | Says why a batch would be refused, and makes nothing. |
+| `resize(id, size, now)` | Changes the size of an open promise. An increase can be refused, like a new promise. |
 | `settle(id, outcome, now)` | Reports that a promise was claimed, declined or left to lapse. Nothing lapses until you say so. |
 | `release(id)`, `release_all()` | Gives back claimed units that are no longer in use. |
 | `learn(class, outcome, age)` | Learns from a promise in your old records, of a round that's over. |
@@ -62,8 +63,49 @@ mend such a file, so before you upgrade, have your program save the adviser by i
 An adviser that an earlier version saved opens with the same books, and follows the rules below. The
 first version only kept ages to within an eighth, or a millisecond, so rates may err high that close
 to its answers, on either side. The second couldn't tell an answer at age 0 from one at a
-microsecond, so rates may err high at those two ages. No earlier version can read what this one
-saves.
+microsecond, so rates may err high at those two ages. No version from before pools can read what
+this one saves.
+
+## A party that changes its size
+```stet
+import local/overcommit { Adviser, Policy }
+
+fn main() {
+  var adviser = Adviser(Policy { capacity: 100, max_promised: 1000 })
+  now = Clock.now()
+  id = adviser.promise("guest", 4, now)
+
+  // A table for four becomes six.
+  adviser.resize(id, 6, now)
+  Console.print("{adviser.room("guest", 1, now)}")  // 94
+
+  // There's no room for 120, so it stays at six.
+  adviser.resize(id, 120, now) catch reason { Console.print("refused: {reason}") }
+
+  // It turns up as three.
+  adviser.resize(id, 3, now + 24h)
+  adviser.settle(id, :claimed, now + 24h)
+  Console.print("{adviser.claimed()}")  // 3
+}
+```
+
+The promise keeps its id, class, pool, age and place in the order. A change teaches nothing, leaves
+caution alone and ends no overflow. One that fails changes nothing, and says why:
+
+| Failure | When |
+|-|-|
+| `:unknown_promise` | No promise has that id. |
+| `:already_settled` | It isn't open, even if its claim hasn't been released. |
+| `:over_max_promised` | It's an increase, and its pool's total would be past `max_promised`. |
+| `:too_risky(risk)` | It's an increase, and its pool's risk would be past `max_risk`. |
+
+An open promise can always shrink or keep its size, even in a pool that's past its limits. With very
+large sizes, an odd one can turn an exact risk into an upper bound (see Demand, below), so `risk`
+may read higher after a decrease: 19 promises of a gigabyte went from 0.6% to 2.1% when one gave up
+a byte.
+
+If a party has already turned up larger and the increase is refused, `record` the extra units and
+claim those too, so that they're counted. Its class then learns of two claims.
 
 ## Events on sale together
 Give each event a pool with its own policy. The pools share what's been learned, and one level of
@@ -108,10 +150,10 @@ fn main() {
 | `close_pool(name, now)` | Lapses its open promises and returns their ids, releases its claims, and shares its answers. |
 | `call_off_pool(name)` | Settles its open promises with no outcome and returns their ids, and releases its claims. Its answers are never shared. |
 
-A call that names a pool that isn't open fails with `PoolNotOpen`, and changes nothing. `settle`,
-`release`, `is_open` and `is_settled` take an id from any pool, and `learn` and `caution` are for
-all of them. The other calls in the first table are about the adviser's own pool, which is always
-open.
+A call that names a pool that isn't open fails with `PoolNotOpen`, and changes nothing. `resize`,
+`settle`, `release`, `is_open` and `is_settled` take an id from any pool, and `learn` and `caution`
+are for all of them. The other calls in the first table are about the adviser's own pool, which is
+always open.
 
 Only close a pool whose event has run its course, since its answers are then trusted as a fair
 sample. If it ends early, call it off.
@@ -141,7 +183,7 @@ sample. If it ends early, call it off.
   At a risk limit of 1%, one overflow wears off after the capacity has been claimed 100 times over
   without another, and what each pool wears off adds up. Pools that were filled together are one
   lesson: after an overflow, an open pool's claims neither add a level nor wear one off until its
-  next promise, or until the level is back to 0.
+  next new promise, or until the level is back to 0.
 
 The rule for ties gives less room in two places:
 - **Records whose answers are all at age 0 allow no overbooking.** If you don't know the ages of
@@ -157,7 +199,9 @@ A decision looks at every open promise in its pool, so use `promise_many` for a 
 nor settling looks at other pools, and both took as long beside 1,000 full ones as beside none. With
 three classes, one decision took about 1 ms with 1,000 open, 10 to 50 ms with 100,000, and 90 to 800
 ms with a million, where answers had come at every age. With 1,000 classes and 100,000 open, it took
-200 ms. `room` looks at them once, and then works out up to 57 risks.
+200 ms. `room` looks at them once, and then works out up to 57 risks. An increase that leaves the
+total past the capacity is a decision too, and took up to one and a half times as long. No other
+change of size looks at the other promises.
 
 ## What's proved
 These hold for every call that returns, in the adviser's own pool and in each named one.
@@ -192,6 +236,17 @@ adviser was new. That they survive saving and restoring is only tested.
 - A claim adds its whole size to the claimed units, even past capacity. Nothing else raises them,
   and only a release or the end of their pool lowers them.
 
+**Changes of size**
+- A change sets that promise's size, and moves its pool's total by the difference. Its class, age
+  and pool stay as they were, and so do every other promise, every other pool, all that's been
+  learned, the caution, and any overflow that's under way.
+- An increase is approved exactly when its pool's total and risk would then both be within their
+  limits. It counts as an approval in the first two rules on limits, and the first on history.
+- Giving an open promise a smaller size always succeeds. So does giving the size that it has, which
+  changes nothing.
+- A change that fails changes nothing. It says that the id is unknown, that it's settled or that the
+  total would be too high exactly when that's so.
+
 **Pools**
 - Settling a promise in a named pool changes no other pool's books or history, and nothing that's
   shared. Nor does calling a pool off. Closing one shares each of its answers exactly once, with a
@@ -206,7 +261,7 @@ adviser was new. That they survive saving and restoring is only tested.
 
 **Caution**
 - A claim past capacity leaves the caution level above 0, and adds a level unless that overflow was
-  already under way in its pool. An approval ends any that's under way there.
+  already under way in its pool. Approving a new promise ends any that's under way there.
 - An overflow that adds a level is then under way in every open pool.
 - Nothing else adds a level, and only a claim within capacity can take one off, in a pool where no
   overflow is under way. So ending a pool takes none off.
@@ -228,14 +283,14 @@ adviser was new. That they survive saving and restoring is only tested.
 - Whether `record` ends an overflow, and how fast caution wears off, in one pool or across many.
 - That a named pool has the very rates, demand and room of a lone adviser. Each pool is compared
   with one that's built from a plain list of every promise.
-- The order of `pool_names`, and of the ids that ending a pool returns, and that ended pools don't
-  pile up in a saved adviser.
+- The order of `pool_names`, and of the ids that ending a pool returns, changed ones included, and
+  that ended pools don't pile up in a saved adviser.
 - That real overflows stay under the limit, for simulated crowds that are independent, clustered or
   changing.
 - That with times in whole days, no top-up takes the risk past the limit when it's worked out from
   the records alone.
-- That a saved adviser comes back the same, and that one from an earlier version opens and follows
-  the same rules.
+- That a saved adviser comes back the same, with its changed sizes, and that one from an earlier
+  version opens and follows the same rules.
 - That no call is slow with 20,000 classes, and that other pools don't slow a decision or a report.
 
 ## What's checked as it runs
