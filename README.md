@@ -219,16 +219,16 @@ These hold for every call that returns, in the adviser's own pool and in each na
   and age. `chance_above` is 1 below the claimed units, and 0 from the total promised up. The
   chances that it gives in between are only tested.
 
-**History.** These count from a plain list of the answers that a pool is judged by, since the
-adviser was new. That they survive saving and restoring is only tested.
-- Nothing is approved unless the capacity would hold all claimed units together with every promise,
-  old or new, for which fewer than `min_history` answers of its class came at a greater age.
-- A rate is never below the share that was claimed of the claims at exactly that age and all later
-  answers together, apart from 1e-12 for rounding. How far above it may be is only tested.
-- Nor is it below the share that was claimed of those that lasted as long, whether the answers at
-  exactly that age are counted or left out.
-- Each of those answers is counted in its class's history exactly once, no other is counted, and the
-  history knows exactly how many claims and other answers came after age 0.
+**History.** An answer is a claim, a decline or a lapse. A pool is judged by its own answers and the
+shared ones. That these rules survive saving and restoring is only tested.
+- Nobody is overbooked on a guess. A promise is a guess if fewer than `min_history` answers of its
+  class came at a greater age than it has. Nothing is approved unless the capacity would hold all
+  claimed units and every guess, old or new.
+- A promise's rate is never below the share that was claimed of those that lasted as long, apart
+  from 1e-12 for rounding. That holds whether you count all of the answers at exactly its age, none
+  of them, or just the claims. How far above that share it may be is only tested.
+- Each of a pool's answers is counted in its class's history exactly once, and no other is. The
+  history knows exactly how many claims, and how many other answers, came after age 0.
 
 **Books**
 - An open promise can be settled, and stays settled for good. A second report fails, and changes
@@ -240,12 +240,13 @@ adviser was new. That they survive saving and restoring is only tested.
 - A change sets that promise's size, and moves its pool's total by the difference. Its class, age
   and pool stay as they were, and so do every other promise, every other pool, all that's been
   learned, the caution, and any overflow that's under way.
-- An increase is approved exactly when its pool's total and risk would then both be within their
-  limits. It counts as an approval in the first two rules on limits, and the first on history.
-- Giving an open promise a smaller size always succeeds. So does giving the size that it has, which
-  changes nothing.
-- A change that fails changes nothing. It says that the id is unknown, that it's settled or that the
-  total would be too high exactly when that's so.
+- An approved increase leaves its pool's total and risk within their limits, and overbooks nobody on
+  a guess. That an increase is only refused as too risky when it would pass `max_risk` is only
+  tested.
+- Giving an open promise a smaller size always succeeds, though it can raise the estimated risk,
+  even past `max_risk`. Giving the size that it has succeeds too, and changes nothing.
+- A change that fails changes nothing. It fails with `:unknown_promise`, `:already_settled` or
+  `:over_max_promised` exactly when that reason is true.
 
 **Pools**
 - Settling a promise in a named pool changes no other pool's books or history, and nothing that's
@@ -260,9 +261,10 @@ adviser was new. That they survive saving and restoring is only tested.
   open fails. Neither changes anything then.
 
 **Caution**
-- A claim past capacity leaves the caution level above 0, and adds a level unless that overflow was
-  already under way in its pool. Approving a new promise ends any that's under way there.
-- An overflow that adds a level is then under way in every open pool.
+- A claim past capacity is an overflow, and leaves the caution level above 0. It adds a level,
+  unless an overflow was already under way in its pool.
+- An overflow that adds a level is then under way in every open pool. Approving a new promise ends
+  it in that promise's pool.
 - Nothing else adds a level, and only a claim within capacity can take one off, in a pool where no
   overflow is under way. So ending a pool takes none off.
 - With the same history, policy and open promises, a higher level never gives a lower rate, or
