@@ -29,6 +29,7 @@ data Event {
   answers: List<Answer> = [],
   finished: List<Answer> = [],
   is_overflowing: Bool = false,
+  has_counted: Bool = false,
   calm_units: Int = 0,
   worn: F64 = 0.0,
 }
@@ -51,7 +52,8 @@ type Model {
   events: Map<Name, Event>,
   shared: List<Answer> = [],
   settled: List<PromiseId> = [],
-  level: Size = 0,
+  // The overflows that each level holds.
+  levels: List<Size> = [],
   worn_by_ended: F64 = 0.0,
 }
 
@@ -63,7 +65,7 @@ fn Event.units(self, state: State) -> Int {
 fn Model.lone(self, name: Name) -> Adviser {
   event = @events[name]
   var lone = Adviser(Policy { capacity: 1000, max_promised: 1000 })
-  for _ in 0..@level {
+  for _ in 0..@levels.size {
     lone.settle(lone.record("crowd", 1001, now), :claimed, now)
     lone.release_all()
   }
@@ -89,26 +91,48 @@ fn Model.lone(self, name: Name) -> Adviser {
   lone
 }
 
-fn Model.set_level(edit self, level: Size) {
-  is_overflow = level > @level
-  @level = level
+fn Model.restart_wear(edit self) {
   @worn_by_ended = 0.0
   for _, edit event in @events {
-    event.is_overflowing = is_overflow or (event.is_overflowing and level > 0)
     event.calm_units = 0
     event.worn = 0.0
   }
 }
 
+fn Event.end_overflow(edit self) {
+  @is_overflowing = false
+  @has_counted = false
+}
+
+fn Model.note_overflow(edit self, name: Name) {
+  if not @events[name].is_overflowing {
+    @levels.push(1)
+    @restart_wear()
+    for _, edit event in @events { event.is_overflowing = true }
+  } else if not @events[name].has_counted {
+    @levels[@levels.size - 1] += 1
+  }
+
+  @events[name].has_counted = true
+}
+
+fn Model.wear_one_off(edit self) {
+  @levels[@levels.size - 1] -= 1
+  @levels.retain(overflows => overflows > 0)
+  @restart_wear()
+  if @levels.is_empty() {
+    for _, edit event in @events { event.end_overflow() }
+  }
+}
+
 fn Model.note_claim(edit self, name: Name, size: Small) {
   edit event = @events[name]
-  if event.is_overflowing { return }
   if event.units(:claimed) > event.policy.capacity {
-    @set_level(@level + 1)
-  } else if @level > 0 {
+    @note_overflow(name)
+  } else if not @levels.is_empty() and not event.is_overflowing {
     event.calm_units += size
     event.worn = F64(event.calm_units) * event.policy.max_risk / F64(event.policy.capacity)
-    if @worn_by_ended + @events.values().sum(each => each.worn) >= 1.0 { @set_level(@level - 1) }
+    if @worn_by_ended + @events.values().sum(each => each.worn) >= 1.0 { @wear_one_off() }
   }
 }
 
@@ -117,7 +141,7 @@ fn Model.add(edit self, name: Name, id: PromiseId, class: Class, size: Small, ma
     and @events.all((_, event) => event.entries.all(entry => entry.id != id))
   edit event = @events[name]
   event.entries.push(Entry { id, class, size, made_at, state: :open })
-  if event.units(:claimed) <= event.policy.capacity { event.is_overflowing = false }
+  if event.units(:claimed) <= event.policy.capacity { event.end_overflow() }
 }
 
 fn Model.promise(edit self, name: Name, class: Class, size: Small, count: Small) {
@@ -184,7 +208,7 @@ fn Model.settle(edit self, name: Name, outcome: Outcome, at: Moment) {
 
   // A named pool's answer, even one that overflows, makes no other bolder unless a level wears off.
   for other in @events.keys().filter(other => other != name and other != :own and name != :own) {
-    if @level >= before.caution() {
+    if @levels.size >= before.caution() {
       expect @adviser.risk_in(other.name, now) >= before.risk_in(other.name, now) - 1e-12
       expect @adviser.room_in(other.name, class.name, 1, now)
         <= before.room_in(other.name, class.name, 1, now)
@@ -321,7 +345,7 @@ test "each pool is judged as a lone adviser would be" (steps: [Step; 50], limits
     model.step(step)
     names = model.events.keys().filter(name => name != :own)
     expect model.adviser.pool_names() == names.map(name => "{name.name}")
-    expect model.adviser.caution() == model.level
+    expect model.adviser.caution() == model.levels.size
     model.compare_own()
     for name in names { model.compare(name) }
     for _, event in model.events {
@@ -363,7 +387,7 @@ test "caution rises and wears off as a plain count in each pool says" (
       }
     }
 
-    expect model.adviser.caution() == model.level
+    expect model.adviser.caution() == model.levels.size
   }
 }
 

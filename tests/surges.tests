@@ -1,7 +1,8 @@
 // Several events overflow in one surge. Each case is run straight through, and again with the
 // adviser saved and restored after each step.
+import arrays
 import json
-import overcommit { Adviser, PromiseId }
+import overcommit { Adviser, Policy, PromiseId }
 import ./season { Season, start }
 
 const day_1 = start + 24h
@@ -43,6 +44,55 @@ test "a pool's overflow is held by the present level, and only once" {
   season.settle([ids[1][105]], :claimed, day_1 + 24h)
   season.settle([ids[2][100]], :claimed, day_1 + 24h)
   expect [0, 199, 2, 198, 2].map(more => season.level_after(more)) == [2, 2, 1, 1, 0]
+}
+
+type Hall = east | west | north
+type Turn = overflow | fill | promise | reopen
+
+// This doesn't know the rules for levels, or for when an overflow is under way. At a risk limit of
+// a half, any overflow takes two full houses to wear off.
+test "caution isn't back to 0 until each pool's overflow has been worn off on its own" (
+  turns: [(Hall, Turn); 12],
+) {
+  policy = Policy { capacity: 1, max_promised: 1, max_risk: 0.5 }
+  var adviser = Adviser(policy), overflowed = Set<Text>(), full_houses = 0
+  var names = Hall.all.map(hall => "{hall.name}")
+  for name in names { adviser.open_pool(name, policy) }
+
+  // Each hall has parties of one and of two waiting, so they can claim without a new promise.
+  var waiting = names.map(name => adviser.parties_in(name))
+  ending = List.filled(40, [(Hall.east, Turn.promise), (Hall.east, Turn.fill)])
+  for at, (hall, turn) in turns[..] + ending.flat_map(pair => pair) {
+    name = copy names[Int(hall)]
+    match turn {
+      :overflow | :fill => {
+        size = if turn == :overflow { 2 } else { 1 }
+        id = waiting[Int(hall)][size - 1].pop() else panic("there's one for each turn")
+        adviser.settle(id, :claimed, start)
+        adviser.release_all_in(name)
+        if turn == :overflow { overflowed.add(name) } else { full_houses += 1 }
+      }
+      :promise => waiting[Int(hall)][0].push(adviser.record_in(name, "crowd", 1, start))
+      :reopen => {
+        _ = adviser.close_pool(name, start)
+        names[Int(hall)] = "event {at}"
+        adviser.open_pool("event {at}", policy)
+        waiting[Int(hall)] = adviser.parties_in("event {at}")
+      }
+    }
+
+    if adviser.caution() == 0 {
+      expect full_houses >= 2 * overflowed.size
+      overflowed.clear()
+      full_houses = 0
+    }
+  }
+
+  expect adviser.caution() == 0
+}
+
+fn Adviser.parties_in(edit self, name: Str) -> [List<PromiseId>; 2] {
+  arrays.map([1, 2], size => List.filled_by(12, _ => @record_in(name, "crowd", size, start)))
 }
 
 // The fourth version, where a level was one overflow, saved this just after `surge`.
