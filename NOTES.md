@@ -25,6 +25,7 @@
 12. A change of size that fails changes nothing.
 13. Changing a promise's size changes no other promise, no other pool, and nothing that's been
     learned.
+14. Caution isn't back to 0 until every pool's overflow has been worn off, each on its own.
 
 Rules 3, 8 and 9 are about the answers that a pool is judged by: its own, and the shared ones.
 Rules 1, 2, 3 and 7 also apply to making a promise larger, which is judged at the age that it has.
@@ -63,11 +64,16 @@ Rules 1, 2, 3 and 7 also apply to making a promise larger, which is judged at th
 - An overflow that adds a level is under way in every pool that's open then, the adviser's own
   included. It ends in each when a promise is made or recorded there with claims within capacity,
   and in all of them when the level returns to 0. Until then, that pool's claims neither add a level
-  nor wear one off.
+  nor wear anything off.
+- A new level holds one overflow. When a pool overflows while one is under way there, the present
+  level holds one more. A pool counts only once until the overflow that's under way there ends, even
+  if other levels are added meanwhile. In an earlier version's save, any pool where an overflow is
+  under way has already counted.
 - Each other claim within capacity wears off its size times its pool's `max_risk`, over its pool's
-  capacity, of a level. These add up across pools, ended ones included, and start again from nothing
-  when the level changes. After a change of policy, that pool's next such claim weighs its earlier
-  ones by the new policy too.
+  capacity, of one of the present level's overflows. One that's worn off is gone for good. Part-done
+  wear adds up across pools, ended ones included, and starts again from nothing when an overflow is
+  worn off or a level is added, but not when a level comes to hold one more. After a change of
+  policy, that pool's next such claim weighs its earlier ones by the new policy too.
 - Lowering the capacity below the claimed units isn't an overflow until the next claim.
 - A saved adviser is refused if its books don't add up, or if its history contradicts itself. An
   edit that leaves it consistent isn't noticed.

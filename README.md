@@ -63,8 +63,8 @@ mend such a file, so before you upgrade, have your program save the adviser by i
 An adviser that an earlier version saved opens with the same books, and follows the rules below. The
 first version only kept ages to within an eighth, or a millisecond, so rates may err high that close
 to its answers, on either side. The second couldn't tell an answer at age 0 from one at a
-microsecond, so rates may err high at those two ages. No version from before pools can read what
-this one saves.
+microsecond, so rates may err high at those two ages. Each level of caution in an earlier save holds
+one overflow. No earlier version can read what this one saves.
 
 ## A party that changes its size
 ```stet
@@ -179,11 +179,12 @@ sample. If it ends early, call it off.
   adviser's own pool up to the last moment when it had nothing of their class open. A named pool is
   judged as a lone adviser would be that had its policy, its promises and answers, and the shared
   answers as old records. The adviser's own pool gets closed pools' answers as old records too.
-- **Caution.** Each overflow about doubles the margin for clustered claims, in every class and pool.
-  At a risk limit of 1%, one overflow wears off after the capacity has been claimed 100 times over
-  without another, and what each pool wears off adds up. Pools that were filled together are one
-  lesson: after an overflow, an open pool's claims neither add a level nor wear one off until its
-  next new promise, or until the level is back to 0.
+- **Caution.** Each level about doubles the margin for clustered claims, in every class and pool.
+  Pools that were filled together add one level between them: after an overflow, an open pool's
+  claims neither add a level nor wear anything off until its next new promise, or until the level is
+  back to 0. But if that pool overflows too, the present level holds one more overflow, and a level
+  only falls once each of its overflows has been worn off. At a risk limit of 1%, one wears off
+  after the capacity has been claimed 100 times over, and what each pool wears off adds up.
 
 The rule for ties gives less room in two places:
 - **Records whose answers are all at age 0 allow no overbooking.** If you don't know the ages of
@@ -261,12 +262,16 @@ shared ones. That these rules survive saving and restoring is only tested.
   open fails. Neither changes anything then.
 
 **Caution**
-- A claim past capacity is an overflow, and leaves the caution level above 0. It adds a level,
-  unless an overflow was already under way in its pool.
+- The level is 0 exactly when no overflow is left to wear off.
+- A claim past capacity is an overflow, and leaves the level above 0. It's one more to wear off,
+  unless its pool has already counted. It adds a level, unless an overflow was already under way in
+  its pool.
+- A pool has counted from when it overflows until the overflow that's under way there ends, whatever
+  other pools do meanwhile.
 - An overflow that adds a level is then under way in every open pool. Approving a new promise ends
   it in that promise's pool.
-- Nothing else adds a level, and only a claim within capacity can take one off, in a pool where no
-  overflow is under way. So ending a pool takes none off.
+- Nothing else adds a level or an overflow. Only a claim within capacity wears one off, one at a
+  time, in a pool where no overflow is under way. So ending a pool wears none off.
 - With the same history, policy and open promises, a higher level never gives a lower rate, or
   changes which promises are certain. That it raises any rate at all, and never gives a lower risk
   or more room, is only tested.
@@ -282,13 +287,14 @@ shared ones. That these rules survive saving and restoring is only tested.
 - That one more promise never lowers the risk, with the same exceptions. It follows that a batch
   smaller than `room` is approved too, as are its promises one at a time, and a larger one is
   refused.
-- Whether `record` ends an overflow, and how fast caution wears off, in one pool or across many.
+- Whether `record` ends an overflow, which level holds each one, and how fast they wear off, in one
+  pool or across many.
 - That a named pool has the very rates, demand and room of a lone adviser. Each pool is compared
   with one that's built from a plain list of every promise.
 - The order of `pool_names`, and of the ids that ending a pool returns, changed ones included, and
   that ended pools don't pile up in a saved adviser.
 - That real overflows stay under the limit, for simulated crowds that are independent, clustered or
-  changing.
+  changing, and for 30 events at a time with a surge in every tenth round.
 - That with times in whole days, no top-up takes the risk past the limit when it's worked out from
   the records alone.
 - That a saved adviser comes back the same, with its changed sizes, and that one from an earlier

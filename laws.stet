@@ -12,6 +12,11 @@ spec fn Adviser.pool_at(self, home: Text?) -> Pool {
   @pools.get(name)?.pool else @own
 }
 
+spec fn Adviser.has_pool(self, home: Text?) -> Bool {
+  name = home else return true
+  @pools.has(name)
+}
+
 spec fn Adviser.policy_at(self, home: Text?) -> Policy {
   name = home else return @policy
   @pools.get(name)?.policy else @policy
@@ -36,6 +41,13 @@ spec fn Adviser.is_past_capacity(self, home: Text?) -> Bool {
 spec fn Adviser.is_overflowing(self, home: Text?) -> Bool {
   @wariness.is_overflowing(@pool_at(home).standing)
 }
+
+spec fn Adviser.has_counted(self, home: Text?) -> Bool {
+  @wariness.has_counted(@pool_at(home).standing)
+}
+
+// The overflows that are yet to be worn off, at all levels.
+spec fn Adviser.unworn(self) -> Int { @wariness.levels.overflows() }
 
 // Whether every other pool is just as it was. If this one is named, so is all that's shared.
 spec fn Adviser.keeps_all_but(self, before: Adviser, home: Text?) -> Bool {
@@ -295,7 +307,7 @@ internal proof fn caution_never_lowers_a_rate(
   cohort: Cohort,
 ) {
   require identical(before.policy, after.policy), identical(before.histories, after.histories)
-  require before.wariness.level <= after.wariness.level
+  require before.wariness.level() <= after.wariness.level()
 
   claim if before.rates(cohorts) returns low and after.rates(cohorts) returns high {
     low.get(cohort) <= high.get(cohort) and low.doubts(cohort) == high.doubts(cohort)
@@ -312,7 +324,7 @@ internal proof fn caution_never_lowers_a_rate(
 spec fn Outlook.has_added(self, before: Outlook, made: Promise, count: Int) -> Bool {
   identical(@policy, before.policy)
     and @books.claimed == before.books.claimed
-    and @wariness.level == before.wariness.level
+    and @wariness.level() == before.wariness.level()
     and @books.promised == before.books.promised + made.size * count
     and forecast.have_same_answers(before.histories, @histories)
     and forecast.is_extended(before.books.open.values(), @books.open.values(), made, count)

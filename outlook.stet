@@ -7,7 +7,7 @@ type Outlook {
   policy: Policy,
   books: read Ledger,
   histories: read Map<Text, History>,
-  wariness: Caution,
+  wariness: read Caution,
 }
 
 fn Outlook.room(self, class: Str, size: Units, now: Moment) -> Size {

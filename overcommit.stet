@@ -101,8 +101,8 @@ pub type Adviser {
     every id, _ in named.pool.books.claims { @homes.get(id) == name }
   }
   // The next overflow that's counted will be under way in every pool.
-  claim @own.standing.as_of <= @wariness.changes
-  claim every _, named in @pools { named.pool.standing.as_of <= @wariness.changes }
+  claim @wariness.could_have(@own.standing)
+  claim every _, named in @pools { @wariness.could_have(named.pool.standing) }
   // The next pool that's opened will be listed last.
   claim every _, named in @pools { named.number < @pools_opened }
   // A settled promise stays settled, and an open one stays as it is until it's settled or resized.
@@ -129,6 +129,15 @@ pub type Adviser {
       and ((old self).is_overflowing(none) or not @is_overflowing(none))
   }
   claim every pub method except [settle] { identical(@wariness, old @wariness) }
+  // A pool that has counted stays so until its overflow ends, and no other has.
+  claim every pub method except [settle] {
+    every home: Text? {
+      if @has_pool(home) {
+        @has_counted(home)
+          == (@is_overflowing(home) and (old self).has_pool(home) and (old self).has_counted(home))
+      }
+    }
+  }
   // History changes only by an answer, or a closed pool's. See those three methods for how.
   claim every pub method except [settle, learn, close_pool] {
     forecast.have_same_answers(old @own.histories, @own.histories)
@@ -425,6 +434,9 @@ pub fn Adviser.resize(edit self, id: PromiseId, size: Units, now: Moment)
 pub fn Adviser.settle(edit self, id: PromiseId, outcome: Outcome, now: Moment) fails SettleError {
   spec home = (old @homes).get(id)
   spec before = (old self).pool_at(home)
+  spec overflows = outcome is :claimed
+    and before.books.open.get(id) is some(promised)
+    and before.books.claimed + promised.size > (old self).policy_at(home).capacity
 
   claim succeeds == (old self).is_open(id)
   claim if fails { identical(self, old self) } else { @is_settled(id) }
@@ -448,29 +460,47 @@ pub fn Adviser.settle(edit self, id: PromiseId, outcome: Outcome, now: Moment) f
     }
   }
 
-  // Any claim past capacity leaves the adviser cautious. A new overflow adds a level, and is then
-  // under way in every pool.
-  claim if succeeds and outcome is :claimed and @is_past_capacity(home) {
+  // Any claim past capacity leaves the adviser cautious, and is one more overflow to wear off
+  // unless its pool has already counted.
+  claim if overflows {
+    @caution() > 0
+      and @has_counted(home)
+      and if (old self).has_counted(home) {
+        identical(@wariness, old @wariness)
+      } else {
+        @unworn() == (old self).unworn() + 1
+      }
+  }
+
+  // A new overflow adds a level, and is then under way in every pool.
+  claim if overflows {
     if (old self).is_overflowing(home) {
-      @caution() > 0 and identical(@wariness, old @wariness)
+      @caution() == (old self).caution()
     } else {
       @caution() == (old self).caution() + 1 and every any_home: Text? { @is_overflowing(any_home) }
     }
   }
 
-  // Nothing else adds a level, and only a claim within capacity can take one off, where no overflow
+  // Nothing else adds either, and only a claim within capacity can wear one off, where no overflow
   // is under way. That ends none unless the level is back to 0.
-  claim if fails or outcome is not :claimed or not @is_past_capacity(home) {
+  claim if not overflows {
     if succeeds and outcome is :claimed and not (old self).is_overflowing(home) {
-      0 <= (old self).caution() - @caution() <= 1
+      0 <= (old self).caution() - @caution() <= (old self).unworn() - @unworn() <= 1
     } else {
       identical(@wariness, old @wariness) and identical(@pool_at(home).standing, before.standing)
     }
   }
 
-  claim if fails or outcome is not :claimed or not @is_past_capacity(home) {
+  claim if not overflows or (old self).is_overflowing(home) {
     every any_home: Text? {
       @is_overflowing(any_home) == (@caution() > 0 and (old self).is_overflowing(any_home))
+    }
+  }
+
+  // No pool's overflow stands in for another's, or lets it count again.
+  claim every other: Text? {
+    if @has_pool(other) and not (overflows and other == home) {
+      @has_counted(other) == (@caution() > 0 and (old self).has_counted(other))
     }
   }
 
@@ -559,8 +589,12 @@ pub fn Adviser.claimed(self) -> Size {
   @own.books.claimed
 }
 
-// How many overflows are still making the adviser more cautious.
-pub fn Adviser.caution(self) -> Size { @wariness.level }
+// The level of caution, which is 0 once every pool's overflow has been worn off.
+pub fn Adviser.caution(self) -> Size {
+  claim (result == 0) == (@unworn() == 0)
+
+  @wariness.level()
+}
 
 // The estimated chance that claims will exceed capacity, if no more is promised or released.
 pub fn Adviser.risk(self, now: Moment) -> F64 { @outlook().risk(now) }

@@ -126,7 +126,7 @@ pub fn Pool.settle(
   if outcome is not :claimed { return }
 
   if @books.claimed > policy.capacity {
-    caution.note_overflow(@standing)
+    caution.note_overflow(edit @standing)
   } else {
     caution.note_calm_claim(edit @standing, settled.size, policy.capacity, policy.max_risk)
   }

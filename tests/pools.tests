@@ -149,7 +149,7 @@ test "each pool can hold the most units that can be counted" {
   }
 }
 
-test "pools that were filled together are one lesson, which any pools can wear off" {
+test "pools that were filled together add one level, which any pools can wear off" {
   var season = Season.with_the_records()
   for name in ["mon", "tue", "wed"] { season.open(name) }
   (mon, tue) = (season.make("mon", 160), season.make("tue", 160))
@@ -201,7 +201,7 @@ test "an overflow is under way in the adviser's own pool too, until the level re
   season.open("mon")
   season.claim_in("mon", 101)
   season.settle(ids[..1], :claimed, start)
-  for _ in 0..100 {
+  for _ in 0..2 * 100 {
     expect season.adviser.caution() == 1
     season.claim_in("mon", 100)
   }

@@ -65,6 +65,31 @@ test "a saved adviser whose pools don't add up is refused" {
   expect json.decode<Adviser>(saved_with_pools().replace(good, bad)) fails _
 }
 
+// Both of its pools have overflowed, so level 1 holds one overflow extra.
+fn saved_after_a_surge() -> Text {
+  var adviser = Adviser(Policy { capacity: 10, max_promised: 20 })
+  adviser.open_pool("mon", adviser.policy)
+  ids = [adviser.record("guest", 11, now), adviser.record_in("mon", "guest", 11, now)]
+  for id in ids { adviser.settle(id, :claimed, now) }
+  json.encode(adviser)
+}
+
+test "a saved caution that no overflows could have led to is refused" {
+  (good, bad) = each(
+    (`"present":1`, `"present":0`),
+    (`"extra":[[1,1]]`, `"extra":[[0,1]]`),
+    (`"extra":[[1,1]]`, `"extra":[[1,0]]`),
+    (`"changes":1`, `"changes":0`),
+    (`"first_overflow":1`, `"first_overflow":2`),
+    (`"counted_before":0`, `"counted_before":2`),
+    (`"counted_at":1`, `"counted_at":2`),
+    (`"counted_at":1`, `"counted_at":0`),
+  )
+
+  expect saved_after_a_surge().contains(good)
+  expect json.decode<Adviser>(saved_after_a_surge().replace(good, bad)) fails _
+}
+
 // Of the 1,000 answers that it has learned, 100 claims and 200 lapses came after the first hour.
 fn saved_with_history() -> Text {
   var adviser = Adviser(Policy { capacity: 100, max_promised: 1000 })

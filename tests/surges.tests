@@ -1,7 +1,7 @@
 // Several events overflow in one surge. Each case is run straight through, and again with the
 // adviser saved and restored after each step.
 import arrays
-import json
+import json { Json }
 import overcommit { Adviser, Policy, PromiseId }
 import ./season { Season, start }
 
@@ -95,12 +95,21 @@ fn Adviser.parties_in(edit self, name: Str) -> [List<PromiseId>; 2] {
   arrays.map([1, 2], size => List.filled_by(12, _ => @record_in(name, "crowd", size, start)))
 }
 
+data Unmarked is Json { adviser: Adviser }
+
+// Opens this, or what the same adviser would have saved inside a type without `is_saved`.
+fn opened(saved: [u8]) -> Adviser {
+  if each(false, true) { return json.decode<Adviser>(saved) }
+  text = saved.utf8_lossy().replace(`"stet_version":2,`, "").replace(`"stet_version":3,`, "")
+  json.decode<Unmarked>("\{\"adviser\":{text}}").adviser
+}
+
 // The fourth version, where a level was one overflow, saved this just after `surge`.
 const fourth_version: [u8] = embed "adviser_v4.json"
 
 test "a level that the fourth version saved holds one overflow" {
   var season = Season([])
-  season.adviser = json.decode<Adviser>(fourth_version)
+  season.adviser = opened(fourth_version)
   expect [0, 99, 2].map(more => season.level_after(more)) == [1, 1, 0]
 }
 
@@ -110,7 +119,7 @@ const fourth_version_mixed: [u8] = embed "adviser_v4_mixed.json"
 
 test "a pool has counted if an overflow was under way there when the fourth version saved" {
   var season = Season([])
-  season.adviser = json.decode<Adviser>(fourth_version_mixed)
+  season.adviser = opened(fourth_version_mixed)
   season.open("thu")
   season.settle([season.adviser.record_in("thu", "crowd", 101, start)], :claimed, day_1)
 
