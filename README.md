@@ -26,7 +26,7 @@ fn main() {
     return
   }
 
-  adviser.settle(id, :claimed, now + 3h)  // Or :declined, or :lapsed.
+  adviser.settle(id, :claimed, now + 3h)  // Or :declined, or :lapsed at the deadline's time.
   adviser.release(id)  // The two seats are free again.
 }
 ```
@@ -41,14 +41,23 @@ demo/main.stet runs a hall for 14 weeks, through an overflow. Build it with
 | `room(class, size, now)` | Says how many more can be made. |
 | `refusal(class, size, count, now)` | Says why a batch would be refused, and makes nothing. |
 | `resize(id, size, now)` | Changes the size of an open promise. An increase can be refused, like a new promise. |
-| `settle(id, outcome, now)` | Reports that a promise was claimed, declined or left to lapse. Nothing lapses until you say so. |
+| `settle(id, outcome, now)` | Reports that a promise was claimed, declined or left to lapse. Nothing lapses until you say so. For a lapse, give the deadline's time, and not the time of your call. |
 | `release(id)`, `release_all()` | Gives back claimed units that are no longer in use. |
-| `learn(class, outcome, age)` | Learns from a promise in your old records, of a round that's over. |
+| `learn(class, outcome, age)` | Learns from a promise in your old records, of a round that's over. For a lapse, give its age at the deadline. |
 | `record(class, size, made_at)` | Counts a promise that you made without asking. This approves nothing, and may pass the limits. |
 | `risk(now)`, `chance_above(units, now)`, `expected_demand(now)` | Reads the distribution of total demand. |
 | `claim_rate(class, age, now)`, `caution()` | Shows what it has learned. |
 | `promised()`, `claimed()`, `is_open(id)`, `is_settled(id)` | Reads the books. |
 | `set_policy(policy)` | Changes the capacity or the limits. |
+
+**For a lapse or a closing, give the deadline's time, and not the time of your call.** The adviser
+can't know your deadline, so it dates a lapse at the time that you give. With a later one, it learns
+that promises which last past the deadline's age are never claimed, and overbooks any event that's
+on sale for longer, with no warning. Say that 60 of 100 claim on day 7, and you close that event
+with day 8 as the time. Seven and a half days into the next sale, it allows 226 promises for 100
+seats and calls the risk 0.7%, though at the same turnout an overflow is all but certain. With day 7
+as the time, it allows no more than the 125 that were made at the start. History is never forgotten,
+so a wrong time can't be taken back.
 
 To start partway through a round, `record` all of its promises, and then `settle` those that have
 been answered. Don't give its early answers to `learn`, which trusts them as a fair sample.
@@ -125,14 +134,15 @@ fn main() {
   _ = adviser.promise_many_in("wed", "guest", 1, 10, now)
 
   // An id is enough to settle a promise. Monday's answers speak for no other event yet.
-  later = now + 24h
-  for id in guests[..60] { adviser.settle(id, :claimed, later) }
-  Console.print("{adviser.room_in("tue", "guest", 1, later)}")  // 100
+  deadline = now + 24h
+  for id in guests[..60] { adviser.settle(id, :claimed, deadline) }
+  Console.print("{adviser.room_in("tue", "guest", 1, deadline)}")  // 100
 
-  // Monday is over. The rest of its promises lapse, and every pool learns how it went.
-  lapsed = adviser.close_pool("mon", later)
+  // Monday is over. The rest of its promises lapse, and every pool learns how it went. Give the
+  // deadline's time, however long afterward you close it.
+  lapsed = adviser.close_pool("mon", deadline)
   Console.print("{lapsed.size}")  // 40
-  Console.print("{adviser.room_in("tue", "guest", 1, later)}")  // 125
+  Console.print("{adviser.room_in("tue", "guest", 1, deadline)}")  // 125
 
   // Wednesday won't happen, so nothing is learned from it.
   to_tell = adviser.call_off_pool("wed")
@@ -147,7 +157,7 @@ fn main() {
 | `pool_names()` | Lists the open pools, in the order that they were opened. |
 | `promise_in`, `promise_many_in`, `record_in`, `room_in`, `refusal_in`, `release_all_in`, `set_policy_in` | Take a pool's name first, and do there what their namesakes do in the adviser's own pool. |
 | `policy_in`, `promised_in`, `claimed_in`, `risk_in`, `chance_above_in`, `expected_demand_in`, `claim_rate_in` | Read a named pool in the same way. |
-| `close_pool(name, now)` | Lapses its open promises and returns their ids, releases its claims, and shares its answers. |
+| `close_pool(name, now)` | Lapses its open promises and returns their ids, releases its claims, and shares its answers. Give the deadline's time, and not the time of your call. |
 | `call_off_pool(name)` | Settles its open promises with no outcome and returns their ids, and releases its claims. Its answers are never shared. |
 
 A call that names a pool that isn't open fails with `PoolNotOpen`, and changes nothing. `resize`,

@@ -41,8 +41,11 @@ pub fn Adviser.pool_names(self) -> List<Text> {
   @pools.keys().sorted_by(name => @pools[name].number)
 }
 
-// Ends a pool whose event is over. Its open promises lapse now, its claims are released, and every
-// pool learns its answers. Returns the promises that were still open, in the order they were made.
+// Ends a pool whose event is over. Its open promises lapse, its claims are released, and every pool
+// learns its answers. Returns the promises that were still open, in the order they were made.
+//
+// They lapse at `now`, so give the deadline's time, and not the time of your call. A later time
+// overbooks events that are on sale for longer.
 pub fn Adviser.close_pool(edit self, name: Str, now: Moment) -> List<PromiseId> fails PoolNotOpen {
   claim fails == not (old @pools).has(name)
   claim if fails { identical(self, old self) } else { @has_ended(old self, name, result) }

@@ -431,6 +431,9 @@ pub fn Adviser.resize(edit self, id: PromiseId, size: Units, now: Moment)
 
 // Reports how a promise in any pool ended, and learns from it. A claim is never refused, even past
 // capacity.
+//
+// It's dated at `now`, so for a lapse give the deadline's time, and not the time of your call. A
+// later time overbooks events that are on sale for longer.
 pub fn Adviser.settle(edit self, id: PromiseId, outcome: Outcome, now: Moment) fails SettleError {
   spec home = (old @homes).get(id)
   spec before = (old self).pool_at(home)
@@ -557,6 +560,7 @@ pub fn Adviser.release_all(edit self) {
 // Has every pool learn from an old promise, which was settled at this age. It uses no capacity.
 // These are trusted as a fair sample, so for a round that's under way, use `record` and `settle`.
 // If you don't know the age, give that of its deadline: answers at age 0 allow no overbooking.
+// For a lapse, always give its age at the deadline's time, and not at the time of your call.
 pub fn Adviser.learn(edit self, class: Str, outcome: Outcome, age: Duration) {
   claim @own.has_learned(old @own, [Answer { class, outcome, age }])
 
