@@ -1,10 +1,7 @@
 # Notes
 
 ## Open questions about the spec
-- **May a party grow past its pool's limits?** The ticket on changing sizes doesn't say. For now it
-  may not, since a promise of 1 could otherwise be grown to get around rules 1 to 3. So a party that
-  has already turned up larger can be refused, and its extra units then need a `record` of their
-  own, which its class learns from as one more answer.
+None.
 
 ## Rules that must always hold
 1. No promise is approved that takes its pool's total promised past that pool's limit.
@@ -26,6 +23,7 @@
 13. Changing a promise's size changes no other promise, no other pool, and nothing that's been
     learned.
 14. Caution isn't back to 0 until every pool's overflow has been worn off, each on its own.
+15. A party may not grow past its pool's limits, even if it has already turned up larger.
 
 Rules 3, 8 and 9 are about the answers that a pool is judged by: its own, and the shared ones.
 Rules 1, 2, 3 and 7 also apply to making a promise larger, which is judged at the age that it has.
