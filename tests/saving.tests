@@ -136,7 +136,7 @@ test "a saved history that no answers could have led to is refused" {
 // The first version saved this. It had learned of 300 declines at 29 days, 650 claims at 30 days
 // and 50 lapses at 40 days. Of four promises of 2 units, 0 was declined and 1 was claimed, at 29
 // days.
-const first_version: [u8] = embed "adviser_v1.json"
+const first_version: [u8] = embed "saves/adviser_v1.json"
 
 test "an adviser that the first version saved opens with the same books" {
   var adviser = json.decode<Adviser>(first_version)
@@ -168,7 +168,7 @@ test "a first version's history that no answers could have led to is refused" {
 
 // The second version saved this. It had learned of 500 claims at 24 hours and 500 lapses at 48, and
 // had just made 160 promises.
-const second_version: [u8] = embed "adviser_v2.json"
+const second_version: [u8] = embed "saves/adviser_v2.json"
 
 test "an adviser that the second version saved still expects the claims that are due" {
   adviser = json.decode<Adviser>(second_version)
@@ -179,7 +179,7 @@ test "an adviser that the second version saved still expects the claims that are
 
 // It also saved this. It had learned of 300 declines at age 0, and 350 claims and 350 lapses at 30
 // days. Of three promises, one had been declined at once.
-const second_version_at_once: [u8] = embed "adviser_v2_at_once.json"
+const second_version_at_once: [u8] = embed "saves/adviser_v2_at_once.json"
 
 test "an adviser that the second version saved isn't swayed by declines that came at once" {
   adviser = json.decode<Adviser>(second_version_at_once)
@@ -195,7 +195,7 @@ test "a second version's history with a step that ends at age 0 is refused" {
 
 // The third version, the last without pools, saved this. It had learned of 500 claims and 500
 // lapses at 24 hours, and had just made 160 promises.
-const third_version: [u8] = embed "adviser_v3.json"
+const third_version: [u8] = embed "saves/adviser_v3.json"
 
 test "an adviser that the third version saved opens with the same books" {
   var adviser = json.decode<Adviser>(third_version)
@@ -219,7 +219,7 @@ test "a pool that's opened in an earlier version's adviser gets its finished his
 
 // It also saved this. It had the same records, an overflow, and then 60 full houses of another
 // class. Of 50 guests, 48 had declined after an hour, and two were still open.
-const third_version_wary: [u8] = embed "adviser_v3_wary.json"
+const third_version_wary: [u8] = embed "saves/adviser_v3_wary.json"
 
 test "caution that the third version saved wears off when it would have" {
   var adviser = json.decode<Adviser>(third_version_wary)

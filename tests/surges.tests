@@ -105,7 +105,7 @@ fn opened(saved: [u8]) -> Adviser {
 }
 
 // The fourth version, where a level was one overflow, saved this just after `surge`.
-const fourth_version: [u8] = embed "adviser_v4.json"
+const fourth_version: [u8] = embed "saves/adviser_v4.json"
 
 test "a level that the fourth version saved holds one overflow" {
   var season = Season([])
@@ -115,7 +115,7 @@ test "a level that the fourth version saved holds one overflow" {
 
 // It also saved this. "mon" had overflowed. Promises 1 and 2, of 101 units, were open in "tue" and
 // "wed", and the overflow was under way in "tue" but had ended in "wed".
-const fourth_version_mixed: [u8] = embed "adviser_v4_mixed.json"
+const fourth_version_mixed: [u8] = embed "saves/adviser_v4_mixed.json"
 
 test "a pool has counted if an overflow was under way there when the fourth version saved" {
   var season = Season([])
