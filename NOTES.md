@@ -24,6 +24,8 @@ None.
     learned.
 14. Caution isn't back to 0 until every pool's overflow has been worn off, each on its own.
 15. A party may not grow past its pool's limits, even if it has already turned up larger.
+16. A saved adviser never opens with less than it knew. Any save, from any version, however it was
+    wrapped, opens with all that it held or is refused.
 
 Rules 3, 8 and 9 are about the answers that a pool is judged by: its own, and the shared ones.
 Rules 1, 2, 3 and 7 also apply to making a promise larger, which is judged at the age that it has.

@@ -65,9 +65,11 @@ been answered. Don't give its early answers to `learn`, which trusts them as a f
 The package reads no clock and no file. Save an adviser with `json.encode`, and restore it with
 `json.decode<Adviser>`. An id only means something to the adviser that issued it.
 
-If you save it inside a type of your own, give that type `is Json { is_saved = true }`. Otherwise
-Stet records no versions, and this version refuses what an earlier one wrote. Adding the mark won't
-mend such a file, so before you upgrade, have your program save the adviser by itself.
+However it's wrapped, a save either opens with all that it held or is refused. If you save an
+adviser inside a type of your own, give that type `is Json { is_saved = true }` from the start.
+Otherwise Stet records no versions, and a file from before pools is refused. Adding the mark won't
+mend such a file, and it locks out later ones that were written without it. So before you upgrade or
+add the mark, have your program save the adviser by itself.
 
 An adviser that an earlier version saved opens with the same books, and follows the rules below. The
 first version only kept ages to within an eighth, or a millisecond, so rates may err high that close
@@ -308,7 +310,8 @@ shared ones. That these rules survive saving and restoring is only tested.
 - That with times in whole days, no top-up takes the risk past the limit when it's worked out from
   the records alone.
 - That a saved adviser comes back the same, with its changed sizes, and that one from an earlier
-  version opens and follows the same rules.
+  version opens and follows the same rules. Each version's saves are also opened in every wrapping,
+  and have to come back whole or be refused.
 - That no call is slow with 20,000 classes, and that other pools don't slow a decision or a report.
 
 ## What's checked as it runs

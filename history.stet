@@ -34,7 +34,14 @@ pub HistoryV2 is Json {
   }
 }
 
-type HistoryV1 { all: List<BandTally> = [], finished: List<BandTally> = [], open: Size = 0 }
+// A later history that was saved with no version is read as this one too. Its `answers` may be the
+// second version's or the third's, which read them differently, so it's refused if it has any.
+type HistoryV1 {
+  all: List<BandTally> = [],
+  finished: List<BandTally> = [],
+  open: Size = 0,
+  answers: Tallies = Tallies(),
+} where not answers.has_any(), "was saved with no version, inside a type without is_saved"
   claim are_sound_bands(@all, @finished)
 
 pub HistoryV1 is Json

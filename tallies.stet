@@ -149,6 +149,8 @@ fn Tallies.step_at(self, age: Duration) -> Size {
   @steps.partition_point(step => step.until <= age.micros())
 }
 
+pub fn Tallies.has_any(self) -> Bool { @all_in(0) != Tally {} }
+
 pub spec fn Tallies.is_blank(self) -> Bool { @steps.is_empty() }
 
 // What the tallies show of the answers that outlasted this age.

@@ -14,16 +14,13 @@ Marked is Json { is_saved = true }
 // declines at 1 hour, and 500 claims and 500 lapses at 24, and had made 50 promises.
 const unmarked_state: [u8] = embed "state_v3_unmarked.json"
 
-test "an older save without the mark doesn't open with its history gone once the mark is added" {
-  adviser = (if each(false, true) {
-    json.decode<Marked>(unmarked_state).adviser
-  } else {
-    json.parse(unmarked_state).at("adviser").decode<Adviser>()
-  }) catch json.Error(_) {
-    return
+test "an older save without the mark is refused once the mark is added" {
+  expect json.decode<Marked>(unmarked_state) fails json.Error {
+    path: "adviser.histories.guest",
+    ..,
   }
 
-  expect (adviser.promised(), adviser.room("guest", 1, now + 2h)) == (50, 158)
+  expect json.parse(unmarked_state).at("adviser").decode<Adviser>() fails json.Error { .. }
 }
 
 fn without_versions(saved: Str) -> Text {
