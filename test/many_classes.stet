@@ -1,5 +1,5 @@
-// Checks that a named pool is about as fast as the adviser's own, with many classes.
-import overcommit { Adviser, Outcome, Policy }
+// Checks that a named pool is about as fast as the adviser's own, however much has been learned.
+import overcommit { Adviser, Outcome, Policy, PromiseId }
 import random
 
 const now = Moment.epoch()
@@ -60,4 +60,66 @@ fn compare_filling() {
   check(named <= 5 * own, "a named pool fills in at most five times as long")
 }
 
-fn main() { compare_filling() }
+type Call = refusal | room | risk | chance_above | expected_demand | claim_rate | resize
+
+fn Call.make(self, edit adviser: Adviser, id: PromiseId) {
+  match self {
+    :refusal => _ = adviser.refusal("class 0", 1, 1, now)
+    :room => _ = adviser.room("class 0", 1, now)
+    :risk => _ = adviser.risk(now)
+    :chance_above => _ = adviser.chance_above(policy.capacity, now)
+    :expected_demand => _ = adviser.expected_demand(now)
+    :claim_rate => _ = adviser.claim_rate("class 0", 1h, now)
+    :resize => adviser.resize(id, 1000, now) catch overcommit.Refusal(_) {}
+  }
+}
+
+fn Call.make_in(self, edit adviser: Adviser, id: PromiseId) {
+  match self {
+    :refusal => _ = adviser.refusal_in("hall", "class 0", 1, 1, now)
+    :room => _ = adviser.room_in("hall", "class 0", 1, now)
+    :risk => _ = adviser.risk_in("hall", now)
+    :chance_above => _ = adviser.chance_above_in("hall", policy.capacity, now)
+    :expected_demand => _ = adviser.expected_demand_in("hall", now)
+    :claim_rate => _ = adviser.claim_rate_in("hall", "class 0", 1h, now)
+    :resize => adviser.resize(id, 1000, now) catch overcommit.Refusal(_) {}
+  }
+}
+
+// Both pools have the same promises open, and have had this many unshared answers in each class.
+fn compare_calls(classes: Size, records: Size, answers: Size) {
+  var adviser = with_records(classes, records), rng = random.new(3)
+  var ids = List<(PromiseId, PromiseId)>()
+  for i in 0..1500 + classes * answers {
+    (class, made_at) = ("class {i % classes}", now - some_age(edit rng))
+    ids.push((adviser.record(class, 1, made_at), adviser.record_in("hall", class, 1, made_at)))
+  }
+
+  for (own, named) in ids[1500..] {
+    outcome = some_outcome(edit rng)
+    for id in [own, named] { adviser.settle(id, outcome, now) }
+  }
+
+  adviser.release_all()
+  adviser.release_all_in("hall")
+  for call in Call.all {
+    // The best of many tries is steady on a busy machine.
+    var own = 1h, named = 1h
+    for _ in 0..10 {
+      own = min(own, time_of(() => call.make(edit adviser, ids[0].0)))
+      named = min(named, time_of(() => call.make_in(edit adviser, ids[0].1)))
+    }
+
+    what = "{call}, with {classes} classes of {records} records and {answers} answers"
+    Console.print("{what}: {own} and {named}")
+    check(named <= 5 * own, "a named pool takes at most five times as long over {what}")
+  }
+}
+
+fn main() {
+  for (classes, records) in [(3, 100_000), (1000, 50), (300, 2000)] {
+    for answers in [0, 1, 300] { compare_calls(classes, records, answers) }
+  }
+
+  compare_filling()
+}
