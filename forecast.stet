@@ -3,61 +3,36 @@
 part proofs/forecast
 
 import ./demand { Demand, Doubt, Group }
-import ./history { History, age_band, history_rate_rises }
+import ./history { History, age_band }
 import ./margin { Margin }
 import ./promises { Promise, PromiseId, Units }
-import ./tallies { Place }
+import ./sharing { Knowledge, known_rate_rises }
+import ./tallies { Places }
 import ./waiting { count_at, count_waiting, waiting_in }
 
 // Promises that look alike to the adviser. Their age gives them a place in their class's history,
 // which says what answers are still ahead, and a band, which says what open promises are as old.
-pub data Cohort { class: Text, place: Place, band: Size, size: Units }
+pub data Cohort { class: Text, place: Places, band: Size, size: Units }
 
-pub fn Cohort.new(histories: Map<Text, History>, class: Str, age: Duration, size: Units) -> Cohort {
-  Cohort { class, place: place_at(histories, class, age), band: age_band(age), size }
+pub fn Cohort.new(known: Knowledge, class: Str, age: Duration, size: Units) -> Cohort {
+  Cohort { class, place: known.places_at(class, age), band: age_band(age), size }
 }
 
-pub fn place_at(histories: Map<Text, History>, class: Str, age: Duration) -> Place {
-  learned = histories.get(class) else return Place { step: 0, step_before: 0 }
-  learned.place_at(age)
-}
-
-pub spec fn lacks_history(
-  histories: Map<Text, History>,
-  min_history: Int,
-  class: Str,
-  place: Place,
-) -> Bool {
-  learned = histories.get(class) else return true
-  learned.settled(place) < min_history
-}
-
-// The share that was claimed of the answers that a place is judged by.
-pub spec fn share_kept(histories: Map<Text, History>, class: Str, place: Place) -> F64 {
-  learned = histories.get(class) else return 1.0
-  learned.at_place(place).share()
+pub spec fn lacks_history(known: Knowledge, min_history: Int, class: Str, place: Places) -> Bool {
+  known.at_places(class, place).settled < min_history
 }
 
 // The units of the open promises whose class lacks history at their age.
-pub spec fn guessed_units(
-  open: [Promise],
-  now: Moment,
-  histories: Map<Text, History>,
-  min_history: Int,
-) -> Int {
+pub spec fn guessed_units(open: [Promise], now: Moment, known: Knowledge, min_history: Int) -> Int {
   open.sum(promise => {
-    place = place_at(histories, promise.class, now - promise.made_at)
-    if lacks_history(histories, min_history, promise.class, place) { promise.size } else { 0 }
+    place = known.places_at(promise.class, now - promise.made_at)
+    if lacks_history(known, min_history, promise.class, place) { promise.size } else { 0 }
   })
 }
 
-pub spec fn guessed_in(
-  cohorts: Map<Cohort, Size>,
-  histories: Map<Text, History>,
-  min_history: Int,
-) -> Int {
+pub spec fn guessed_in(cohorts: Map<Cohort, Size>, known: Knowledge, min_history: Int) -> Int {
   cohorts.entry_list().sum(entry => {
-    if lacks_history(histories, min_history, entry.key.class, entry.key.place) {
+    if lacks_history(known, min_history, entry.key.class, entry.key.place) {
       entry.value
     } else {
       0
@@ -65,11 +40,11 @@ pub spec fn guessed_in(
   })
 }
 
-pub spec fn cohort_of(promise: Promise, now: Moment, histories: Map<Text, History>) -> Cohort {
+pub spec fn cohort_of(promise: Promise, now: Moment, known: Knowledge) -> Cohort {
   age = now - promise.made_at
   Cohort {
     class: promise.class,
-    place: place_at(histories, promise.class, age),
+    place: known.places_at(promise.class, age),
     band: age_band(age),
     size: promise.size,
   }
@@ -93,15 +68,14 @@ pub spec fn first_seen(members: [Cohort]) -> [Cohort] {
 pub fn cohorts_of(
   open: Map<PromiseId, Promise>,
   now: Moment,
-  histories: Map<Text, History>,
+  known: Knowledge,
 ) -> Map<Cohort, Size> {
   claim every min_history: Size {
-    guessed_in(result, histories, min_history)
-      == guessed_units(open.values(), now, histories, min_history)
+    guessed_in(result, known, min_history) == guessed_units(open.values(), now, known, min_history)
   }
 
   // Each promise is in the cohort for its class, age and size, and counts there in full.
-  spec members = open.values().map(promise => cohort_of(promise, now, histories))
+  spec members = open.values().map(promise => cohort_of(promise, now, known))
   claim every cohort: Cohort {
     (result.get(cohort) else 0) == cohort.size * members.count_of(cohort)
   }
@@ -119,12 +93,12 @@ pub fn cohorts_of(
     invariant cohorts.keys() == first_seen(members[..at])
     invariant cohorts.values().sum() == open.values()[..at].sum(promise => promise.size)
     invariant every min_history: Size {
-      guessed_in(cohorts, histories, min_history)
-        == guessed_units(open.values()[..at], now, histories, min_history)
+      guessed_in(cohorts, known, min_history)
+        == guessed_units(open.values()[..at], now, known, min_history)
     }
 
     promise = open.value_at(at)
-    cohort = Cohort(histories, promise.class, now - promise.made_at, promise.size)
+    cohort = Cohort(known, promise.class, now - promise.made_at, promise.size)
     cohorts.get_or_insert(cohort, 0) += promise.size
   }
 
@@ -133,7 +107,7 @@ pub fn cohorts_of(
 
 // The claim rates, as they stand while some cohorts are open.
 pub type Rates {
-  pub readonly histories: read Map<Text, History>,
+  pub readonly known: Knowledge,
   // For each class and age band, how many open promises are in that band or a later one.
   waiting: Map<Text, List<Size>>,
   min_history: Size,
@@ -141,12 +115,12 @@ pub type Rates {
 }
 
 pub fn Rates.new(
-  histories: Map<Text, History>,
+  known: Knowledge,
   cohorts: Map<Cohort, Size>,
   min_history: Size,
   margin: Margin,
 ) -> Rates {
-  claim identical(result.histories, histories)
+  claim identical(result.known, known)
     and result.min_history == min_history
     and identical(result.margin, margin)
   claim every class: Text {
@@ -155,24 +129,23 @@ pub fn Rates.new(
     }
   }
 
-  Rates { histories, waiting: count_waiting(cohorts), min_history, margin }
+  Rates { known, waiting: count_waiting(cohorts), min_history, margin }
 }
 
 pub fn Rates.get(self, cohort: Cohort) -> F64 {
   claim never panics
-  claim if lacks_history(@histories, @min_history, cohort.class, cohort.place) { result == 1.0 }
+  claim if lacks_history(@known, @min_history, cohort.class, cohort.place) { result == 1.0 }
   claim if @margin.is_in_range() {
-    share_kept(@histories, cohort.class, cohort.place) - 2e-13 <= result <= 1.0
+    @known.at_places(cohort.class, cohort.place).share() - 2e-13 <= result <= 1.0
   }
 
-  learned = @histories.get(cohort.class) else return 1.0
   waiting = @waiting.get(cohort.class)?.get(cohort.band) else 0
-  learned.rate(cohort.place, waiting, @min_history, @margin)
+  @known.rate(cohort.class, cohort.place, waiting, @min_history, @margin)
 }
 
 // Whether these differ from the others only in having at least as much clustering.
 pub spec fn Rates.are_as_cautious_as(self, other: Rates) -> Bool {
-  identical(@histories, other.histories)
+  identical(@known, other.known)
     and identical(@waiting, other.waiting)
     and @min_history == other.min_history
     and @margin.is_as_wide_as(other.margin)
@@ -183,18 +156,17 @@ pub proof fn every_rate_rises(before: Rates, after: Rates, cohort: Cohort) {
   claim 0.0 < before.get(cohort) <= after.get(cohort)
   claim before.doubts(cohort) == after.doubts(cohort)
 
-  if before.histories.get(cohort.class) is some(learned) {
-    spec waiting = before.waiting.get(cohort.class)?.get(cohort.band) else 0
-    history_rate_rises(
-      learned, cohort.place, waiting, before.min_history, before.margin, after.margin,
-    )
-  }
+  spec waiting = before.waiting.get(cohort.class)?.get(cohort.band) else 0
+  known_rate_rises(
+    before.known, cohort.class, cohort.place, waiting, before.min_history, before.margin,
+    after.margin,
+  )
 }
 
 pub fn demand_of(claimed: Size, cohorts: Map<Cohort, Size>, rates: Rates) -> Demand {
   claim is_demand_of(result, claimed, cohorts.entry_list(), rates)
   claim if are_whole(cohorts) { result.most() == claimed + cohorts.values().sum() }
-  claim result.certain >= claimed + guessed_in(cohorts, rates.histories, rates.min_history)
+  claim result.certain >= claimed + guessed_in(cohorts, rates.known, rates.min_history)
 
   var certain = claimed, groups = List<Group>()
   for cohort, units in cohorts {

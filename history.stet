@@ -4,7 +4,7 @@
 import json { Json }
 import ./margin { Margin }
 import ./promises { Outcome }
-import ./tallies { BandTally, Evidence, Place, Tallies, are_sound_bands, tally_rate_rises }
+import ./tallies { BandTally, Evidence, Places, Tallies, are_sound_bands, tally_rate_rises }
 
 // Open promises are counted in bands of age, eight to each doubling, so that seconds and months are
 // both told apart to within an eighth, with nothing to configure.
@@ -52,7 +52,9 @@ pub spec fn History.at_age(self, age: Duration) -> Evidence { @answers.at_age(ag
 
 pub spec fn History.finished_at(self, age: Duration) -> Evidence { @answers.finished_at(age) }
 
-pub spec fn History.at_place(self, place: Place) -> Evidence { @answers.all(place).evidence() }
+pub spec fn History.at_places(self, shared: History, places: Places) -> Evidence {
+  @answers.at_places(shared.answers, places)
+}
 
 pub spec fn History.is_blank(self) -> Bool { @answers.is_blank() }
 
@@ -75,11 +77,6 @@ pub fn History.learn(edit self, outcome: Outcome, age: Duration) {
   @answers.add(outcome, age, is_finished: true)
 }
 
-// These answers, with those that have finished in the shared history as old records.
-pub fn History.with_shared(self, shared: History) -> History {
-  History { answers: shared.answers.only_finished().plus(@answers), open: @open }
-}
-
 // Adds all of a closed pool's answers, as old records.
 pub fn History.learn_from(edit self, closed: History) {
   var answers = closed.answers
@@ -87,35 +84,43 @@ pub fn History.learn_from(edit self, closed: History) {
   @answers = @answers.plus(answers)
 }
 
-// Promises whose ages have the same place are judged by the same answers.
-pub fn History.place_at(self, age: Duration) -> Place { @answers.place_at(age) }
+// Promises whose ages have the same places are judged by the same answers.
+pub fn History.places_at(self, shared: History, age: Duration) -> Places {
+  @answers.places_at(shared.answers, age)
+}
 
-// Counts the settled promises that outlasted this place.
-pub spec fn History.settled(self, place: Place) -> Size { @answers.all(place).settled }
-
-// Returns the rate to assume for a promise at this place, while `waiting` open ones are about as
-// old or older.
+// Returns the rate to assume for a promise at these places, while `waiting` open ones are about as
+// old or older. The answers that have finished in the shared history count as old records.
 //
 // The first answers to arrive aren't a fair sample. People often decline at once and claim at the
 // last minute, so that a rate taken from early answers alone would be near 0.
-pub fn History.rate(self, place: Place, waiting: Size, min_history: Size, margin: Margin) -> F64 {
-  claim if margin.is_in_range() { @at_place(place).share() - 2e-13 <= result <= 1.0 }
+pub fn History.rate(
+  self,
+  shared: History,
+  places: Places,
+  waiting: Size,
+  min_history: Size,
+  margin: Margin,
+) -> F64 {
+  claim if margin.is_in_range() { @at_places(shared, places).share() - 2e-13 <= result <= 1.0 }
 
-  all = @answers.all(place)
-  if all.settled < min_history { return 1.0 }
+  records = shared.answers.finished(places.shared)
+  all = @answers.all(places.own)
+  if all.settled + records.settled < min_history { return 1.0 }
 
   // This is safe whatever the open promises do, but it's high when there are many of them.
-  worst_case = all.high_rate(margin, more_claimed: waiting)
+  worst_case = all.high_rate(records, margin, more_claimed: waiting)
 
   // Finished history is a fair sample, but may be stale, so newer answers can raise its rate.
-  finished = @answers.finished(place)
-  if finished.settled < min_history { return worst_case }
-  min(worst_case, max(finished.high_rate(margin), all.high_rate(margin)))
+  finished = @answers.finished(places.own)
+  if finished.settled + records.settled < min_history { return worst_case }
+  min(worst_case, max(finished.high_rate(records, margin), all.high_rate(records, margin)))
 }
 
 pub proof fn history_rate_rises(
   history: History,
-  place: Place,
+  shared: History,
+  places: Places,
   waiting: Size,
   min_history: Size,
   narrow: Margin,
@@ -123,13 +128,14 @@ pub proof fn history_rate_rises(
 ) {
   require wide.is_as_wide_as(narrow)
   claim 0.0
-    < history.rate(place, waiting, min_history, narrow)
-    <= history.rate(place, waiting, min_history, wide)
-  claim (history.rate(place, waiting, min_history, narrow) < 1.0)
-    == (history.rate(place, waiting, min_history, wide) < 1.0)
+    < history.rate(shared, places, waiting, min_history, narrow)
+    <= history.rate(shared, places, waiting, min_history, wide)
+  claim (history.rate(shared, places, waiting, min_history, narrow) < 1.0)
+    == (history.rate(shared, places, waiting, min_history, wide) < 1.0)
 
   // The rate is made of these three by `min` and `max`, and each of them rises.
-  tally_rate_rises(history.answers.all(place), narrow, wide, waiting)
-  tally_rate_rises(history.answers.all(place), narrow, wide, 0)
-  tally_rate_rises(history.answers.finished(place), narrow, wide, 0)
+  spec records = shared.answers.finished(places.shared)
+  tally_rate_rises(history.answers.all(places.own), records, narrow, wide, waiting)
+  tally_rate_rises(history.answers.all(places.own), records, narrow, wide, 0)
+  tally_rate_rises(history.answers.finished(places.own), records, narrow, wide, 0)
 }

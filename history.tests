@@ -1,6 +1,7 @@
 // With no margin, a rate is the plain fraction.
 fn History.plain_rate(self, age: Duration, waiting: Size = 0) -> F64 {
-  @rate(@place_at(age), waiting, 30, Margin { deviations: 0.0, clustering: 0.0 }).round_to(9)
+  margin = Margin { deviations: 0.0, clustering: 0.0 }
+  @rate(History(), @places_at(History(), age), waiting, 30, margin).round_to(9)
 }
 
 fn History.learn_many(edit self, count: Size, outcome: Outcome, age: Duration) {

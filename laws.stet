@@ -30,7 +30,7 @@ spec fn Adviser.risk_at(self, home: Text?, now: Moment) -> F64 fails PoolNotOpen
 // The risk in this promise's pool, if it had this size.
 spec fn Adviser.risk_if_resized(self, id: PromiseId, size: Units, now: Moment) -> F64 {
   name = @homes.get(id) else return @outlook().risk_if_resized(id, size, now)
-  @outlook_in(@pools[name], @histories_for(@pools[name], none)).risk_if_resized(id, size, now)
+  @outlook_in(@pools[name]).risk_if_resized(id, size, now)
 }
 
 spec fn Adviser.is_past_capacity(self, home: Text?) -> Bool {
@@ -75,12 +75,6 @@ spec fn Adviser.is_judged_by(self, name: Str, shared: [Answer], told: [Answer]) 
     and every class: Text { have_finished(@own.histories, class, shared) }
 }
 
-// Whether each class that has a history is true to these answers. A named pool's outlook leaves out
-// the classes that it doesn't need.
-spec fn hold_only(histories: Map<Text, History>, told: [Answer]) -> Bool {
-  every class, _ in histories { are_true_for(histories, class, told) }
-}
-
 spec fn is_guess(told: [Answer], class: Str, age: Duration, min_history: Int) -> Bool {
   told.count(answer => answer.class == class and answer.age > max(age, 0s)) < min_history
 }
@@ -101,7 +95,7 @@ internal proof fn nobody_is_overbooked_on_a_guess(
   count: Count,
   now: Moment,
 ) {
-  require hold_only(outlook.histories, told)
+  require outlook.known.is_true_to(told)
 
   spec min_history = outlook.policy.min_history
   spec open = outlook.books.open.values()
@@ -112,8 +106,8 @@ internal proof fn nobody_is_overbooked_on_a_guess(
       <= outlook.policy.capacity
   }
 
-  guesses_are_found(open, now, outlook.histories, told, min_history)
-  guess_is_found(outlook.histories, told, class, 0s, min_history)
+  guesses_are_found(open, now, outlook.known, told, min_history)
+  guess_is_found(outlook.known, told, class, 0s, min_history)
 }
 
 // The same goes for a named pool, counting its own answers and the shared ones.
@@ -138,22 +132,14 @@ internal proof fn no_pool_is_overbooked_on_a_guess(
     named.pool.books.claimed + guesses + added <= named.policy.capacity
   }
 
-  if adviser.histories_for(named, class) returns histories {
-    nobody_is_overbooked_on_a_guess(
-      adviser.outlook_in(named, histories),
-      shared + told,
-      class,
-      size,
-      count,
-      now,
-    )
-  }
+  sharing_keeps_truth(adviser.outlook_in(named).known, shared, told)
+  nobody_is_overbooked_on_a_guess(adviser.outlook_in(named), shared + told, class, size, count, now)
 }
 
 // Nor does a larger size overbook anyone on a guess. `resize` claims that an increase leaves the
 // risk within its limit, and here that's enough.
 internal proof fn no_allowed_risk_rests_on_a_guess(outlook: Outlook, told: [Answer], now: Moment) {
-  require hold_only(outlook.histories, told)
+  require outlook.known.is_true_to(told)
 
   spec min_history = outlook.policy.min_history
   spec open = outlook.books.open.values()
@@ -162,7 +148,7 @@ internal proof fn no_allowed_risk_rests_on_a_guess(outlook: Outlook, told: [Answ
     outlook.books.claimed + true_guesses(open, now, told, min_history) <= outlook.policy.capacity
   }
 
-  guesses_are_found(open, now, outlook.histories, told, min_history)
+  guesses_are_found(open, now, outlook.known, told, min_history)
 }
 
 internal proof fn no_pools_allowed_risk_rests_on_a_guess(
@@ -182,42 +168,40 @@ internal proof fn no_pools_allowed_risk_rests_on_a_guess(
     named.pool.books.claimed + guesses <= named.policy.capacity
   }
 
-  if adviser.histories_for(named, none) returns histories {
-    no_allowed_risk_rests_on_a_guess(adviser.outlook_in(named, histories), shared + told, now)
-  }
+  sharing_keeps_truth(adviser.outlook_in(named).known, shared, told)
+  no_allowed_risk_rests_on_a_guess(adviser.outlook_in(named), shared + told, now)
 }
 
 proof fn guesses_are_found(
   open: [Promise],
   now: Moment,
-  histories: Map<Text, History>,
+  known: Knowledge,
   told: [Answer],
   min_history: Int,
 ) {
-  require hold_only(histories, told), min_history >= 1
+  require known.is_true_to(told), min_history >= 1
   claim true_guesses(open, now, told, min_history)
-    <= forecast.guessed_units(open, now, histories, min_history)
+    <= forecast.guessed_units(open, now, known, min_history)
 
   if open.last() is some(made) {
-    guesses_are_found(open[..open.size - 1], now, histories, told, min_history)
-    guess_is_found(histories, told, made.class, now - made.made_at, min_history)
+    guesses_are_found(open[..open.size - 1], now, known, told, min_history)
+    guess_is_found(known, told, made.class, now - made.made_at, min_history)
   }
 }
 
 proof fn guess_is_found(
-  histories: Map<Text, History>,
+  known: Knowledge,
   told: [Answer],
   class: Str,
   age: Duration,
   min_history: Int,
 ) {
-  require hold_only(histories, told), min_history >= 1
+  require known.is_true_to(told), min_history >= 1
   claim if is_guess(told, class, age, min_history) {
-    forecast.lacks_history(histories, min_history, class, place_at(histories, class, age))
+    forecast.lacks_history(known, min_history, class, known.places_at(class, age))
   }
 
-  prove evidence_kept(histories, class, max(age, 0s)).settled
-    <= evidence_in(told, class, max(age, 0s)).settled
+  prove known.at_age(class, max(age, 0s)).settled <= evidence_in(told, class, max(age, 0s)).settled
 }
 
 // A rate is never below the share that was claimed of the later answers together with the claims at
@@ -230,12 +214,10 @@ internal proof fn outlasted_answers_never_lower_a_rate(
   age: Duration,
   size: Units,
 ) {
-  require are_true_for(rates.histories, class, told),
-    rates.margin.is_in_range(),
-    told.size <= Size.largest()
+  require rates.known.is_true_to(told), rates.margin.is_in_range(), told.size <= Size.largest()
 
   spec ahead = evidence_for(told, class, age)
-  claim ahead.share() - 1e-12 <= rates.get(Cohort(rates.histories, class, age, size)) <= 1.0
+  claim ahead.share() - 1e-12 <= rates.get(Cohort(rates.known, class, age, size)) <= 1.0
 
   rate_covers(rates, told, class, age, size, ahead.claims, ahead.others)
 }
@@ -251,18 +233,17 @@ proof fn rate_covers(
   others: Int,
 ) {
   spec ahead = evidence_for(told, class, age)
-  spec rate = rates.get(Cohort(rates.histories, class, age, size))
+  spec rate = rates.get(Cohort(rates.known, class, age, size))
 
-  require are_true_for(rates.histories, class, told), rates.margin.is_in_range()
+  require rates.known.is_true_to(told), rates.margin.is_in_range()
   require 0 <= claims <= ahead.claims, ahead.others <= others <= Size.largest()
 
   claim share(claims, others) - 1e-12 <= rate <= 1.0
 
-  spec kept_claims = evidence_kept(rates.histories, class, max(age, 0s) - 1us).claims
-  spec kept_others = evidence_kept(rates.histories, class, max(age, 0s)).others
-  prove ahead.claims <= evidence_in(told, class, max(age, 0s) - 1us).claims <= kept_claims
-  share_rises(claims, others, kept_claims, kept_others)
-  roundings_add_up(share(claims, others), share(kept_claims, kept_others), rate)
+  spec kept = rates.known.at_places(class, rates.known.places_at(class, age))
+  prove ahead.claims <= evidence_in(told, class, max(age, 0s) - 1us).claims <= kept.claims
+  share_rises(claims, others, kept.claims, kept.others)
+  roundings_add_up(share(claims, others), kept.share(), rate)
 }
 
 // Whether this answer came at a greater age, or at exactly this one if ties are counted.
@@ -282,9 +263,7 @@ internal proof fn ties_never_lower_a_rate(
   size: Units,
   counts_ties: Bool,
 ) {
-  require are_true_for(rates.histories, class, told),
-    rates.margin.is_in_range(),
-    told.size <= Size.largest()
+  require rates.known.is_true_to(told), rates.margin.is_in_range(), told.size <= Size.largest()
 
   spec claims =
     told.count(answer => has_lasted(answer, class, age, counts_ties) and answer.outcome is :claimed)
@@ -292,7 +271,7 @@ internal proof fn ties_never_lower_a_rate(
     has_lasted(answer, class, age, counts_ties) and answer.outcome is not :claimed
   })
 
-  claim share(claims, others) - 1e-12 <= rates.get(Cohort(rates.histories, class, age, size))
+  claim share(claims, others) - 1e-12 <= rates.get(Cohort(rates.known, class, age, size))
 
   rate_covers(rates, told, class, age, size, claims, others)
 }
@@ -306,7 +285,7 @@ internal proof fn caution_never_lowers_a_rate(
   cohorts: Map<Cohort, Size>,
   cohort: Cohort,
 ) {
-  require identical(before.policy, after.policy), identical(before.histories, after.histories)
+  require identical(before.policy, after.policy), identical(before.known, after.known)
   require before.wariness.level() <= after.wariness.level()
 
   claim if before.rates(cohorts) returns low and after.rates(cohorts) returns high {
@@ -326,7 +305,7 @@ spec fn Outlook.has_added(self, before: Outlook, made: Promise, count: Int) -> B
     and @books.claimed == before.books.claimed
     and @wariness.level() == before.wariness.level()
     and @books.promised == before.books.promised + made.size * count
-    and forecast.have_same_answers(before.histories, @histories)
+    and @known.has_answers_of(before.known)
     and forecast.is_extended(before.books.open.values(), @books.open.values(), made, count)
 }
 
@@ -351,16 +330,14 @@ proof fn risk_is_as_foreseen(
   }
 
   if count == 0 or after.books.promised <= after.policy.capacity { return }
-  forecast.cohorts_grow(
-    before.books.open, before.histories, after.books.open, after.histories, made, count,
-  )
-  if cohorts_of(before.books.open, now, before.histories) returns earlier
+  forecast.cohorts_grow(before.books.open, before.known, after.books.open, after.known, made, count)
+  if cohorts_of(before.books.open, now, before.known) returns earlier
       and before.cohorts_with(earlier, class, size, count) returns foreseen
-      and cohorts_of(after.books.open, now, after.histories) returns cohorts {
+      and cohorts_of(after.books.open, now, after.known) returns cohorts {
     prove forecast.is_added(
       earlier,
       foreseen,
-      forecast.cohort_of(made, now, before.histories),
+      forecast.cohort_of(made, now, before.known),
       size * count,
     )
     forecast.entries_are_the_same(foreseen, cohorts)
@@ -420,20 +397,7 @@ proof fn refusal_in_foresees_the_risk(
   }
 
   if count == 0 { return }
-  sharing.promises_change_no_answers(
-    before.own.histories, was.pool.histories, class, after.own.histories, named.pool.histories,
-  )
-  if before.histories_for(was, class) returns earlier
-      and after.histories_for(named, none) returns later {
-    risk_is_as_foreseen(
-      before.outlook_in(was, earlier),
-      after.outlook_in(named, later),
-      class,
-      size,
-      count,
-      now,
-    )
-  }
+  risk_is_as_foreseen(before.outlook_in(was), after.outlook_in(named), class, size, count, now)
 }
 
 // Making or resizing promises in one pool never changes another's risk. Each call that does so
@@ -472,26 +436,20 @@ proof fn named_risk_is_unchanged(before: Adviser, after: Adviser, name: Str, now
   }
 
   spec named = before.pools[name]
-  sharing.promises_change_no_answers(
-    before.own.histories, named.pool.histories, none, after.own.histories, named.pool.histories,
-  )
-  if before.histories_for(named, none) returns earlier
-      and after.histories_for(named, none) returns later {
-    risk_follows_the_answers(before.outlook_in(named, earlier), after.outlook_in(named, later), now)
-  }
+  risk_follows_the_answers(before.outlook_in(named), after.outlook_in(named), now)
 }
 
 proof fn risk_follows_the_answers(before: Outlook, after: Outlook, now: Moment) {
   require identical(before.policy, after.policy), identical(before.books, after.books)
   require identical(before.wariness, after.wariness)
-  require forecast.have_same_answers(before.histories, after.histories)
+  require after.known.has_answers_of(before.known)
   claim if before.risk(now) returns was and after.risk(now) returns risk { identical(risk, was) }
 
   spec open = before.books.open
-  prove open.values().map(made => forecast.cohort_of(made, now, before.histories))
-    == open.values().map(made => forecast.cohort_of(made, now, after.histories))
-  if cohorts_of(open, now, before.histories) returns earlier
-      and cohorts_of(open, now, after.histories) returns later {
+  prove open.values().map(made => forecast.cohort_of(made, now, before.known))
+    == open.values().map(made => forecast.cohort_of(made, now, after.known))
+  if cohorts_of(open, now, before.known) returns earlier
+      and cohorts_of(open, now, after.known) returns later {
     forecast.entries_are_the_same(earlier, later)
     if before.rates(earlier) returns old_rates and after.rates(later) returns rates {
       forecast.demands_are_identical(after.books.claimed, earlier, later, old_rates, rates)

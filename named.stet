@@ -261,8 +261,7 @@ pub fn Adviser.room_in(self, name: Str, class: Str, size: Units, now: Moment) ->
     @refusal_in(name, class, size, result + 1, now) is not none
   }
 
-  named = @named(name)
-  @outlook_in(named, @histories_for(named, class)).room(class, size, now)
+  @outlook_in(@named(name)).room(class, size, now)
 }
 
 pub fn Adviser.refusal_in(
@@ -280,27 +279,7 @@ pub fn Adviser.refusal_in(
       and if total <= min(named.policy.capacity, named.policy.max_promised) { result is none }
   }
 
-  named = @named(name)
-
-  // What fits needs no history, so it doesn't pay for gathering that.
-  spare = min(named.policy.capacity, named.policy.max_promised) - named.pool.books.promised
-  if count <= spare / size { return none }
-  @outlook_in(named, @histories_for(named, class)).refusal(class, size, count, now)
-}
-
-fn Adviser.resize_refusal_in(
-  self,
-  named: Named,
-  id: PromiseId,
-  size: Units,
-  now: Moment,
-) -> Refusal? {
-  require named.pool.books.open.has(id)
-
-  // What shrinks or fits needs no history, so it doesn't pay for gathering that.
-  spare = min(named.policy.capacity, named.policy.max_promised) - named.pool.books.promised
-  if size - named.pool.books.open[id].size <= max(spare, 0) { return none }
-  @outlook_in(named, @histories_for(named, none)).resize_refusal(id, size, now)
+  @outlook_in(@named(name)).refusal(class, size, count, now)
 }
 
 pub fn Adviser.risk_in(self, name: Str, now: Moment) -> F64 fails PoolNotOpen {
@@ -311,13 +290,11 @@ pub fn Adviser.chance_above_in(self, name: Str, units: Size, now: Moment) -> F64
   claim if succeeds and units < @claimed_in(name) { result == 1.0 }
   claim if succeeds and units >= @promised_in(name) { result == 0.0 }
 
-  named = @named(name)
-  @outlook_in(named, @histories_for(named, none)).chance_above(units, now)
+  @outlook_in(@named(name)).chance_above(units, now)
 }
 
 pub fn Adviser.expected_demand_in(self, name: Str, now: Moment) -> F64 fails PoolNotOpen {
-  named = @named(name)
-  @outlook_in(named, @histories_for(named, none)).expected_demand(now)
+  @outlook_in(@named(name)).expected_demand(now)
 }
 
 pub fn Adviser.claim_rate_in(self, name: Str, class: Str, age: Duration, now: Moment) -> F64
@@ -332,14 +309,10 @@ pub fn Adviser.claim_rate_in(self, name: Str, class: Str, age: Duration, now: Mo
     }
   }
 
-  named = @named(name)
-  @outlook_in(named, @histories_for(named, class)).claim_rate(class, age, now)
+  @outlook_in(@named(name)).claim_rate(class, age, now)
 }
 
-fn Adviser.outlook_in(self, named: Named, histories: Map<Text, History>) -> Outlook {
-  Outlook { policy: named.policy, books: named.pool.books, histories, wariness: @wariness }
-}
-
-fn Adviser.histories_for(self, named: Named, asked: Str?) -> Map<Text, History> {
-  judged_by(@own.histories, named.pool.histories, asked)
+fn Adviser.outlook_in(self, named: Named) -> Outlook {
+  known = Knowledge { own: named.pool.histories, shared: @own.histories }
+  Outlook { policy: named.policy, books: named.pool.books, known, wariness: @wariness }
 }

@@ -2,13 +2,8 @@
 
 part of overcommit
 
-// All that a pool's decisions rest on. `histories` has the answers that it's judged by.
-type Outlook {
-  policy: Policy,
-  books: read Ledger,
-  histories: read Map<Text, History>,
-  wariness: read Caution,
-}
+// All that a pool's decisions rest on.
+type Outlook { policy: Policy, books: read Ledger, known: Knowledge, wariness: read Caution }
 
 fn Outlook.room(self, class: Str, size: Units, now: Moment) -> Size {
   claim result == 0 or @refusal(class, size, result, now) is none
@@ -17,7 +12,7 @@ fn Outlook.room(self, class: Str, size: Units, now: Moment) -> Size {
   most = max(@policy.max_promised - @books.promised, 0) / size
   if most == 0 or @books.promised + size * most <= @policy.capacity { return most }
 
-  cohorts = cohorts_of(@books.open, now, @histories)
+  cohorts = cohorts_of(@books.open, now, @known)
   var approved = 0, refused = most + 1
   while refused - approved > 1 {
     invariant 0 <= approved < refused <= most + 1
@@ -48,7 +43,7 @@ fn Outlook.refusal(self, class: Str, size: Units, count: Count, now: Moment) -> 
   // Nobody is overbooked on a guess.
   claim if result is none {
     @books.claimed
-        + forecast.guessed_units(@books.open.values(), now, @histories, @policy.min_history)
+        + forecast.guessed_units(@books.open.values(), now, @known, @policy.min_history)
         + (if @guesses_at_new(class) { size * count } else { 0 })
       <= @policy.capacity
   }
@@ -80,12 +75,12 @@ fn Outlook.risk_if_resized(self, id: PromiseId, size: Units, now: Moment) -> F64
 
 // Whether a promise that's about to be made lacks history.
 spec fn Outlook.guesses_at_new(self, class: Str) -> Bool {
-  forecast.lacks_history(@histories, @policy.min_history, class, place_at(@histories, class, 0s))
+  forecast.lacks_history(@known, @policy.min_history, class, @known.places_at(class, 0s))
 }
 
 fn Outlook.risk_after(self, class: Str, size: Units, count: Count, now: Moment) -> F64 {
   if @books.promised + size * count <= @policy.capacity { return 0.0 }
-  @risk_with(cohorts_of(@books.open, now, @histories), class, size, count)
+  @risk_with(cohorts_of(@books.open, now, @known), class, size, count)
 }
 
 // The risk if these new promises joined the open ones.
@@ -106,11 +101,11 @@ fn Outlook.cohorts_with(
   size: Units,
   count: Count,
 ) -> Map<Cohort, Size> {
-  claim forecast.guessed_in(result, @histories, @policy.min_history)
-    == forecast.guessed_in(old cohorts, @histories, @policy.min_history)
+  claim forecast.guessed_in(result, @known, @policy.min_history)
+    == forecast.guessed_in(old cohorts, @known, @policy.min_history)
       + if @guesses_at_new(class) { size * count } else { 0 }
 
-  cohorts.get_or_insert(Cohort(@histories, class, 0s, size), 0) += size * count
+  cohorts.get_or_insert(Cohort(@known, class, 0s, size), 0) += size * count
   cohorts
 }
 
@@ -127,23 +122,23 @@ fn Outlook.expected_demand(self, now: Moment) -> F64 { @open_demand(now).mean() 
 
 fn Outlook.claim_rate(self, class: Str, age: Duration, now: Moment) -> F64 {
   claim every told: List<Answer> {
-    if are_true_for(@histories, class, told) {
+    if @known.is_true_to(told) {
       evidence_for(told, class, age).share() - 1e-12 <= result <= 1.0
     }
   }
 
-  rates = @rates(cohorts_of(@books.open, now, @histories))
+  rates = @rates(cohorts_of(@books.open, now, @known))
   prove every told: List<Answer> {
-    if are_true_for(@histories, class, told) {
+    if @known.is_true_to(told) {
       evidence_for(told, class, age).share() - 1e-12
-        <= rates.get(Cohort(@histories, class, age, 1))
+        <= rates.get(Cohort(@known, class, age, 1))
         <= 1.0
     }
   } by {
     outlasted_answers_never_lower_a_rate(rates, told, class, age, 1)
   }
 
-  rates.get(Cohort(@histories, class, age, 1))
+  rates.get(Cohort(@known, class, age, 1))
 }
 
 fn Outlook.open_demand(self, now: Moment) -> demand.Demand {
@@ -151,12 +146,11 @@ fn Outlook.open_demand(self, now: Moment) -> demand.Demand {
   claim result.most() == @books.promised and result.certain >= @books.claimed
 
   // Each open promise goes in with the rate for its cohort.
-  claim if cohorts_of(@books.open, now, @histories) returns cohorts
-      and @rates(cohorts) returns rates {
+  claim if cohorts_of(@books.open, now, @known) returns cohorts and @rates(cohorts) returns rates {
     forecast.is_demand_of(result, @books.claimed, cohorts.entry_list(), rates)
   }
 
-  @demand(cohorts_of(@books.open, now, @histories))
+  @demand(cohorts_of(@books.open, now, @known))
 }
 
 fn Outlook.demand(self, cohorts: Map<Cohort, Size>) -> demand.Demand {
@@ -166,7 +160,7 @@ fn Outlook.demand(self, cohorts: Map<Cohort, Size>) -> demand.Demand {
 }
 
 fn Outlook.rates(self, cohorts: Map<Cohort, Size>) -> Rates {
-  claim identical(result.histories, @histories) and result.margin.is_in_range()
+  claim identical(result.known, @known) and result.margin.is_in_range()
 
-  Rates(@histories, cohorts, @policy.min_history, Margin(@policy.max_risk, @wariness.clustering()))
+  Rates(@known, cohorts, @policy.min_history, Margin(@policy.max_risk, @wariness.clustering()))
 }

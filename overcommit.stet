@@ -14,13 +14,13 @@ import ./answers {
 }
 import ./caution { Caution, CautionV1, levels_add_clustering }
 import ./demand
-import ./forecast { Cohort, Rates, cohorts_of, demand_of, place_at }
+import ./forecast { Cohort, Rates, cohorts_of, demand_of }
 import ./history { History }
 import ./ledger { Ledger, LedgerV1 }
 import ./margin { Margin, roundings_add_up, share, share_rises }
 import ./pool { Pool, know_what_is_open }
 import ./promises { Promise }
-import ./sharing { judged_by }
+import ./sharing { Knowledge, sharing_keeps_truth }
 
 pub type Units = promises.Units
 
@@ -421,7 +421,7 @@ pub fn Adviser.resize(edit self, id: PromiseId, size: Units, now: Moment)
   if not @has_issued(id) { fail SettleError.unknown_promise }
   if not @is_open(id) { fail SettleError.already_settled }
   if @homes.get(id) is some(name) {
-    if @resize_refusal_in(@pools[name], id, size, now) is some(reason) { fail reason }
+    if @outlook_in(@pools[name]).resize_refusal(id, size, now) is some(reason) { fail reason }
     @pools[name].pool.resize(id, size)
   } else {
     if @outlook().resize_refusal(id, size, now) is some(reason) { fail reason }
@@ -626,5 +626,10 @@ pub fn Adviser.claim_rate(self, class: Str, age: Duration, now: Moment) -> F64 {
 }
 
 fn Adviser.outlook(self) -> Outlook {
-  Outlook { policy: @policy, books: @own.books, histories: @own.histories, wariness: @wariness }
+  Outlook {
+    policy: @policy,
+    books: @own.books,
+    known: Knowledge.alone(@own.histories),
+    wariness: @wariness,
+  }
 }

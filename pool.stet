@@ -10,7 +10,6 @@ import ./history { History }
 import ./ledger { Ledger, NothingToRelease }
 import ./overcommit { Policy, SettleError }
 import ./promises { Outcome, Promise, PromiseId, Units }
-import ./sharing { has_open }
 
 pub type Pool {
   pub readonly books: Ledger,
@@ -64,10 +63,6 @@ pub spec fn Pool.has_added(self, before: Pool, made: Promise, count: Int) -> Boo
     and @books.promised == before.books.promised + made.size * count
     and is_extended(before.books.open.values(), @books.open.values(), made, count)
     and have_same_answers(before.histories, @histories)
-    and every class: Text {
-      has_open(@histories, class)
-        == (has_open(before.histories, class) or (count > 0 and class == made.class))
-    }
 }
 
 pub fn Pool.add(edit self, id: PromiseId, take made: Promise, policy: Policy, caution: Caution) {

@@ -1,93 +1,104 @@
-// Puts a named pool's own answers together with the shared ones. This is done for each call that
-// needs them, so that sharing an answer doesn't have to visit every pool.
+// Judges a pool by its own answers and the shared ones. They're only added up at the ages that a
+// call needs, so that sharing an answer doesn't visit every pool, and a decision doesn't visit
+// every answer.
 
 import ./answers {
-  Answer, are_true_for, are_true_to, evidence_finished, evidence_kept, have_finished,
+  Answer, are_true_to, evidence_finished, evidence_in, evidence_kept, have_finished,
 }
 import ./forecast { have_same_answers }
-import ./history { History }
+import ./history { History, history_rate_rises }
+import ./margin { Margin }
+import ./tallies { Evidence, Places }
 
 const no_history: History = History()
+const no_histories: Map<Text, History> = Map()
 
-// What a pool is judged by, for the classes that it has open and any that's asked about. The shared
-// answers are those that have finished in `shared`.
-pub fn judged_by(
-  shared: Map<Text, History>,
-  own: Map<Text, History>,
-  asked: Str?,
-) -> Map<Text, History> {
-  claim every class: Text {
-    result.has(class) == (has_open(own, class) or asked == class)
+// What a pool is judged by. The shared answers are those that have finished in `shared`.
+pub data Knowledge { own: read Map<Text, History>, shared: read Map<Text, History> }
+
+// The adviser's own pool has the shared answers among its own.
+pub fn Knowledge.alone(own: Map<Text, History>) -> Knowledge {
+  claim every told: List<Answer> {
+    if are_true_to(own, told) { result.is_true_to(told) }
   }
 
-  claim every class, judged in result { is_history_for(judged, shared, own, class) }
+  Knowledge { own, shared: no_histories }
+}
 
-  // Each answer is counted once, and no others are.
-  claim every class, _ in result {
-    every told_all: List<Answer> {
-      every told_own: List<Answer> {
-        if have_finished(shared, class, told_all) and are_true_to(own, told_own) {
-          are_true_for(result, class, told_all + told_own)
-        }
-      }
+fn history_in(histories: Map<Text, History>, class: Str) -> read History {
+  from histories
+
+  histories.get(class) else no_history
+}
+
+// What's known of the promises of this class that outlasted this age.
+pub spec fn Knowledge.at_age(self, class: Str, age: Duration) -> Evidence {
+  evidence_kept(@own, class, age).plus(evidence_finished(@shared, class, age))
+}
+
+// Whether this counts each of these answers once and no others, and errs only toward more claims.
+pub spec fn Knowledge.is_true_to(self, told: [Answer]) -> Bool {
+  every class: Text {
+    every age: Duration {
+      @at_age(class, age).stands_for(evidence_in(told, class, age), age)
     }
   }
-
-  var histories = Map<Text, History>()
-  for class, learned in own {
-    invariant every other: Text {
-      histories.has(other) == (has_open(own, other) and not _rest.has(other))
-    }
-
-    invariant every other, judged in histories { is_history_for(judged, shared, own, other) }
-
-    if learned.open > 0 { histories[class] = history_for(shared, own, class) }
-  }
-
-  if asked is some(class) and not histories.has(class) {
-    histories[class] = history_for(shared, own, class)
-  }
-
-  histories
 }
 
-fn history_for(shared: Map<Text, History>, own: Map<Text, History>, class: Str) -> History {
-  (own.get(class) else no_history).with_shared(shared.get(class) else no_history)
+pub proof fn sharing_keeps_truth(known: Knowledge, shared: [Answer], told: [Answer]) {
+  require are_true_to(known.own, told),
+    every class: Text { have_finished(known.shared, class, shared) }
+  claim known.is_true_to(shared + told)
 }
 
-pub spec fn has_open(histories: Map<Text, History>, class: Str) -> Bool {
-  histories.get(class) is some(learned) and learned.open > 0
+// Whether this has the same answers as the earlier one, whatever promises have been made since.
+pub spec fn Knowledge.has_answers_of(self, before: Knowledge) -> Bool {
+  have_same_answers(before.own, @own) and have_same_answers(before.shared, @shared)
 }
 
-pub spec fn is_history_for(
-  judged: History,
-  shared: Map<Text, History>,
-  own: Map<Text, History>,
+pub fn Knowledge.places_at(self, class: Str, age: Duration) -> Places {
+  history_in(@own, class).places_at(history_in(@shared, class), age)
+}
+
+// What a promise of this class is judged by, at these places.
+pub spec fn Knowledge.at_places(self, class: Str, places: Places) -> Evidence {
+  history_in(@own, class).at_places(history_in(@shared, class), places)
+}
+
+pub fn Knowledge.rate(
+  self,
   class: Str,
-) -> Bool {
-  every age: Duration {
-    judged.at_age(age)
-      .stands_for(evidence_finished(shared, class, age).plus(evidence_kept(own, class, age)), age)
-  }
-    and history_for(shared, own, class) returns _
-    and judged.has_answers_of(history_for(shared, own, class))
+  places: Places,
+  waiting: Size,
+  min_history: Size,
+  margin: Margin,
+) -> F64 {
+  history_in(@own, class).rate(history_in(@shared, class), places, waiting, min_history, margin)
 }
 
-// Making promises changes no answer that any pool is judged by.
-pub proof fn promises_change_no_answers(
-  shared: Map<Text, History>,
-  own: Map<Text, History>,
-  asked: Str?,
-  later_shared: Map<Text, History>,
-  later_own: Map<Text, History>,
+pub proof fn known_rate_rises(
+  known: Knowledge,
+  class: Str,
+  places: Places,
+  waiting: Size,
+  min_history: Size,
+  narrow: Margin,
+  wide: Margin,
 ) {
-  require have_same_answers(shared, later_shared), have_same_answers(own, later_own)
-  require every class: Text {
-    has_open(later_own, class) == (has_open(own, class) or asked == class)
-  }
+  require wide.is_as_wide_as(narrow)
+  claim 0.0
+    < known.rate(class, places, waiting, min_history, narrow)
+    <= known.rate(class, places, waiting, min_history, wide)
+  claim (known.rate(class, places, waiting, min_history, narrow) < 1.0)
+    == (known.rate(class, places, waiting, min_history, wide) < 1.0)
 
-  claim if judged_by(shared, own, asked) returns before
-      and judged_by(later_shared, later_own, none) returns after {
-    have_same_answers(before, after)
-  }
+  history_rate_rises(
+    history_in(known.own, class),
+    history_in(known.shared, class),
+    places,
+    waiting,
+    min_history,
+    narrow,
+    wide,
+  )
 }

@@ -17,24 +17,36 @@ fn Tally.is_within(self, other: Tally) -> Bool {
     and @settled - @claimed <= other.settled - other.claimed
 }
 
-// The rate with its margin, if this many more were claimed too.
-pub fn Tally.high_rate(self, margin: Margin, more_claimed: Size = 0) -> F64 {
-  claim if margin.is_in_range() { @evidence().share() - 2e-13 <= result <= 1.0 }
+// The rate of these two together with its margin, if this many more were claimed too.
+pub fn Tally.high_rate(self, other: Tally, margin: Margin, more_claimed: Size = 0) -> F64 {
+  spec both = @evidence().plus(other.evidence())
+  claim if margin.is_in_range() { both.share() - 2e-13 <= result <= 1.0 }
 
-  claims = @most_claimed + more_claimed
-  proof share_rises(@most_claimed, @settled - @claimed, claims, @settled - @claimed)
-  rate = margin.high_rate(claims, claims + @settled - @claimed)
-  proof roundings_add_up(@evidence().share(), share(claims, @settled - @claimed), rate)
+  claims = @most_claimed + other.most_claimed + more_claimed
+  others = @settled - @claimed + other.settled - other.claimed
+  proof share_rises(both.claims, others, claims, others)
+  rate = margin.high_rate(claims, claims + others)
+  proof roundings_add_up(both.share(), share(claims, others), rate)
   rate
 }
 
-pub proof fn tally_rate_rises(tally: Tally, narrow: Margin, wide: Margin, more_claimed: Size) {
+pub proof fn tally_rate_rises(
+  tally: Tally,
+  other: Tally,
+  narrow: Margin,
+  wide: Margin,
+  more_claimed: Size,
+) {
   require wide.is_as_wide_as(narrow)
-  claim 0.0 < tally.high_rate(narrow, more_claimed) <= tally.high_rate(wide, more_claimed)
-  claim (tally.high_rate(narrow, more_claimed) < 1.0) == (tally.high_rate(wide, more_claimed) < 1.0)
+  claim 0.0
+    < tally.high_rate(other, narrow, more_claimed)
+    <= tally.high_rate(other, wide, more_claimed)
+  claim (tally.high_rate(other, narrow, more_claimed) < 1.0)
+    == (tally.high_rate(other, wide, more_claimed) < 1.0)
 
-  spec claims = tally.most_claimed + more_claimed
-  clustering_raises_rates(narrow, wide, claims, claims + tally.settled - tally.claimed)
+  spec both = tally.evidence().plus(other.evidence())
+  spec claims = both.claims + more_claimed
+  clustering_raises_rates(narrow, wide, claims, claims + both.others)
 }
 
 fn Tally.add(edit self, outcome: Outcome) {
@@ -129,7 +141,7 @@ pub fn Tallies.new() -> Tallies { Tallies {} }
 // own step leaves them out, and the step that it was in a microsecond before still has them.
 pub data Place { step: Size, step_before: Size }
 
-pub fn Tallies.place_at(self, age: Duration) -> Place {
+fn Tallies.place_at(self, age: Duration) -> Place {
   claim result.step == @step_at(max(age, 0s)) and result.step_before == @step_at(max(age, 0s) - 1us)
 
   // A clock that's set back makes a promise new again.
@@ -261,32 +273,92 @@ pub fn Tallies.finish(edit self) {
   for edit step in @steps { step.finished = step.all }
 }
 
-// The tallies of the finished answers alone, without the ends that only the others needed.
-pub fn Tallies.only_finished(self) -> Tallies {
-  claim every age: Duration { result.at_age(age) == @finished_at(age) }
-  claim every age: Duration { result.finished_at(age) == @finished_at(age) }
+// Where a promise's age is among a pool's own steps, and among the shared ones.
+pub data Places { own: Place, shared: Place }
 
-  var kept = Tallies()
-  for at, step in @steps {
-    invariant every each in kept.steps { each.all == each.finished }
-    invariant if kept.steps.last() is some(last) {
-      at > 0 and last.until <= @steps[at - 1].until and @finished_in(at).is_within(last.all)
+// What these answers and the finished shared ones show at those places.
+pub spec fn Tallies.at_places(self, shared: Tallies, places: Places) -> Evidence {
+  @all(places.own).evidence().plus(shared.finished(places.shared).evidence())
+}
+
+// Judges an age as the sum of these answers and the finished shared ones would, with no need to add
+// up every step. Ages that would have the same place in that sum get the same places here.
+pub fn Tallies.places_at(self, shared: Tallies, age: Duration) -> Places {
+  spec reached = max(age, 0s)
+  claim never panics
+  claim terminates
+  claim @at_places(shared, result).stands_for(
+    Evidence {
+      ..@at_age(reached).plus(shared.finished_at(reached)),
+      claims: @at_age(reached - 1us).claims + shared.finished_at(reached - 1us).claims,
+    },
+    reached,
+  )
+
+  var mine = @place_at(age), theirs = shared.place_at(age)
+  micros = max(age.micros(), 0)
+
+  // Where the steps of both end close together, the sum would keep only the first and last ends.
+  if not shared.steps.is_empty()
+      and @ends_near(mine.step, micros, only_finished: false) is some(my_ends)
+      and shared.ends_near(theirs.step, micros, only_finished: true) is some(their_ends) {
+    (first, last) = (min(my_ends.0, their_ends.0), max(my_ends.1, their_ends.1))
+    if first <= micros < last {
+      mine.step = @step_from(mine.step, last - 1)
+      theirs.step = shared.step_from(theirs.step, last - 1)
     }
 
-    invariant every age: Duration {
-      if kept.reaches(age) { kept.at_age(age) == @finished_at(age) }
+    if first < micros <= last {
+      mine.step_before = @step_from(mine.step, first)
+      theirs.step_before = shared.step_from(theirs.step, first)
     }
-
-    invariant every age: Duration {
-      if not kept.reaches(age) and @step_at(age) <= at {
-        @finished_at(age) == @finished_in(at).evidence()
-      }
-    }
-
-    if step.finished != @finished_in(at + 1) { kept.push(Step { ..step, all: step.finished }) }
   }
 
-  kept
+  Places {
+    own: mine,
+    shared: Place {
+      step: shared.first_as_finished_as(theirs.step),
+      step_before: shared.first_as_finished_as(theirs.step_before),
+    },
+  }
+}
+
+// Walks from this step to the one that a nearby age is in.
+fn Tallies.step_from(self, step: Size, micros: Int) -> Size {
+  require step <= @steps.size
+  claim result <= @steps.size
+  claim every at, each in @steps { (at < result) == (each.until <= micros) }
+
+  var at = step
+  while at > 0 and @steps[at - 1].until > micros { at -= 1 }
+  while at < @steps.size and @steps[at].until <= micros { at += 1 }
+  at
+}
+
+// The first and last ends that are close to this age, whose step this is. There are at most two.
+fn Tallies.ends_near(self, step: Size, micros: Micros, only_finished: Bool) -> (Micros, Micros)? {
+  claim if result is some((_, last)) { micros > 0 or last == 0 }
+
+  var ends: (Micros, Micros)? = none
+  for at in max(step - 2, 0)..min(step + 2, @steps.size) {
+    until = @steps[at].until
+    if not are_close(micros, until) { continue }
+    if only_finished and @finished_in(at) == @finished_in(at + 1) { continue }
+    ends = (ends?.0 else until, until)
+  }
+
+  ends
+}
+
+// Returns the first step that has the same finished answers as this one, since the ends between
+// them are only there for the others.
+fn Tallies.first_as_finished_as(self, at: Size) -> Size {
+  require at <= @steps.size
+  claim @finished_in(result) == @finished_in(at)
+
+  finished = @finished_in(at)
+  if at == 0 or @steps[at - 1].finished != finished { return at }
+  @steps[..at].partition_point(step => step.finished != finished)
 }
 
 // The tallies that adding the other's answers to these, one at a time, would lead to.

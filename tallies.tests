@@ -52,6 +52,34 @@ test "a sum of tallies is the tallies of all their answers" (mine: List<Told>, t
   expect tallies_of(mine).plus(tallies_of(theirs)) == tallies_of(mine + theirs)
 }
 
+// The tallies of the finished answers alone, without the ends that only the others needed.
+fn Tallies.only_finished(self) -> Tallies {
+  var kept = Tallies()
+  for at, step in @steps {
+    if step.finished != @finished_in(at + 1) { kept.push(Step { ..step, all: step.finished }) }
+  }
+
+  kept
+}
+
+// Ages with the same places are one cohort, and the cohorts decide how a risk is rounded.
+test "places show what the whole sum does, and tell just the same ages apart" (
+  mine: List<Told>,
+  theirs: List<Told>,
+) {
+  (own, shared) = (tallies_of(mine), tallies_of(theirs))
+  sum = shared.only_finished().plus(own)
+  var by_place = Map<Place, Places>(), by_places = Map<Places, Place>()
+  for micros in -2..1100 {
+    (place, places) = (sum.place_at(micros * 1us), own.places_at(shared, micros * 1us))
+    records = shared.finished(places.shared)
+    expect own.all(places.own).plus(records) == sum.all(place)
+    expect own.finished(places.own).plus(records) == sum.finished(place)
+    expect by_place.get_or_insert(place, places) == places
+    expect by_places.get_or_insert(places, place) == place
+  }
+}
+
 test "the finished tallies are those of the finished answers, unless others came close to them" (
   answers: List<Told>,
 ) {

@@ -47,7 +47,7 @@ proof fn rates_ignore_open_counts(before: Rates, after: Rates, cohort: Cohort) {
 }
 
 pub spec fn are_alike(before: Rates, after: Rates) -> Bool {
-  have_same_answers(before.histories, after.histories)
+  after.known.has_answers_of(before.known)
     and before.min_history == after.min_history >= 1
     and identical(before.margin, after.margin)
     and every class: Text {
@@ -99,23 +99,23 @@ pub spec fn is_added(
 
 pub proof fn cohorts_grow(
   open: Map<PromiseId, Promise>,
-  histories: Map<Text, History>,
+  known: Knowledge,
   later_open: Map<PromiseId, Promise>,
-  later_histories: Map<Text, History>,
+  later_known: Knowledge,
   made: Promise,
   count: Int,
 ) {
-  require have_same_answers(histories, later_histories), count >= 1
+  require later_known.has_answers_of(known), count >= 1
   require is_extended(open.values(), later_open.values(), made, count)
 
   spec now = made.made_at
-  spec cohort = cohort_of(made, now, histories)
-  claim if cohorts_of(open, now, histories) returns before
-      and cohorts_of(later_open, now, later_histories) returns after {
+  spec cohort = cohort_of(made, now, known)
+  claim if cohorts_of(open, now, known) returns before
+      and cohorts_of(later_open, now, later_known) returns after {
     is_added(before, after, cohort, made.size * count)
   }
 
-  spec members = later_open.values().map(promise => cohort_of(promise, now, later_histories))
-  prove members[..open.size] == open.values().map(promise => cohort_of(promise, now, histories))
+  spec members = later_open.values().map(promise => cohort_of(promise, now, later_known))
+  prove members[..open.size] == open.values().map(promise => cohort_of(promise, now, known))
   repeats_are_seen_once(members, open.size, cohort)
 }
