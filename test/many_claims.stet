@@ -1,5 +1,5 @@
-// Checks that a million claims don't slow an increase down, whether they're held or released.
-import overcommit { Adviser, Policy, PromiseId }
+// Checks that a million claims don't slow any call down, whether they're held or released.
+import overcommit { Adviser, Policy, PromiseId, Units }
 
 const now = Moment.epoch()
 const million = 1_000_000
@@ -11,11 +11,11 @@ fn check(holds: Bool, rule: Str) {
 }
 
 // The best of many tries is steady on a busy machine.
-fn best_time_of<E>(work: fn() fails E) -> Duration fails E {
+fn best_time_of<E>(repeats: Size, work: fn() fails E) -> Duration fails E {
   var best = 1h
   for _ in 0..20 {
     started = Clock.monotonic()
-    for _ in 0..500 { work() }
+    for _ in 0..repeats { work() }
     best = min(best, Clock.monotonic() - started)
   }
 
@@ -25,17 +25,17 @@ fn best_time_of<E>(work: fn() fails E) -> Duration fails E {
 // The adviser's own pool, or one named "hall".
 data Hall { adviser: Adviser, is_named: Bool }
 
-fn Hall.make(edit self, class: Str, count: Size) -> List<PromiseId> {
+fn Hall.make(edit self, class: Str, count: Size, size: Units = 1) -> List<PromiseId> {
   if @is_named {
-    return @adviser.promise_many_in("hall", class, 1, count, now)
+    return @adviser.promise_many_in("hall", class, size, count, now)
   }
 
-  @adviser.promise_many(class, 1, count, now)
+  @adviser.promise_many(class, size, count, now)
 }
 
-// Has the records and a million claims, which may have been released, and is overbooked with
-// guests.
-fn with_claims(is_named: Bool, are_held: Bool) -> (Hall, PromiseId) {
+// Has the records, and is overbooked with guests. A million units have been claimed in this many
+// claims, and may have been released.
+fn with_claims(claims: Size, is_named: Bool, are_held: Bool) -> (Hall, PromiseId) {
   policy = Policy { capacity: million + 1000, max_promised: 2 * million }
   var hall = Hall { adviser: Adviser(policy), is_named }
   hall.adviser.open_pool("hall", policy)
@@ -43,7 +43,7 @@ fn with_claims(is_named: Bool, are_held: Bool) -> (Hall, PromiseId) {
     hall.adviser.learn("guest", if i % 2 == 0 { :claimed } else { :lapsed }, 24h)
   }
 
-  for id in hall.make("quota", million) { hall.adviser.settle(id, :claimed, now) }
+  for id in hall.make("quota", claims, million / claims) { hall.adviser.settle(id, :claimed, now) }
   if not are_held {
     hall.adviser.release_all()
     hall.adviser.release_all_in("hall")
@@ -62,18 +62,69 @@ fn Hall.grow_and_shrink(edit self, id: PromiseId) {
 }
 
 fn compare_with_a_promise(edit hall: Hall, id: PromiseId) {
-  promising = best_time_of(() => hall.promise_and_decline())
-  growing = best_time_of(() => hall.grow_and_shrink(id))
+  promising = best_time_of(500, () => hall.promise_and_decline())
+  growing = best_time_of(500, () => hall.grow_and_shrink(id))
   Console.print("  500 promises and 500 increases: {promising} and {growing}")
   check(growing <= 3 * promising, "an increase takes at most three times as long as a promise")
+}
+
+type Call =
+  | grow
+  | grow_too_far
+  | promise
+  | claim_and_release
+  | room
+  | risk
+  | demand
+  | rate
+  | release_all
+
+fn Hall.call(edit self, call: Call, id: PromiseId) {
+  match (call, @is_named) {
+    (:grow, _) => @grow_and_shrink(id)
+    (:grow_too_far, _) => @adviser.resize(id, 5000, now) catch overcommit.Refusal.too_risky(_) {}
+    (:promise, _) => @promise_and_decline()
+    (:claim_and_release, _) => {
+      made = @make("member", 1)[0]
+      @adviser.settle(made, :claimed, now)
+      @adviser.release(made)
+    }
+    (:room, false) => _ = @adviser.room("guest", 1, now)
+    (:room, true) => _ = @adviser.room_in("hall", "guest", 1, now)
+    (:risk, false) => _ = @adviser.risk(now)
+    (:risk, true) => _ = @adviser.risk_in("hall", now)
+    (:demand, false) => _ = @adviser.expected_demand(now)
+    (:demand, true) => _ = @adviser.expected_demand_in("hall", now)
+    (:rate, false) => _ = @adviser.claim_rate("guest", 0s, now)
+    (:rate, true) => _ = @adviser.claim_rate_in("hall", "guest", 0s, now)
+    (:release_all, _) => {
+      @adviser.settle(@make("member", 1)[0], :claimed, now)
+      if @is_named { @adviser.release_all_in("hall") } else { @adviser.release_all() }
+    }
+  }
+}
+
+// Compares each call with the same in a pool where the million units were one claim.
+fn compare_with_one_claim(edit hall: Hall, id: PromiseId, are_held: Bool) {
+  var (plain, plain_id) = with_claims(1, hall.is_named, are_held)
+
+  // A call that's quicker than a decision may be slowed just by a larger table.
+  deciding = best_time_of(20, () => plain.promise_and_decline())
+  for call in Call.all {
+    with_one = best_time_of(20, () => plain.call(call, plain_id))
+    with_many = best_time_of(20, () => hall.call(call, id))
+    Console.print("  {call}, 20 times, with one claim and a million: {with_one} and {with_many}")
+    check(with_many <= 3 * max(with_one, deciding), "a million claims don't slow {call} down")
+  }
 }
 
 fn main() {
   for is_named in [false, true] {
     for are_held in [true, false] {
       Console.print("named: {is_named}, claims held: {are_held}")
-      var (hall, id) = with_claims(is_named, are_held)
+      var (hall, id) = with_claims(million, is_named, are_held)
       compare_with_a_promise(edit hall, id)
+      compare_with_one_claim(edit hall, id, are_held)
     }
   }
 }
