@@ -208,14 +208,14 @@ The rule for ties gives less room in two places:
 The risk is an estimate from the past. A surge of a kind that it has never seen can still overflow,
 and `max_promised` is what limits the damage.
 
-A decision looks at every open promise in its pool, so use `promise_many` for a batch. Neither that
-nor settling looks at other pools, and both took as long beside 1,000 full ones as beside none. With
-three classes, one decision took about 1 ms with 1,000 open, 10 to 50 ms with 100,000, and 90 to 800
-ms with a million, where answers had come at every age. With 1,000 classes and 100,000 open, it took
-200 ms. A named pool took up to twice as long as the adviser's own, however many classes it had.
-`room` looks at them once, and then works out up to 57 risks. An increase that leaves the total past
-the capacity is a decision too, and took up to one and a half times as long. No other change of size
-looks at the other promises.
+A decision looks at every open promise in its pool, and at no claims, so use `promise_many` for a
+batch. Neither that nor settling looks at other pools, and both took as long beside 1,000 full ones
+as beside none. With three classes, one decision took about 1 ms with 1,000 open, 10 to 60 ms with
+100,000, and 100 to 800 ms with a million, where answers had come at every age. With 1,000 classes
+and 100,000 open, it took 200 ms. A named pool took up to twice as long as the adviser's own,
+however many classes it had. `room` looks at the open promises once, and then works out up to 57
+risks. An increase that leaves the total past the capacity is a decision too, and took up to one and
+a half times as long. No other change of size looks at the other promises.
 
 ## What's proved
 These hold for every call that returns, in the adviser's own pool and in each named one.
@@ -315,6 +315,8 @@ shared ones. That these rules survive saving and restoring is only tested.
   and have to come back whole or be refused.
 - That no call is slow with 20,000 classes, and that other pools don't slow a decision or a report.
 - That a named pool takes at most five times as long as the adviser's own, with up to 1,000 classes.
+- That an increase takes at most three times as long as a new promise, and that a million claims,
+  held or released, slow no decision.
 
 ## What's checked as it runs
 - A saved adviser is refused unless its books add up, each id is in just one pool, and its history

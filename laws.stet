@@ -29,8 +29,8 @@ spec fn Adviser.risk_at(self, home: Text?, now: Moment) -> F64 fails PoolNotOpen
 
 // The risk in this promise's pool, if it had this size.
 spec fn Adviser.risk_if_resized(self, id: PromiseId, size: Units, now: Moment) -> F64 {
-  name = @homes.get(id) else return @outlook().risk_if_resized(id, size, now)
-  @outlook_in(@pools[name]).risk_if_resized(id, size, now)
+  outlook = @outlook_for(id)
+  Outlook { ..outlook, books: outlook.books.resized(id, size) }.risk(now)
 }
 
 spec fn Adviser.is_past_capacity(self, home: Text?) -> Bool {

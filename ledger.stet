@@ -68,7 +68,7 @@ pub fn Ledger.resize(edit self, id: PromiseId, size: Units) {
 }
 
 // The books as that change would leave them.
-pub fn Ledger.resized(self, id: PromiseId, size: Units) -> Ledger {
+pub spec fn Ledger.resized(self, id: PromiseId, size: Units) -> Ledger {
   var books = copy self
   books.resize(id, size)
   books

@@ -55,22 +55,12 @@ fn Outlook.refusal(self, class: Str, size: Units, count: Count, now: Moment) -> 
   if risk <= @policy.max_risk { none } else { :too_risky(risk) }
 }
 
-// Only an increase promises anything more, so only that can be refused.
-fn Outlook.resize_refusal(self, id: PromiseId, size: Units, now: Moment) -> Refusal? {
-  require @books.open.has(id)
+// Says so if the promises that are open are too risky.
+fn Outlook.refusal_of_risk(self, now: Moment) -> Refusal? {
+  if @books.promised <= @policy.capacity { return none }
 
-  added = size - @books.open[id].size
-  if added <= 0 { return none }
-  if @books.promised + added > @policy.max_promised { return :over_max_promised }
-  if @books.promised + added <= @policy.capacity { return none }
-
-  risk = @risk_if_resized(id, size, now)
+  risk = @risk(now)
   if risk <= @policy.max_risk { none } else { :too_risky(risk) }
-}
-
-// A risk looks at every open promise anyway, so it can afford a copy of the books.
-fn Outlook.risk_if_resized(self, id: PromiseId, size: Units, now: Moment) -> F64 {
-  Outlook { ..self, books: @books.resized(id, size) }.risk(now)
 }
 
 // Whether a promise that's about to be made lacks history.

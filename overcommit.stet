@@ -420,11 +420,24 @@ pub fn Adviser.resize(edit self, id: PromiseId, size: Units, now: Moment)
 
   if not @has_issued(id) { fail SettleError.unknown_promise }
   if not @is_open(id) { fail SettleError.already_settled }
+
+  // Only an increase promises anything more, so only that can be refused.
+  outlook = @outlook_for(id)
+  (was, most) = (outlook.books.open[id].size, outlook.policy.max_promised)
+  if size > was and outlook.books.promised + size - was > most { fail Refusal.over_max_promised }
+
+  // The new size is tried on the books themselves, since a copy would have every claim too.
+  @set_size(id, size)
+  if size > was and @outlook_for(id).refusal_of_risk(now) is some(reason) {
+    @set_size(id, was)
+    fail reason
+  }
+}
+
+fn Adviser.set_size(edit self, id: PromiseId, size: Units) {
   if @homes.get(id) is some(name) {
-    if @outlook_in(@pools[name]).resize_refusal(id, size, now) is some(reason) { fail reason }
     @pools[name].pool.resize(id, size)
   } else {
-    if @outlook().resize_refusal(id, size, now) is some(reason) { fail reason }
     @own.resize(id, size)
   }
 }
@@ -632,4 +645,10 @@ fn Adviser.outlook(self) -> Outlook {
     known: Knowledge.alone(@own.histories),
     wariness: @wariness,
   }
+}
+
+// The outlook of this promise's pool.
+fn Adviser.outlook_for(self, id: PromiseId) -> Outlook {
+  name = @homes.get(id) else return @outlook()
+  @outlook_in(@pools[name])
 }

@@ -10,16 +10,16 @@ fn check(holds: Bool, rule: Str) {
   if not holds { fail Broken { rule } }
 }
 
-// The best of many tries is steady on a busy machine.
-fn best_time_of<E>(repeats: Size, work: fn() fails E) -> Duration fails E {
-  var best = 1h
-  for _ in 0..20 {
+// Times two kinds of work by turns. The best of many tries is steady on a busy machine.
+fn best_times_of<E>(repeats: Size, work: fn(Bool) fails E) -> (Duration, Duration) fails E {
+  var best = [1h, 1h]
+  for turn in 0..40 {
     started = Clock.monotonic()
-    for _ in 0..repeats { work() }
-    best = min(best, Clock.monotonic() - started)
+    for _ in 0..repeats { work(turn % 2 == 0) }
+    best[turn % 2] = min(best[turn % 2], Clock.monotonic() - started)
   }
 
-  best
+  (best[0], best[1])
 }
 
 // The adviser's own pool, or one named "hall".
@@ -62,8 +62,10 @@ fn Hall.grow_and_shrink(edit self, id: PromiseId) {
 }
 
 fn compare_with_a_promise(edit hall: Hall, id: PromiseId) {
-  promising = best_time_of(500, () => hall.promise_and_decline())
-  growing = best_time_of(500, () => hall.grow_and_shrink(id))
+  (promising, growing) = best_times_of(500, is_first => {
+    if is_first { hall.promise_and_decline() } else { hall.grow_and_shrink(id) }
+  })
+
   Console.print("  500 promises and 500 increases: {promising} and {growing}")
   check(growing <= 3 * promising, "an increase takes at most three times as long as a promise")
 }
@@ -109,10 +111,12 @@ fn compare_with_one_claim(edit hall: Hall, id: PromiseId, are_held: Bool) {
   var (plain, plain_id) = with_claims(1, hall.is_named, are_held)
 
   // A call that's quicker than a decision may be slowed just by a larger table.
-  deciding = best_time_of(20, () => plain.promise_and_decline())
+  (deciding, _) = best_times_of(20, _ => plain.promise_and_decline())
   for call in Call.all {
-    with_one = best_time_of(20, () => plain.call(call, plain_id))
-    with_many = best_time_of(20, () => hall.call(call, id))
+    (with_one, with_many) = best_times_of(20, is_first => {
+      if is_first { plain.call(call, plain_id) } else { hall.call(call, id) }
+    })
+
     Console.print("  {call}, 20 times, with one claim and a million: {with_one} and {with_many}")
     check(with_many <= 3 * max(with_one, deciding), "a million claims don't slow {call} down")
   }
