@@ -256,7 +256,10 @@ pub fn Adviser.claimed_in(self, name: Str) -> Size fails PoolNotOpen {
 pub fn Adviser.room_in(self, name: Str, class: Str, size: Units, now: Moment) -> Size
     fails PoolNotOpen {
   claim fails == not @pools.has(name)
-  claim if succeeds and result > 0 { @refusal_in(name, class, size, result, now) is none }
+  claim if succeeds and result > 0 {
+    if @refusal_in(name, class, size, result, now) returns reason { reason is none }
+  }
+
   claim if succeeds and result < Size.largest() {
     @refusal_in(name, class, size, result + 1, now) is not none
   }
@@ -309,7 +312,14 @@ pub fn Adviser.claim_rate_in(self, name: Str, class: Str, age: Duration, now: Mo
     }
   }
 
-  @outlook_in(@named(name)).claim_rate(class, age, now)
+  outlook = @outlook_in(@named(name))
+  prove every shared: List<Answer> {
+    every told: List<Answer> {
+      if @is_judged_by(name, shared, told) { outlook.known.is_true_to(shared + told) }
+    }
+  }
+
+  outlook.claim_rate(class, age, now)
 }
 
 fn Adviser.outlook_in(self, named: Named) -> Outlook {

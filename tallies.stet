@@ -314,6 +314,10 @@ pub fn Tallies.places_at(self, shared: Tallies, age: Duration) -> Places {
     }
   }
 
+  proof tallies_fall(self, @step_at(reached), mine.step)
+  proof tallies_fall(self, mine.step_before, @step_at(reached - 1us))
+  proof tallies_fall(shared, shared.step_at(reached), theirs.step)
+  proof tallies_fall(shared, theirs.step_before, shared.step_at(reached - 1us))
   Places {
     own: mine,
     shared: Place {
@@ -321,6 +325,15 @@ pub fn Tallies.places_at(self, shared: Tallies, age: Duration) -> Places {
       step_before: shared.first_as_finished_as(theirs.step_before),
     },
   }
+}
+
+proof fn tallies_fall(tallies: Tallies, younger: Size, older: Size) {
+  require younger <= older
+  decreases older
+  claim tallies.all_in(older).is_within(tallies.all_in(younger))
+  claim tallies.finished_in(older).is_within(tallies.finished_in(younger))
+
+  if younger < older { tallies_fall(tallies, younger, older - 1) }
 }
 
 // Walks from this step to the one that a nearby age is in.

@@ -74,13 +74,18 @@ pub proof fn demands_are_identical(
     rates_ignore_open_counts(before, after, cohort)
   }
 
-  spec entries = cohorts.entry_list()
-  prove every cohort: Cohort { before.doubts(cohort) == after.doubts(cohort) } by {
-    rates_ignore_open_counts(before, after, cohort)
-  }
+  same_cohorts_are_in_doubt(cohorts.entry_list(), before, after)
+}
 
-  prove entries.filter(entry => before.doubts(entry.key))
+proof fn same_cohorts_are_in_doubt(entries: [MapEntry<Cohort, Size>], before: Rates, after: Rates) {
+  require are_alike(before, after)
+  claim entries.filter(entry => before.doubts(entry.key))
     == entries.filter(entry => after.doubts(entry.key))
+
+  if entries.last() is some(last) {
+    rates_ignore_open_counts(before, after, last.key)
+    same_cohorts_are_in_doubt(entries[..entries.size - 1], before, after)
+  }
 }
 
 // Whether the later cohorts are the earlier ones, in the same order, with these units added to one.
