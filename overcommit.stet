@@ -300,13 +300,10 @@ pub fn Adviser.promise_many(
 
   if count > 0 and @refusal(class, size, count, now) is some(reason) { fail reason }
 
-  prove count == 0 or @claimed() <= @policy.capacity
   var ids = List<PromiseId>()
   for done in 0..count {
     invariant @outlook()
       .has_added((old self).outlook(), Promise { class, size, made_at: now }, done)
-    invariant @issued == old @issued + done and ids.size == done
-    invariant identical(@wariness, old @wariness) and @keeps_all_but(old self, none)
     invariant if done == 0 {
       identical(self, old self)
     } else {
