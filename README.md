@@ -321,8 +321,8 @@ shared ones. That these rules survive saving and restoring is only tested.
 ## What's checked as it runs
 - A saved adviser is refused unless its books add up, each id is in just one pool, and its history
   makes sense: the tallies never rise with age, what has finished is part of the whole, and the most
-  that were claimed is no less than were claimed. An adviser in memory is proved to keep all of
-  those.
+  that were claimed is no less than were claimed. Its caution has to make sense too. An adviser
+  in memory is proved to keep all of those.
 - Each margin is checked to be from 0 to 40 standard deviations. The proofs about rates rest on
   that, and a test tries the lowest and highest risk limits.
 

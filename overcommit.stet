@@ -8,10 +8,7 @@ pub module
 part named, outlook, laws
 
 import json { Json }
-import ./answers {
-  Answer, are_true_for, are_true_to, evidence_finished, evidence_for, evidence_in, evidence_kept,
-  have_finished, lapses_of,
-}
+import ./answers { Answer, are_true_to, evidence_for, evidence_in, have_finished, lapses_of }
 import ./caution { Caution, CautionV1, levels_add_clustering }
 import ./demand
 import ./forecast { Cohort, Rates, cohorts_of, demand_of }

@@ -161,6 +161,7 @@ fn Tallies.step_at(self, age: Duration) -> Size {
   @steps.partition_point(step => step.until <= age.micros())
 }
 
+// Whether it has counted any answer, which a step alone doesn't show.
 pub fn Tallies.has_any(self) -> Bool { @all_in(0) != Tally {} }
 
 pub spec fn Tallies.is_blank(self) -> Bool { @steps.is_empty() }

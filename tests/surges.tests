@@ -1,6 +1,5 @@
 // Several events overflow in one surge. Each case is run straight through, and again with the
 // adviser saved and restored after each step.
-import arrays
 import json { Json }
 import overcommit { Adviser, Policy, PromiseId }
 import ./season { Season, start }
@@ -91,8 +90,8 @@ test "caution isn't back to 0 until each pool's overflow has been worn off on it
   expect adviser.caution() == 0
 }
 
-fn Adviser.parties_in(edit self, name: Str) -> [List<PromiseId>; 2] {
-  arrays.map([1, 2], size => List.filled_by(12, _ => @record_in(name, "crowd", size, start)))
+fn Adviser.parties_in(edit self, name: Str) -> List<List<PromiseId>> {
+  [1, 2].map(size => List.filled_by(12, _ => @record_in(name, "crowd", size, start)))
 }
 
 data Unmarked is Json { adviser: Adviser }
