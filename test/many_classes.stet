@@ -87,8 +87,8 @@ fn Call.make_in(self, edit adviser: Adviser, id: PromiseId) {
 }
 
 // Both pools have the same promises open, and have had this many unshared answers in each class.
-fn compare_calls(classes: Size, records: Size, answers: Size) {
-  var adviser = with_records(classes, records), rng = random.new(3)
+fn compare_calls(take taught: Adviser, classes: Size, records: Size, answers: Size) {
+  var adviser = taught, rng = random.new(3)
   var ids = List<(PromiseId, PromiseId)>()
   for i in 0..1500 + classes * answers {
     (class, made_at) = ("class {i % classes}", now - some_age(edit rng))
@@ -118,7 +118,8 @@ fn compare_calls(classes: Size, records: Size, answers: Size) {
 
 fn main() {
   for (classes, records) in [(3, 100_000), (1000, 50), (300, 2000)] {
-    for answers in [0, 1, 300] { compare_calls(classes, records, answers) }
+    taught = with_records(classes, records)
+    for answers in [0, 1, 300] { compare_calls(taught, classes, records, answers) }
   }
 
   compare_filling()
