@@ -119,7 +119,7 @@ fn compare_calls(take taught: Adviser, classes: Size, records: Size, answers: Si
 fn main() {
   for (classes, records) in [(3, 100_000), (1000, 50), (300, 2000)] {
     taught = with_records(classes, records)
-    for answers in [0, 1, 300] { compare_calls(taught, classes, records, answers) }
+    for answers in [0, 1, 300] { compare_calls(copy taught, classes, records, answers) }
   }
 
   compare_filling()
