@@ -1,4 +1,5 @@
-// Runs the steps of a ticket's case straight through, and again with a restart after each.
+// Runs a test's steps straight through, and again with the adviser saved and restored after each.
+import crc
 import json
 import overcommit { Adviser, Outcome, Policy, PromiseId, Units }
 import ./hall { taught }
@@ -7,7 +8,13 @@ pub const start = Moment.epoch()
 pub const policy = Policy { capacity: 100, max_promised: 1000, max_risk: 0.01, min_history: 30 }
 
 // A season of events, which may be restarted after each change.
-pub type Season { pub adviser: Adviser, restarts: Bool }
+pub type Season {
+  pub adviser: Adviser,
+  restarts: Bool,
+  // A checksum of the text that the adviser saves as, after every step so far. If a test finds
+  // that it has changed, so has what users' files hold.
+  pub readonly saved_text: u32 = 0,
+}
 
 pub fn Season.new(records: [(Size, Outcome, Duration)]) -> Season {
   var season = Season { adviser: taught(records), restarts: each(false, true) }
@@ -18,10 +25,17 @@ pub fn Season.new(records: [(Size, Outcome, Duration)]) -> Season {
 pub fn Season.with_the_records() -> Season { Season([(500, :claimed, 24h), (500, :lapsed, 24h)]) }
 
 pub fn Season.restart(edit self) {
+  saved = json.encode(@adviser)
+  @saved_text = crc.crc32(@saved_text, saved)
   if not @restarts { return }
-  restored = json.decode<Adviser>(json.encode(@adviser))
+  restored = json.decode<Adviser>(saved)
   expect restored == @adviser
   @adviser = restored
+}
+
+pub fn Season.set_own_policy(edit self, limits: Policy) {
+  @adviser.set_policy(limits)
+  @restart()
 }
 
 pub fn Season.open(edit self, name: Str, capacity: Size = 100) {
@@ -41,6 +55,12 @@ pub fn Season.make(
   ids
 }
 
+pub fn Season.make_own(edit self, count: Size, size: Units = 1) -> List<PromiseId> {
+  ids = @adviser.promise_many("guest", size, count, start)
+  @restart()
+  ids
+}
+
 pub fn Season.resize(edit self, ids: [PromiseId], size: Units, now: Moment) {
   for id in ids {
     @adviser.resize(id, size, now)
@@ -50,6 +70,13 @@ pub fn Season.resize(edit self, ids: [PromiseId], size: Units, now: Moment) {
 
 pub fn Season.settle(edit self, ids: [PromiseId], outcome: Outcome, now: Moment) {
   for id in ids { @adviser.settle(id, outcome, now) }
+  @restart()
+}
+
+pub fn Season.claim_and_release(edit self, id: PromiseId, now: Moment = start) {
+  @restart()
+  @settle([id], :claimed, now)
+  @adviser.release(id)
   @restart()
 }
 
