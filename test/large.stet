@@ -2,18 +2,7 @@
 import json
 import overcommit { Adviser, Policy, PromiseId }
 import random
-
-data Broken { rule: Text }
-
-fn check(holds: Bool, rule: Str) {
-  if not holds { fail Broken { rule } }
-}
-
-fn timed<E>(name: Str, work: fn() fails E) fails E {
-  started = Clock.monotonic()
-  work()
-  Console.print("  {name}: {Clock.monotonic() - started}")
-}
+import ./support/harness { check, timed }
 
 // Fills an adviser with promises of three classes, made over 20 days. About half get claimed.
 fn run(count: Size, largest_size: Size) {

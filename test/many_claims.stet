@@ -1,26 +1,9 @@
 // Checks that a million claims don't slow any call down, whether they're held or released.
 import overcommit { Adviser, Policy, PromiseId, Units }
+import ./support/harness { best_times_of, check, time_of, with_the_records }
 
 const now = Moment.epoch()
 const million = 1_000_000
-
-data Broken { rule: Text }
-
-fn check(holds: Bool, rule: Str) {
-  if not holds { fail Broken { rule } }
-}
-
-// Times two kinds of work by turns. The best of many tries is steady on a busy machine.
-fn best_times_of<E>(repeats: Size, work: fn(Bool) fails E) -> (Duration, Duration) fails E {
-  var best = [1h, 1h]
-  for turn in 0..40 {
-    started = Clock.monotonic()
-    for _ in 0..repeats { work(turn % 2 == 0) }
-    best[turn % 2] = min(best[turn % 2], Clock.monotonic() - started)
-  }
-
-  (best[0], best[1])
-}
 
 // The adviser's own pool, or one named "hall".
 data Hall { adviser: Adviser, is_named: Bool }
@@ -37,12 +20,8 @@ fn Hall.make(edit self, class: Str, count: Size, size: Units = 1) -> List<Promis
 // claims, and may have been released.
 fn with_claims(claims: Size, is_named: Bool, are_held: Bool) -> (Hall, PromiseId) {
   policy = Policy { capacity: million + 1000, max_promised: 2 * million }
-  var hall = Hall { adviser: Adviser(policy), is_named }
+  var hall = Hall { adviser: with_the_records(policy), is_named }
   hall.adviser.open_pool("hall", policy)
-  for i in 0..1000 {
-    hall.adviser.learn("guest", if i % 2 == 0 { :claimed } else { :lapsed }, 24h)
-  }
-
   for id in hall.make("quota", claims, million / claims) { hall.adviser.settle(id, :claimed, now) }
   if not are_held {
     hall.adviser.release_all()
@@ -62,9 +41,11 @@ fn Hall.grow_and_shrink(edit self, id: PromiseId) {
 }
 
 fn compare_with_a_promise(edit hall: Hall, id: PromiseId) {
-  (promising, growing) = best_times_of(500, is_first => {
-    if is_first { hall.promise_and_decline() } else { hall.grow_and_shrink(id) }
-  })
+  (promising, growing) = best_times_of(20, is_first => time_of(() => {
+    for _ in 0..500 {
+      if is_first { hall.promise_and_decline() } else { hall.grow_and_shrink(id) }
+    }
+  }))
 
   Console.print("  500 promises and 500 increases: {promising} and {growing}")
   check(growing <= 3 * promising, "an increase takes at most three times as long as a promise")
@@ -111,11 +92,16 @@ fn compare_with_one_claim(edit hall: Hall, id: PromiseId, are_held: Bool) {
   var (plain, plain_id) = with_claims(1, hall.is_named, are_held)
 
   // A call that's quicker than a decision may be slowed just by a larger table.
-  (deciding, _) = best_times_of(20, _ => plain.promise_and_decline())
+  (deciding, _) = best_times_of(20, _ => time_of(() => {
+    for _ in 0..20 { plain.promise_and_decline() }
+  }))
+
   for call in Call.all {
-    (with_one, with_many) = best_times_of(20, is_first => {
-      if is_first { plain.call(call, plain_id) } else { hall.call(call, id) }
-    })
+    (with_one, with_many) = best_times_of(20, is_first => time_of(() => {
+      for _ in 0..20 {
+        if is_first { plain.call(call, plain_id) } else { hall.call(call, id) }
+      }
+    }))
 
     Console.print("  {call}, 20 times, with one claim and a million: {with_one} and {with_many}")
     check(with_many <= 3 * max(with_one, deciding), "a million claims don't slow {call} down")

@@ -1,21 +1,10 @@
 // Checks that a named pool is about as fast as the adviser's own, however much has been learned.
 import overcommit { Adviser, Outcome, Policy, PromiseId }
 import random
+import ./support/harness { best_times_of, check, time_of }
 
 const now = Moment.epoch()
 const policy = Policy { capacity: 1000, max_promised: 10_000 }
-
-data Broken { rule: Text }
-
-fn check(holds: Bool, rule: Str) {
-  if not holds { fail Broken { rule } }
-}
-
-fn time_of<E>(work: fn() fails E) -> Duration fails E {
-  started = Clock.monotonic()
-  work()
-  Clock.monotonic() - started
-}
 
 // These are spread evenly on a log scale, from a second to 30 days.
 fn some_age(edit rng: random.Rng) -> Duration {
@@ -103,12 +92,9 @@ fn compare_calls(take taught: Adviser, classes: Size, records: Size, answers: Si
   adviser.release_all()
   adviser.release_all_in("hall")
   for call in Call.all {
-    // The best of many tries is steady on a busy machine.
-    var own = 1h, named = 1h
-    for _ in 0..10 {
-      own = min(own, time_of(() => call.make(edit adviser, ids[0].0)))
-      named = min(named, time_of(() => call.make_in(edit adviser, ids[0].1)))
-    }
+    (own, named) = best_times_of(10, is_own => time_of(() => {
+      if is_own { call.make(edit adviser, ids[0].0) } else { call.make_in(edit adviser, ids[0].1) }
+    }))
 
     what = "{call}, with {classes} classes of {records} records and {answers} answers"
     Console.print("{what}: {own} and {named}")

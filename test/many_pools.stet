@@ -3,31 +3,14 @@
 import json
 import overcommit { Adviser, Outcome, Policy, PromiseId }
 import random
+import ./support/harness { best_times_of, check, time_of, timed, with_the_records }
 
 const start = Moment.epoch()
 const policy = Policy { capacity: 100, max_promised: 1000 }
 
-data Broken { rule: Text }
-
-fn check(holds: Bool, rule: Str) {
-  if not holds { fail Broken { rule } }
-}
-
-fn time_of<E>(work: fn() fails E) -> Duration fails E {
-  started = Clock.monotonic()
-  work()
-  Clock.monotonic() - started
-}
-
-fn timed<E>(name: Str, work: fn() fails E) fails E { Console.print("  {name}: {time_of(work)}") }
-
 // Has the records, and this many full pools.
 fn with_full_pools(count: Size) -> Adviser {
-  var adviser = Adviser(policy)
-  for i in 0..1000 {
-    adviser.learn("guest", if i % 2 == 0 { :claimed } else { :lapsed }, 24h)
-  }
-
+  var adviser = with_the_records(policy)
   for i in 0..count {
     adviser.open_pool("event {i}", policy)
     _ = adviser.promise_many_in("event {i}", "guest", 1, 160, start)
@@ -60,15 +43,15 @@ fn times_in(edit adviser: Adviser) -> [Duration; 2] {
   [deciding, settling]
 }
 
-// The best of many tries is steady on a busy machine. Visiting every pool would take many times
-// as long.
+// Visiting every pool would take many times as long.
 fn compare_with_none() {
   Console.print("2,000 turns with no other pools, and with 1,000 full ones")
   var alone = with_full_pools(0), crowded = with_full_pools(1000)
-  tries = List.filled_by(20, _ => (times_in(edit alone), times_in(edit crowded)))
   for at, name in ["deciding", "settling"] {
-    best_alone = tries.map(times => times.0[at]).min() else panic("there are tries")
-    best_crowded = tries.map(times => times.1[at]).min() else panic("there are tries")
+    (best_alone, best_crowded) = best_times_of(20, is_alone => {
+      if is_alone { times_in(edit alone)[at] } else { times_in(edit crowded)[at] }
+    })
+
     Console.print("  {name}: {best_alone} and {best_crowded}")
     check(best_crowded <= 3 * best_alone, "other pools don't slow {name} down")
   }

@@ -1,21 +1,16 @@
 // Fills 30 events together for 1,000 rounds, and checks how many overflow and how many seats are
 // used.
-import overcommit { Adviser, Policy }
+import overcommit { Policy }
 import random
+import ./support/harness { check, with_the_records }
 
 const policy = Policy { capacity: 100, max_promised: 1000 }
 const events = 30
 const rounds = 1000
 
-data Broken { rule: Text }
-
 // Half of the guests come, but this share does in every tenth round.
 fn run(surge: F64) -> (F64, F64) {
-  var adviser = Adviser(policy), rng = random.new(1), overflows = 0, seats = 0
-  for i in 0..1000 {
-    adviser.learn("guest", if i % 2 == 0 { :claimed } else { :lapsed }, 24h)
-  }
-
+  var adviser = with_the_records(policy), rng = random.new(1), overflows = 0, seats = 0
   names = List.filled_by(events, i => "event {i}")
   for round in 1..=rounds {
     now = Moment.epoch() + round * 48h
@@ -45,6 +40,6 @@ fn run(surge: F64) -> (F64, F64) {
 fn main() {
   (overflowed, _) = run(0.75)
   (_, used) = run(0.5)
-  if overflowed >= policy.max_risk { fail Broken { rule: "under 1% of events overflow" } }
-  if used < 0.79 { fail Broken { rule: "at least 79% of seats are used" } }
+  check(overflowed < policy.max_risk, "under 1% of events overflow")
+  check(used >= 0.79, "at least 79% of seats are used")
 }
