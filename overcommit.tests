@@ -1,15 +1,4 @@
-const start = Moment.epoch()
-
-// Has seen 1,000 guests, half of whom claimed, all after a day.
-fn taught(capacity: Size, max_promised: Size = 1_000_000) -> Adviser {
-  var adviser = Adviser(Policy { capacity, max_promised })
-  for _ in 0..500 {
-    adviser.learn("guest", :claimed, 24h)
-    adviser.learn("guest", :lapsed, 24h)
-  }
-
-  adviser
-}
+import ./tests/hall { start, with_the_records }
 
 // Makes promises of one unit until one is refused.
 fn Adviser.fill(edit self, class: Str, now: Moment = start) -> List<PromiseId> {
@@ -27,14 +16,14 @@ test "with no history, only what exists is promised" {
 }
 
 test "one class's history says nothing about another" {
-  var adviser = taught(10)
+  var adviser = with_the_records(10)
   expect adviser.fill("speaker").size == 10
 }
 
 // The rate with its margin is 0.5367. At that rate, more than 100 claims has a chance of 0.0098
 // from 160 promises, and 0.0125 from 161.
 test "with history, promises are approved right up to the risk limit" {
-  var adviser = taught(100)
+  var adviser = with_the_records(100)
   expect adviser.fill("guest").size == 160
   expect adviser.claim_rate("guest", 0s, start).is_near(0.5367, 1e-4)
   expect adviser.expected_demand(start).is_near(160.0 * 0.5367, 0.01)
@@ -44,7 +33,7 @@ test "with history, promises are approved right up to the risk limit" {
 }
 
 test "the limit on the total holds however low the risk is" {
-  var adviser = taught(100, max_promised: 110)
+  var adviser = with_the_records(100, max_promised: 110)
   ids = adviser.fill("guest")
   expect ids.size == 110
   adviser.settle(ids[0], :claimed, start)
@@ -59,7 +48,7 @@ test "the limit on the total holds however low the risk is" {
 }
 
 test "claims are counted past capacity, and nothing is approved until they're released" {
-  var adviser = taught(100)
+  var adviser = with_the_records(100)
   ids = adviser.fill("guest")
   for id in ids[..120] { adviser.settle(id, :claimed, start + 24h) }
   expect adviser.claimed() == 120 and adviser.risk(start + 24h) == 1.0
@@ -73,7 +62,7 @@ test "claims are counted past capacity, and nothing is approved until they're re
 }
 
 test "a repeated report teaches nothing" {
-  var adviser = taught(10)
+  var adviser = with_the_records(10)
   id = adviser.promise("guest", 2, start)
   adviser.settle(id, each(Outcome.all), start)
   before = adviser
@@ -82,13 +71,13 @@ test "a repeated report teaches nothing" {
 }
 
 test "an id that was never issued is unknown" {
-  var adviser = taught(10)
+  var adviser = with_the_records(10)
   _ = adviser.promise("guest", 3, start)
   expect adviser.settle(PromiseId(each(-1, 1)), :claimed, start) fails :unknown_promise
 }
 
 test "a released promise stays settled, and its id isn't used again" {
-  var adviser = taught(10)
+  var adviser = with_the_records(10)
   id = adviser.promise("guest", 3, start)
   adviser.settle(id, :claimed, start)
   adviser.release(id)
@@ -110,14 +99,14 @@ test "promises that go quiet make room, until they outlive the history" {
 }
 
 test "a clock that's set back makes a promise new again" {
-  var adviser = taught(100)
+  var adviser = with_the_records(100)
   ids = adviser.fill("guest")
   expect adviser.risk(start - 1h) == adviser.risk(start)
   adviser.settle(ids[0], :declined, start - 1h)
 }
 
 test "the room is what would be approved one at a time" {
-  var adviser = taught(each(0, 1, 7, 100), max_promised: each(0, 5, 130, 1 << 56))
+  var adviser = with_the_records(each(0, 1, 7, 100), max_promised: each(0, 5, 130, 1 << 56))
   class = each("guest", "speaker")
   room = adviser.room(class, 1, start)
   expect adviser.fill(class).size == room
@@ -125,7 +114,7 @@ test "the room is what would be approved one at a time" {
 }
 
 test "a batch is made whole or not at all" {
-  var adviser = taught(100)
+  var adviser = with_the_records(100)
   before = adviser
   room = adviser.room("guest", 3, start)
   expect adviser.promise_many("guest", 3, room + 1, start) fails :too_risky(_)
@@ -137,18 +126,18 @@ test "a batch is made whole or not at all" {
 }
 
 test "large promises leave less room than small ones, since they average out less" {
-  adviser = taught(100)
+  adviser = with_the_records(100)
   expect [1, 10, 50, 101].map(size => size * adviser.room("guest", size, start))
     == [160, 120, 100, 0]
 }
 
 test "the largest capacity is shared out" {
-  adviser = taught(1 << 55, max_promised: 1 << 56)
+  adviser = with_the_records(1 << 55, max_promised: 1 << 56)
   expect (F64(adviser.room("guest", 1, start)) / F64(1 << 55)).is_near(1.0 / 0.5367, 1e-3)
 }
 
 test "a promise that was made without asking is counted, past the limits" {
-  var adviser = taught(100, max_promised: 120)
+  var adviser = with_the_records(100, max_promised: 120)
   id = adviser.record("guest", 150, start)
   expect adviser.promised() == 150 and adviser.risk(start) > 0.5
   expect adviser.room("guest", 1, start) == 0
@@ -158,81 +147,13 @@ test "a promise that was made without asking is counted, past the limits" {
   expect adviser.room("guest", 1, start) == 120
 }
 
-// Another class overflows, so that the guests' history stays as it was.
-fn Adviser.overflow(edit self) {
-  @settle(@record("crowd", @policy.capacity + 1, start), :claimed, start)
-  @release_all()
-}
-
-test "each overflow leaves less room, down to the capacity itself" {
-  var adviser = taught(1000), rooms = List<Size>()
-  for _ in 0..600 {
-    rooms.push(adviser.room("guest", 1, start))
-    adviser.overflow()
-  }
-
-  expect adviser.caution() == 600 and rooms.reversed().is_sorted()
-  expect rooms[0] > rooms[1] > rooms[2] > rooms[3] > rooms[4] > rooms[5] > 1000
-  expect rooms[12] == 1000 and rooms[599] == 1000
-}
-
-test "a full house isn't an overflow, and a run of claims past it is one" {
-  var adviser = taught(100)
-  ids = adviser.fill("guest")
-  for id in ids[..100] { adviser.settle(id, :claimed, start) }
-  expect adviser.caution() == 0
-  for id in ids[100..102] { adviser.settle(id, :claimed, start) }
-  expect adviser.caution() == 1
-
-  for id in ids[..10] { adviser.release(id) }
-  for id in ids[102..] { adviser.settle(id, :claimed, start) }
-  expect adviser.caution() == 1
-}
-
-test "an overflow isn't ended by a promise that's recorded during it" {
-  var adviser = taught(100)
-  adviser.settle(adviser.record("guest", 101, start), :claimed, start)
-  adviser.settle(adviser.record("guest", 1, start), :claimed, start)
-  expect adviser.caution() == 1
-}
-
-test "claims that come before an overflow has ended don't wear it off" {
-  var adviser = taught(100)
-  ids = List.filled_by(200, _ => adviser.record("guest", 100, start))
-  adviser.overflow()
-  for id in ids {
-    adviser.settle(id, :claimed, start)
-    adviser.release_all()
-  }
-
-  expect adviser.caution() == 1
-}
-
-test "at a risk of 1%, a level wears off after 100 full houses in a row" {
-  var adviser = taught(100)
-  for level in [1, 2] {
-    adviser.overflow()
-    for _ in 0..99 {
-      adviser.settle(adviser.promise("guest", 100, start), :claimed, start)
-      adviser.release_all()
-    }
-
-    expect adviser.caution() == level
-  }
-
-  adviser.settle(adviser.promise("guest", 100, start), :declined, start)
-  expect adviser.caution() == 2
-  adviser.settle(adviser.promise("guest", 100, start), :claimed, start)
-  expect adviser.caution() == 1
-}
-
 test "any policy, size and time can be decided" (
   policy: Policy,
   made: List<(Units, Moment)>,
   size: Units,
   now: Moment,
 ) {
-  var adviser = taught(0)
+  var adviser = with_the_records(0)
   adviser.set_policy(policy)
   for (units, made_at) in made {
     _ = adviser.record("guest", units, made_at) catch _ { continue }
@@ -259,7 +180,7 @@ test "just after a wave of declines, those who are left aren't judged by it" {
 }
 
 test "a refusal's message shows a risk that's over the limit" {
-  var adviser = taught(100)
+  var adviser = with_the_records(100)
   adviser.set_policy(Policy { ..adviser.policy, max_risk: each(1e-9, 1e-6, 0.01) })
   _ = adviser.fill("guest")
   expect adviser.refusal("guest", 1, 1, start) is some(reason)

@@ -1,9 +1,21 @@
 // Checks that an overflow never makes the adviser bolder, whatever it has learned and has open.
 import json
 import overcommit { Adviser, Policy }
+import ./hall { overflow, start, with_the_records }
 
-const start = Moment.epoch()
 const gigabyte = 1_000_000_000
+
+test "each overflow leaves less room, down to the capacity itself" {
+  var adviser = with_the_records(1000), rooms = List<Size>()
+  for _ in 0..600 {
+    rooms.push(adviser.room("guest", 1, start))
+    overflow(edit adviser)
+  }
+
+  expect adviser.caution() == 600 and rooms.reversed().is_sorted()
+  expect rooms[0] > rooms[1] > rooms[2] > rooms[3] > rooms[4] > rooms[5] > 1000
+  expect rooms[12] == 1000 and rooms[599] == 1000
+}
 
 type Class = guest | member
 type Hours = Int where 0 <= it <= 3
@@ -13,14 +25,6 @@ type Limit = strict | usual | loose
 
 data Lesson { class: Class, claims: Several, lapses: Several, age: Hours }
 data Batch { class: Class, count: Several, size: u8, age: Hours }
-
-// Another class overflows, so that the others' histories stay as they were.
-fn Adviser.overflow(edit self) {
-  level = @caution()
-  @settle(@record("crowd", @policy.capacity + 1, start), :claimed, start)
-  @release_all()
-  expect @caution() == level + 1
-}
 
 fn Adviser.teach(edit self, class: Str, claims: Size, lapses: Size, age: Duration) {
   for _ in 0..claims { @learn(class, :claimed, age) }
@@ -69,7 +73,7 @@ test "an overflow never lowers a rate or a risk, or leaves more room" (
 
   for overflows in [1, 1, 3, 10, 30] {
     before = adviser
-    for _ in 0..overflows { adviser.overflow() }
+    for _ in 0..overflows { overflow(edit adviser) }
 
     // The negligible chances that are counted as overflows may add up to more or to less.
     expect adviser.risk(start) >= before.risk(start) * (1.0 - 1e-9) - 1e-17
@@ -92,7 +96,7 @@ test "a small promise among gigabytes is no less risky after an overflow" {
   for _ in 0..count { _ = adviser.record("guest", gigabyte, start) }
   _ = adviser.record("guest", 1, start)
   risk = adviser.risk(start)
-  adviser.overflow()
+  overflow(edit adviser)
   expect adviser.risk(start) > risk > 0.001
 }
 
@@ -104,7 +108,7 @@ test "a class with the longest history and no claims isn't judged more boldly af
   adviser = json.decode<Adviser>(text)
   adviser.set_policy(Policy { ..adviser.policy, max_risk: each(0.01, 0.4) })
   room = adviser.room("guest", 1, start)
-  adviser.overflow()
+  overflow(edit adviser)
   expect 10 < adviser.room("guest", 1, start) <= room
 }
 
@@ -126,6 +130,6 @@ test "a class that all but always claims doesn't lower the risk after an overflo
   })
 
   before = adviser
-  adviser.overflow()
+  overflow(edit adviser)
   expect adviser.room("member", 1, start) <= before.room("member", 1, start)
 }

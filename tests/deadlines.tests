@@ -1,10 +1,7 @@
 // Tops up from a waiting list just after a wave of declines, when the claims are soon to follow.
 import overcommit { Adviser }
 import random
-import ./hall { taught }
-
-const start = Moment.epoch()
-const day = 24h
+import ./hall { day, start, taught }
 
 // Makes all the promises that there's room for, and 38 of them are declined at the deadline.
 fn invite(edit adviser: Adviser, room: Size, deadline: Duration) {

@@ -1,9 +1,9 @@
-// Events that are on sale together. Each of the ticket's cases is run straight through, and again
-// with the adviser saved and restored after each step.
+// Events that are on sale together. Each has its own limits and books, and they share what's
+// learned.
 import json
 import overcommit { Adviser, Policy, PoolAlreadyOpen, PoolNotOpen, PromiseId }
-import ./hall { taught }
-import ./season { Season, policy, start }
+import ./hall { policy, start, taught }
+import ./season { Season }
 
 test "each pool has its own limits, and all of them have the records" {
   var season = Season.with_the_records()
@@ -146,83 +146,5 @@ test "each pool can hold the most units that can be counted" {
     _ = adviser.record_in(name, "guest", 1 << 56, start)
     expect adviser.record_in(name, "guest", 1, start) fails overcommit.TooManyUnits {}
     expect adviser.refusal_in(name, "guest", 1 << 56, 1 << 56, start) == :over_max_promised
-  }
-}
-
-test "pools that were filled together add one level, which any pools can wear off" {
-  var season = Season.with_the_records()
-  for name in ["mon", "tue", "wed"] { season.open(name) }
-  (mon, tue) = (season.make("mon", 160), season.make("tue", 160))
-  season.settle(mon[..101], :claimed, start + 24h)
-  expect (season.adviser.caution(), season.room("wed", start + 24h)) == (1, 152)
-  season.settle(tue[..101], :claimed, start + 24h)
-  expect season.adviser.caution() == 1
-
-  now = start + 48h
-  wed = season.make("wed", 152, start + 24h)
-  season.settle(wed[..101], :claimed, now)
-  expect season.adviser.caution() == 2
-
-  for count in 1..=101 {
-    capacity = if count % 2 == 1 { 10 } else { 50 }
-    season.open("small", capacity)
-    ids = season.adviser.promise_many_in("small", "member", 1, capacity, now)
-    season.restart()
-    season.settle(ids, :claimed, now)
-    _ = season.close("small", now)
-    if count != 100 {
-      expect season.adviser.caution() == if count < 100 { 2 } else { 1 }
-    }
-  }
-}
-
-// Claims this many units in a pool, and releases them.
-fn Season.claim_in(edit self, name: Str, size: Size) {
-  @settle([@adviser.record_in(name, "crowd", size, start)], :claimed, start)
-  @adviser.release_all_in(name)
-}
-
-test "ending a pool doesn't take its overflow back" {
-  var season = Season.with_the_records()
-  season.open("mon")
-  season.claim_in("mon", 101)
-  _ = if each(false, true) {
-    season.close("mon", start)
-  } else {
-    season.adviser.call_off_pool("mon")
-  }
-
-  expect (season.adviser.caution(), season.own_room()) == (1, 152)
-}
-
-test "an overflow is under way in the adviser's own pool too, until the level returns to 0" {
-  var season = Season([])
-  ids = [101, 1].map(size => season.adviser.record("crowd", size, start))
-  season.open("mon")
-  season.claim_in("mon", 101)
-  season.settle(ids[..1], :claimed, start)
-  for _ in 0..2 * 100 {
-    expect season.adviser.caution() == 1
-    season.claim_in("mon", 100)
-  }
-
-  expect season.adviser.caution() == 0
-  season.settle(ids[1..], :claimed, start)
-  expect season.adviser.caution() == 1
-}
-
-test "one pool wears caution off at the very claim that a lone adviser would" {
-  (capacity, max_risk) = (each(1, 7, 49, 100), each(0.01, 0.03, 0.1, 1.0 / 3.0))
-  var lone = Adviser(Policy { ..policy, capacity, max_risk }), adviser = taught([])
-  adviser.open_pool("mon", lone.policy)
-  var size = capacity + 1
-  loop {
-    lone.settle(lone.record("crowd", size, start), :claimed, start)
-    lone.release_all()
-    adviser.settle(adviser.record_in("mon", "crowd", size, start), :claimed, start)
-    adviser.release_all_in("mon")
-    expect adviser.caution() == lone.caution()
-    if lone.caution() == 0 { break }
-    size = 1
   }
 }

@@ -1,7 +1,7 @@
-// Parties that change their size. Each of the ticket's cases is run straight through, and again
-// with the adviser saved and restored after each step.
+// Parties that change their size.
 import overcommit { Policy, PromiseId, Units }
-import ./season { Season, policy, start }
+import ./hall { policy, start }
+import ./season { Season }
 
 test "a promise is changed, claimed and released by one id" {
   var season = Season([])

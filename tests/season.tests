@@ -2,10 +2,7 @@
 import crc
 import json
 import overcommit { Adviser, Outcome, Policy, PromiseId, Units }
-import ./hall { taught }
-
-pub const start = Moment.epoch()
-pub const policy = Policy { capacity: 100, max_promised: 1000, max_risk: 0.01, min_history: 30 }
+import ./hall { policy, start, taught, the_records }
 
 // A season of events, which may be restarted after each change.
 pub type Season {
@@ -22,7 +19,7 @@ pub fn Season.new(records: [(Size, Outcome, Duration)]) -> Season {
   season
 }
 
-pub fn Season.with_the_records() -> Season { Season([(500, :claimed, 24h), (500, :lapsed, 24h)]) }
+pub fn Season.with_the_records() -> Season { Season(the_records) }
 
 pub fn Season.restart(edit self) {
   saved = json.encode(@adviser)

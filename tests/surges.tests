@@ -1,8 +1,8 @@
-// Several events overflow in one surge. Each case is run straight through, and again with the
-// adviser saved and restored after each step.
+// Several events overflow in one surge, and each one's overflow has to wear off.
 import json { Json }
 import overcommit { Adviser, Policy, PromiseId }
-import ./season { Season, start }
+import ./hall { start }
+import ./season { Season }
 
 const day_1 = start + 24h
 

@@ -1,9 +1,6 @@
 // Tops up at the very moment that answers come, as happens when records only have dates.
 import overcommit { Adviser, Outcome, Policy, PromiseId }
-import ./hall { taught }
-
-const start = Moment.epoch()
-const day = 24h
+import ./hall { day, start, taught }
 
 // Makes all the promises that there's room for, which should be this many.
 fn fill(edit adviser: Adviser, room: Size) -> List<PromiseId> {

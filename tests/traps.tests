@@ -1,8 +1,7 @@
 // Shows each of the traps that README.md warns of, with the numbers that it gives.
 import overcommit { Policy }
-import ./season { Season, policy, start }
-
-const day = 24h
+import ./hall { day, start }
+import ./season { Season }
 
 test "lapses that are dated after their deadline overbook the next event, as README.md warns" {
   (lapsed_on, room) = each((7, 0), (8, 101))
