@@ -1,6 +1,7 @@
+// Saves and restores an adviser, in today's format. old_saves.tests has the earlier ones.
 import json
-import overcommit { Adviser, Policy, PromiseId }
-import ./hall { taught }
+import overcommit { Adviser, Outcome, Policy, PromiseId }
+import ./wrapping { Unmarked, expect_whole_or_refused }
 
 const now = Moment.epoch()
 
@@ -133,126 +134,24 @@ test "a saved history that no answers could have led to is refused" {
   expect json.decode<Adviser>(text.replace(good, bad)) fails _
 }
 
-// The first version saved this. It had learned of 300 declines at 29 days, 650 claims at 30 days
-// and 50 lapses at 40 days. Of four promises of 2 units, 0 was declined and 1 was claimed, at 29
-// days.
-const first_version: [u8] = embed "saves/adviser_v1.json"
+type Pool = own | mon | tue
+type Few = Int where 1 <= it <= 3
 
-test "an adviser that the first version saved opens with the same books" {
-  var adviser = json.decode<Adviser>(first_version)
-  expect adviser.policy == Policy { capacity: 100, max_promised: 1000 }
-  expect adviser.promised() == 6 and adviser.claimed() == 2
-  expect adviser.is_settled(PromiseId(0)) and adviser.is_open(PromiseId(2))
-  expect adviser.room("guest", 1, now) == 122
-  expect 651.0 / 701.0 <= adviser.claim_rate("guest", 29 * 24h + 1h, now) < 0.96
+test "any adviser that's saved now opens whole or is refused, however it's wrapped" (
+  promises: [(Pool, Few, Outcome?, Few); 8],
+) {
+  var adviser = Adviser(Policy { capacity: 2, max_promised: 10 })
+  for name in ["mon", "tue"] { adviser.open_pool(name, adviser.policy) }
+  ids = promises.map(((pool, size, _, _)) => if pool == :own {
+    adviser.record("guest", size, now)
+  } else {
+    adviser.record_in(pool.name, "guest", size, now)
+  })
 
-  adviser.settle(PromiseId(2), :claimed, now + 30 * 24h)
-  adviser.release(PromiseId(1))
-  expect Int(adviser.promise("guest", 1, now)) == 4
-  expect json.decode<Adviser>(json.encode(adviser)) == adviser
-}
-
-test "a first version's history that no answers could have led to is refused" {
-  (good, bad) = each(
-    (`"all":[{"settled":1002,"claimed":651}`, `"all":[{"settled":1002,"claimed":650}`),
-    (`{"settled":50,"claimed":0}],"finished"`, `{"settled":51,"claimed":0}],"finished"`),
-    (`"finished":[{"settled":1000,`, `"finished":[{"settled":999,`),
-    (`"finished":[{"settled":1000,`, `"finished":[{"settled":1002,`),
-    (`}],"open":2`, `},{"settled":1,"claimed":0}],"open":2`),
-  )
-
-  text = first_version.utf8_lossy()
-  expect text.contains(good)
-  expect json.decode<Adviser>(text.replace(good, bad)) fails _
-}
-
-// The second version saved this. It had learned of 500 claims at 24 hours and 500 lapses at 48, and
-// had just made 160 promises.
-const second_version: [u8] = embed "saves/adviser_v2.json"
-
-test "an adviser that the second version saved still expects the claims that are due" {
-  adviser = json.decode<Adviser>(second_version)
-  expect adviser.promised() == 160 and adviser.claimed() == 0
-  expect adviser.room("guest", 1, now + 24h) == 0
-  expect json.decode<Adviser>(json.encode(adviser)) == adviser
-}
-
-// It also saved this. It had learned of 300 declines at age 0, and 350 claims and 350 lapses at 30
-// days. Of three promises, one had been declined at once.
-const second_version_at_once: [u8] = embed "saves/adviser_v2_at_once.json"
-
-test "an adviser that the second version saved isn't swayed by declines that came at once" {
-  adviser = json.decode<Adviser>(second_version_at_once)
-  expect adviser.promised() == 2 and adviser.is_settled(PromiseId(0))
-  expect adviser.room("guest", 1, now) == 158 - 2
-}
-
-test "a second version's history with a step that ends at age 0 is refused" {
-  text = second_version.utf8_lossy()
-  expect text.contains(`"until":86400000000`)
-  expect json.decode<Adviser>(text.replace(`"until":86400000000`, `"until":0`)) fails _
-}
-
-// The third version, the last without pools, saved this. It had learned of 500 claims and 500
-// lapses at 24 hours, and had just made 160 promises.
-const third_version: [u8] = embed "saves/adviser_v3.json"
-
-test "an adviser that the third version saved opens with the same books" {
-  var adviser = json.decode<Adviser>(third_version)
-  expect adviser.promised() == 160 and adviser.room("guest", 1, now) == 0
-  expect Int(adviser.record("guest", 1, now)) == 160
-}
-
-test "a pool that's opened in an earlier version's adviser gets its finished history" {
-  first_records = taught([(300, :declined, 1h), (650, :claimed, 1h), (50, :lapsed, 1h)])
-  (text, room) = each(
-    (first_version, first_records.room("guest", 1, now)),
-    (second_version, 160),
-    (third_version, 160),
-    (third_version_wary, 152),
-  )
-
-  var adviser = json.decode<Adviser>(text)
-  adviser.open_pool("mon", adviser.policy)
-  expect adviser.room_in("mon", "guest", 1, now) == room
-}
-
-// It also saved this. It had the same records, an overflow, and then 60 full houses of another
-// class. Of 50 guests, 48 had declined after an hour, and two were still open.
-const third_version_wary: [u8] = embed "saves/adviser_v3_wary.json"
-
-test "caution that the third version saved wears off when it would have" {
-  var adviser = json.decode<Adviser>(third_version_wary)
-  for _ in 0..40 {
-    expect adviser.caution() == 1
-    adviser.settle(adviser.record("crowd", 100, now), :claimed, now)
-    adviser.release_all()
+  for at, (_, _, answer, hours) in promises {
+    if answer is some(outcome) { adviser.settle(ids[at], outcome, now + hours * 1h) }
   }
 
-  expect adviser.caution() == 0
-}
-
-test "an overflow that was under way when the third version saved isn't counted again" {
-  (is_overflowing, level) = each((true, 1), (false, 2))
-  text = third_version_wary.utf8_lossy()
-    .replace(`false,"calm_units":6000`, "{is_overflowing},\"calm_units\":0")
-  var adviser = json.decode<Adviser>(text)
-  adviser.set_policy(Policy { ..adviser.policy, capacity: 0 })
-  adviser.settle(PromiseId(109), :claimed, now)
-  expect adviser.caution() == level
-}
-
-test "a third version's adviser whose books don't add up is refused" {
-  (good, bad) = each(
-    (`"promised":2`, `"promised":1`),
-    (`"claimed":0`, `"claimed":1`),
-    (`"issued":111`, `"issued":110`),
-    (`"class":"guest"`, `"class":"other"`),
-    (`"open":2`, `"open":1`),
-    (`"level":1,"is_overflowing":false`, `"level":0,"is_overflowing":true`),
-  )
-
-  text = third_version_wary.utf8_lossy()
-  expect text.contains(good)
-  expect json.decode<Adviser>(text.replace(good, bad)) fails _
+  expect_whole_or_refused(json.encode(adviser), adviser)
+  expect json.decode<Unmarked>(json.encode(Unmarked { adviser })).adviser == adviser
 }

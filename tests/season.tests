@@ -2,7 +2,7 @@
 import crc
 import json
 import overcommit { Adviser, Outcome, Policy, PromiseId, Units }
-import ./hall { policy, start, taught, the_records }
+import ./hall { day, policy, start, taught, the_records }
 
 // A season of events, which may be restarted after each change.
 pub type Season {
@@ -88,3 +88,16 @@ pub fn Season.room(self, name: Str, now: Moment = start) -> Size {
 }
 
 pub fn Season.own_room(self, now: Moment = start) -> Size { @adviser.room("guest", 1, now) }
+
+// Runs this many more small events that are full and don't overflow, and returns the caution level.
+pub fn Season.level_after(edit self, calm_pools: Size) -> Size {
+  for _ in 0..calm_pools {
+    @open("calm", 10)
+    ids = @adviser.promise_many_in("calm", "member", 1, 10, start)
+    @restart()
+    @settle(ids, :claimed, start + day)
+    _ = @close("calm", start + day)
+  }
+
+  @adviser.caution()
+}

@@ -1,5 +1,4 @@
 // Several events overflow in one surge, and each one's overflow has to wear off.
-import json { Json }
 import overcommit { Adviser, Policy, PromiseId }
 import ./hall { start }
 import ./season { Season }
@@ -12,19 +11,6 @@ fn Season.surge(edit self) -> List<List<PromiseId>> {
   ids = ["mon", "tue", "wed"].map(name => @make(name, 160))
   for at, claims in [105, 105, 100] { @settle(ids[at][..claims], :claimed, day_1) }
   ids
-}
-
-// Runs this many more small events that are full and don't overflow, and returns the caution level.
-fn Season.level_after(edit self, calm_pools: Size) -> Size {
-  for _ in 0..calm_pools {
-    @open("calm", 10)
-    ids = @adviser.promise_many_in("calm", "member", 1, 10, start)
-    @restart()
-    @settle(ids, :claimed, day_1)
-    _ = @close("calm", day_1)
-  }
-
-  @adviser.caution()
 }
 
 test "two pools' overflows add one level, and take twice as long to wear off" {
@@ -92,37 +78,4 @@ test "caution isn't back to 0 until each pool's overflow has been worn off on it
 
 fn Adviser.parties_in(edit self, name: Str) -> List<List<PromiseId>> {
   [1, 2].map(size => List.filled_by(12, _ => @record_in(name, "crowd", size, start)))
-}
-
-data Unmarked is Json { adviser: Adviser }
-
-// Opens this, or what the same adviser would have saved inside a type without `is_saved`.
-fn opened(saved: [u8]) -> Adviser {
-  if each(false, true) { return json.decode<Adviser>(saved) }
-  text = saved.utf8_lossy().replace(`"stet_version":2,`, "").replace(`"stet_version":3,`, "")
-  json.decode<Unmarked>("\{\"adviser\":{text}}").adviser
-}
-
-// The fourth version, where a level was one overflow, saved this just after `surge`.
-const fourth_version: [u8] = embed "saves/adviser_v4.json"
-
-test "a level that the fourth version saved holds one overflow" {
-  var season = Season([])
-  season.adviser = opened(fourth_version)
-  expect [0, 99, 2].map(more => season.level_after(more)) == [1, 1, 0]
-}
-
-// It also saved this. "mon" had overflowed. Promises 1 and 2, of 101 units, were open in "tue" and
-// "wed", and the overflow was under way in "tue" but had ended in "wed".
-const fourth_version_mixed: [u8] = embed "saves/adviser_v4_mixed.json"
-
-test "a pool has counted if an overflow was under way there when the fourth version saved" {
-  var season = Season([])
-  season.adviser = opened(fourth_version_mixed)
-  season.open("thu")
-  season.settle([season.adviser.record_in("thu", "crowd", 101, start)], :claimed, day_1)
-
-  (id, calm_pools) = each((1, 100), (2, 200))
-  season.settle([PromiseId(id)], :claimed, day_1)
-  expect [calm_pools - 1, 2].map(more => season.level_after(more)) == [2, 1]
 }
