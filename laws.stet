@@ -12,6 +12,11 @@ spec fn Adviser.pool_at(self, home: Text?) -> Pool {
   @pools.get(name)?.pool else @own
 }
 
+spec fn Adviser.home_at(self, slot: Slot) -> Text? {
+  :named(at) = slot else return none
+  if at < @pools.size { @pools.key_at(at) } else { none }
+}
+
 spec fn Adviser.has_pool(self, home: Text?) -> Bool {
   name = home else return true
   @pools.has(name)
@@ -27,9 +32,34 @@ spec fn Adviser.risk_at(self, home: Text?, now: Moment) -> F64 fails PoolNotOpen
   @risk_in(name, now)
 }
 
+spec fn Adviser.refusal_at(self, home: Text?, made: Promise, count: Count) -> Refusal?
+    fails PoolNotOpen {
+  name = home else return @refusal(made.class, made.size, count, made.made_at)
+  @refusal_in(name, made.class, made.size, count, made.made_at)
+}
+
+spec fn Adviser.outlook_at(self, home: Text?) -> Outlook {
+  if home is some(name) and @pools.get(name) is some(named) {
+    known = Knowledge { own: named.pool.histories, shared: @own.histories }
+    return Outlook { policy: named.policy, books: named.pool.books, known, wariness: @wariness }
+  }
+
+  Outlook {
+    policy: @policy,
+    books: @own.books,
+    known: Knowledge.alone(@own.histories),
+    wariness: @wariness,
+  }
+}
+
+// Whether adding these units would take this pool's total past its limit.
+spec fn Adviser.would_pass_max(self, home: Text?, added: Int) -> Bool {
+  added > 0 and @pool_at(home).books.promised + added > @policy_at(home).max_promised
+}
+
 // The risk in this promise's pool, if it had this size.
 spec fn Adviser.risk_if_resized(self, id: PromiseId, size: Units, now: Moment) -> F64 {
-  outlook = @outlook_for(id)
+  outlook = @outlook_at(@homes.get(id))
   Outlook { ..outlook, books: outlook.books.resized(id, size) }.risk(now)
 }
 
@@ -132,8 +162,8 @@ internal proof fn no_pool_is_overbooked_on_a_guess(
     named.pool.books.claimed + guesses + added <= named.policy.capacity
   }
 
-  sharing_keeps_truth(adviser.outlook_in(named).known, shared, told)
-  nobody_is_overbooked_on_a_guess(adviser.outlook_in(named), shared + told, class, size, count, now)
+  sharing_keeps_truth(adviser.outlook_at(name).known, shared, told)
+  nobody_is_overbooked_on_a_guess(adviser.outlook_at(name), shared + told, class, size, count, now)
 }
 
 // Nor does a larger size overbook anyone on a guess. `resize` claims that an increase leaves the
@@ -168,8 +198,8 @@ internal proof fn no_pools_allowed_risk_rests_on_a_guess(
     named.pool.books.claimed + guesses <= named.policy.capacity
   }
 
-  sharing_keeps_truth(adviser.outlook_in(named).known, shared, told)
-  no_allowed_risk_rests_on_a_guess(adviser.outlook_in(named), shared + told, now)
+  sharing_keeps_truth(adviser.outlook_at(name).known, shared, told)
+  no_allowed_risk_rests_on_a_guess(adviser.outlook_at(name), shared + told, now)
 }
 
 proof fn guesses_are_found(
@@ -347,57 +377,87 @@ proof fn risk_is_as_foreseen(
   }
 }
 
-// Whether this is the earlier adviser with this many more of one promise open in a named pool, and
-// nothing changed for any other pool.
-spec fn Adviser.has_added_in(self, before: Adviser, name: Str, made: Promise, count: Int) -> Bool {
-  @keeps_all_but(before, name)
+// Whether this is the earlier adviser with one more such promise open in this pool for each of
+// these ids, which are new, and nothing changed for any other pool.
+spec fn Adviser.has_added(
+  self,
+  before: Adviser,
+  home: Text?,
+  made: Promise,
+  ids: [PromiseId],
+) -> Bool {
+  was = before.pool_at(home)
+  changed = @pool_at(home)
+  before.has_pool(home)
+    and @has_pool(home)
+    and @keeps_all_but(before, home)
     and identical(@policy, before.policy)
+    and identical(@policy_at(home), before.policy_at(home))
     and identical(@wariness, before.wariness)
-    and @issued == before.issued + count
-    and before.pools.get(name) is some(was)
-    and @pools.get(name) is some(named)
-    and identical(named.policy, was.policy)
-    and named.pool.has_added(was.pool, made, count)
-    and named.pool.standing.as_of
-      == (if count > 0 and not before.is_past_capacity(name) {
-        @wariness.changes
-      } else {
-        was.pool.standing.as_of
-      })
+    and @issued == before.issued + ids.size
+    and changed.has_added(was, made, ids.size)
+    and (if ids.is_empty() or before.is_past_capacity(home) {
+      identical(changed.standing, was.standing)
+    } else {
+      changed.standing.as_of == @wariness.changes
+    })
+    and every at, id in ids {
+      Int(id) == before.issued + at and changed.books.open.get(id) == made
+    }
     and every id: PromiseId {
       if Int(id) < before.issued {
         @homes.get(id) == before.homes.get(id)
-          and named.pool.books.open.get(id) == was.pool.books.open.get(id)
+          and changed.books.open.get(id) == was.books.open.get(id)
       }
     }
 }
 
-// A named pool approves exactly the promises that leave it within both of its limits.
-proof fn refusal_in_foresees_the_risk(
+// The same, for promises that were approved. The pool's total is within its limit, and its next
+// claim past capacity will count as a new overflow.
+spec fn Adviser.has_approved(
+  self,
+  before: Adviser,
+  home: Text?,
+  made: Promise,
+  ids: [PromiseId],
+) -> Bool {
+  @has_added(before, home, made, ids)
+    and if not ids.is_empty() {
+      @pool_at(home).books.promised <= @policy_at(home).max_promised and not @is_overflowing(home)
+    }
+}
+
+// A pool approves exactly the promises that leave it within both of its limits.
+proof fn refusal_foresees_the_risk(
   before: Adviser,
   after: Adviser,
-  name: Str,
-  class: Str,
-  size: Units,
-  count: Size,
-  now: Moment,
+  home: Text?,
+  made: Promise,
+  ids: [PromiseId],
 ) {
-  require after.has_added_in(before, name, Promise { class, size, made_at: now }, count)
+  require after.has_added(before, home, made, ids)
 
-  spec was = before.pools[name]
-  spec named = after.pools[name]
-  claim if count > 0 {
-    if before.refusal_in(name, class, size, count, now) returns reason
-        and after.risk_in(name, now) returns risk {
+  spec asked = before.outlook_at(home)
+  spec policy = after.policy_at(home)
+  spec now = made.made_at
+  claim if not ids.is_empty() {
+    if asked.risk_after(made.class, made.size, ids.size, now) returns foreseen
+        and after.risk_at(home, now) returns risk {
+      identical(risk, foreseen)
+    }
+  }
+
+  claim if not ids.is_empty() {
+    if before.refusal_at(home, made, ids.size) returns reason
+        and after.risk_at(home, now) returns risk {
       (reason is none)
-          == (named.pool.books.promised <= named.policy.max_promised
-            and risk <= named.policy.max_risk)
+          == (after.pool_at(home).books.promised <= policy.max_promised and risk <= policy.max_risk)
         and if reason is some(:too_risky(foreseen)) { identical(risk, foreseen) }
     }
   }
 
-  if count == 0 { return }
-  risk_is_as_foreseen(before.outlook_in(was), after.outlook_in(named), class, size, count, now)
+  if ids.is_empty() { return }
+  risk_is_as_foreseen(asked, after.outlook_at(home), made.class, made.size, ids.size, now)
 }
 
 // Making or resizing promises in one pool never changes another's risk. Each call that does so
@@ -435,8 +495,7 @@ proof fn named_risk_is_unchanged(before: Adviser, after: Adviser, name: Str, now
     identical(risk, was)
   }
 
-  spec named = before.pools[name]
-  risk_follows_the_answers(before.outlook_in(named), after.outlook_in(named), now)
+  risk_follows_the_answers(before.outlook_at(name), after.outlook_at(name), now)
 }
 
 proof fn risk_follows_the_answers(before: Outlook, after: Outlook, now: Moment) {

@@ -89,13 +89,9 @@ fn forget<V>(edit homes: Map<PromiseId, Text>, gone: Map<PromiseId, V>) {
   for id, _ in gone { homes.swap_remove(id) }
 }
 
-fn Adviser.named(self, name: Str) -> read Named fails PoolNotOpen {
-  from self
-
-  @pools.get(name) else fail PoolNotOpen { name }
+pub fn Adviser.policy_in(self, name: Str) -> Policy fails PoolNotOpen {
+  @policy_of(@slot_named(name))
 }
-
-pub fn Adviser.policy_in(self, name: Str) -> Policy fails PoolNotOpen { @named(name).policy }
 
 pub fn Adviser.set_policy_in(edit self, name: Str, policy: Policy) fails PoolNotOpen {
   claim fails == not (old @pools).has(name)
@@ -108,10 +104,11 @@ pub fn Adviser.set_policy_in(edit self, name: Str, policy: Policy) fails PoolNot
 
 pub fn Adviser.promise_in(edit self, name: Str, class: Str, size: Units, now: Moment) -> PromiseId
     fails Refusal | PoolNotOpen {
+  spec made = Promise { class, size, made_at: now }
+
   claim if (old @pools).has(name) {
     fails == ((old self).refusal_in(name, class, size, 1, now) is not none)
-      and (fails Refusal.over_max_promised)
-        == ((old self).promised_in(name) + size > @policy_in(name).max_promised)
+      and (fails Refusal.over_max_promised) == (old self).would_pass_max(name, size)
   } else {
     fails PoolNotOpen { .. }
   }
@@ -119,21 +116,18 @@ pub fn Adviser.promise_in(edit self, name: Str, class: Str, size: Units, now: Mo
   claim if fails {
     identical(self, old self)
   } else {
-    @has_added_in(old self, name, Promise { class, size, made_at: now }, 1)
-      and Int(result) == old @issued
-      and @pool_at(name).books.open.get(result) == Promise { class, size, made_at: now }
-      and @promised_in(name) <= @policy_in(name).max_promised
-      and not @is_overflowing(name)
+    @has_approved(old self, name, made, [result])
   }
 
+  // The risk that was approved is the one that the pool now shows.
   claim if succeeds {
-    if @risk_in(name, now) returns risk { risk <= @policy_in(name).max_risk }
+    if @risk_in(name, now) returns risk {
+      risk <= @policy_in(name).max_risk
+        and identical(risk, (old self).outlook_at(name).risk_after(class, size, 1, now))
+    }
   }
 
-  if @refusal_in(name, class, size, 1, now) is some(reason) { fail reason }
-  id = @add_in(name, Promise { class, size, made_at: now })
-  proof refusal_in_foresees_the_risk(old self, self, name, class, size, 1, now)
-  id
+  @approve(@slot_named(name), class, size, now)
 }
 
 pub fn Adviser.promise_many_in(
@@ -148,49 +142,23 @@ pub fn Adviser.promise_many_in(
 
   claim if (old @pools).has(name) {
     fails == (count > 0 and (old self).refusal_in(name, class, size, count, now) is not none)
-      and (fails Refusal.over_max_promised)
-        == (count > 0
-          and (old self).promised_in(name) + size * count > @policy_in(name).max_promised)
+      and (fails Refusal.over_max_promised) == (old self).would_pass_max(name, size * count)
   } else {
     fails PoolNotOpen { .. }
   }
 
-  claim if fails {
-    identical(self, old self)
-  } else {
-    @has_added_in(old self, name, made, count) and result.size == count
-  }
+  claim if fails { identical(self, old self) } else { @has_approved(old self, name, made, result) }
+  claim if succeeds { result.size == count }
 
-  claim if succeeds {
-    every at, id in result {
-      Int(id) == old @issued + at and @pool_at(name).books.open.get(id) == made
+  // The risk that was approved is the one that the pool now shows.
+  claim if succeeds and count > 0 {
+    if @risk_in(name, now) returns risk {
+      risk <= @policy_in(name).max_risk
+        and identical(risk, (old self).outlook_at(name).risk_after(class, size, count, now))
     }
   }
 
-  claim if succeeds and count > 0 {
-    @promised_in(name) <= @policy_in(name).max_promised and not @is_overflowing(name)
-  }
-
-  claim if succeeds and count > 0 {
-    if @risk_in(name, now) returns risk { risk <= @policy_in(name).max_risk }
-  }
-
-  if not @pools.has(name) { fail PoolNotOpen { name } }
-  if count > 0 and @refusal_in(name, class, size, count, now) is some(reason) { fail reason }
-
-  prove count == 0 or not @is_past_capacity(name)
-  var ids = List<PromiseId>()
-  for done in 0..count {
-    invariant @has_added_in(old self, name, made, done) and ids.size == done
-    invariant every at, id in ids {
-      Int(id) == old @issued + at and @pool_at(name).books.open.get(id) == made
-    }
-
-    ids.push(@add_in(name, Promise { class, size, made_at: now }))
-  }
-
-  proof refusal_in_foresees_the_risk(old self, self, name, class, size, count, now)
-  ids
+  @approve_many(@slot_named(name), class, size, count, now)
 }
 
 pub fn Adviser.record_in(
@@ -200,31 +168,23 @@ pub fn Adviser.record_in(
   size: Units,
   made_at: Moment,
 ) -> PromiseId fails TooManyUnits | PoolNotOpen {
+  spec made = Promise { class, size, made_at }
+
   claim fails
     == (not (old @pools).has(name) or (old self).promised_in(name) + size > Size.largest())
-  claim if fails {
-    identical(self, old self)
-  } else {
-    @has_added_in(old self, name, Promise { class, size, made_at }, 1)
-      and Int(result) == old @issued
-      and @pool_at(name).books.open.get(result) == Promise { class, size, made_at }
+  claim if fails { identical(self, old self) } else { @has_added(old self, name, made, [result]) }
+
+  // It would have been approved exactly if it turns out to be within both limits.
+  claim if succeeds {
+    if (old self).refusal_in(name, class, size, 1, made_at) returns reason
+        and @risk_in(name, made_at) returns risk {
+      (reason is none)
+        == (@promised_in(name) <= @policy_in(name).max_promised
+          and risk <= @policy_in(name).max_risk)
+    }
   }
 
-  if @promised_in(name) + size > Size.largest() { fail TooManyUnits {} }
-  @add_in(name, Promise { class, size, made_at })
-}
-
-fn Adviser.add_in(edit self, name: Str, take made: Promise) -> PromiseId {
-  require @pools.has(name)
-  claim @has_added_in(old self, name, old made, 1)
-  claim Int(result) == old @issued and @pool_at(name).books.open.get(result) == old made
-
-  id = PromiseId(@issued)
-  @issued += 1
-  @homes[id] = name
-  edit named = @pools[name]
-  named.pool.add(id, made, named.policy, @wariness)
-  id
+  @add_unasked(@slot_named(name), class, size, made_at)
 }
 
 pub fn Adviser.release_all_in(edit self, name: Str) fails PoolNotOpen {
@@ -246,11 +206,11 @@ pub fn Adviser.release_all_in(edit self, name: Str) fails PoolNotOpen {
 }
 
 pub fn Adviser.promised_in(self, name: Str) -> Size fails PoolNotOpen {
-  @named(name).pool.books.promised
+  @pool(@slot_named(name)).books.promised
 }
 
 pub fn Adviser.claimed_in(self, name: Str) -> Size fails PoolNotOpen {
-  @named(name).pool.books.claimed
+  @pool(@slot_named(name)).books.claimed
 }
 
 pub fn Adviser.room_in(self, name: Str, class: Str, size: Units, now: Moment) -> Size
@@ -264,7 +224,7 @@ pub fn Adviser.room_in(self, name: Str, class: Str, size: Units, now: Moment) ->
     @refusal_in(name, class, size, result + 1, now) is not none
   }
 
-  @outlook_in(@named(name)).room(class, size, now)
+  @outlook(@slot_named(name)).room(class, size, now)
 }
 
 pub fn Adviser.refusal_in(
@@ -282,7 +242,7 @@ pub fn Adviser.refusal_in(
       and if total <= min(named.policy.capacity, named.policy.max_promised) { result is none }
   }
 
-  @outlook_in(@named(name)).refusal(class, size, count, now)
+  @outlook(@slot_named(name)).refusal(class, size, count, now)
 }
 
 pub fn Adviser.risk_in(self, name: Str, now: Moment) -> F64 fails PoolNotOpen {
@@ -293,11 +253,11 @@ pub fn Adviser.chance_above_in(self, name: Str, units: Size, now: Moment) -> F64
   claim if succeeds and units < @claimed_in(name) { result == 1.0 }
   claim if succeeds and units >= @promised_in(name) { result == 0.0 }
 
-  @outlook_in(@named(name)).chance_above(units, now)
+  @outlook(@slot_named(name)).chance_above(units, now)
 }
 
 pub fn Adviser.expected_demand_in(self, name: Str, now: Moment) -> F64 fails PoolNotOpen {
-  @outlook_in(@named(name)).expected_demand(now)
+  @outlook(@slot_named(name)).expected_demand(now)
 }
 
 pub fn Adviser.claim_rate_in(self, name: Str, class: Str, age: Duration, now: Moment) -> F64
@@ -312,7 +272,7 @@ pub fn Adviser.claim_rate_in(self, name: Str, class: Str, age: Duration, now: Mo
     }
   }
 
-  outlook = @outlook_in(@named(name))
+  outlook = @outlook(@slot_named(name))
   prove every shared: List<Answer> {
     every told: List<Answer> {
       if @is_judged_by(name, shared, told) { outlook.known.is_true_to(shared + told) }
@@ -320,9 +280,4 @@ pub fn Adviser.claim_rate_in(self, name: Str, class: Str, age: Duration, now: Mo
   }
 
   outlook.claim_rate(class, age, now)
-}
-
-fn Adviser.outlook_in(self, named: Named) -> Outlook {
-  known = Knowledge { own: named.pool.histories, shared: @own.histories }
-  Outlook { policy: named.policy, books: named.pool.books, known, wariness: @wariness }
 }

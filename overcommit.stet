@@ -5,7 +5,7 @@
 
 pub module
 
-part named, outlook, laws
+part named, slots, outlook, laws
 
 import json { Json }
 import ./answers { Answer, are_true_to, evidence_for, evidence_in, have_finished, lapses_of }
@@ -232,34 +232,25 @@ pub fn Adviser.set_policy(edit self, policy: Policy) {
 
 // Makes a promise and returns its id, or fails with the reason that it shouldn't be made.
 pub fn Adviser.promise(edit self, class: Str, size: Units, now: Moment) -> PromiseId fails Refusal {
+  spec made = Promise { class, size, made_at: now }
+
   claim fails == ((old self).refusal(class, size, 1, now) is not none)
-  claim (fails :over_max_promised) == ((old self).promised() + size > @policy.max_promised)
-  claim if fails { identical(self, old self) }
-  claim if succeeds {
-    @promised() == (old self).promised() + size and @promised() <= @policy.max_promised
+  claim (fails :over_max_promised) == (old self).would_pass_max(none, size)
+  claim if fails {
+    identical(self, old self)
+  } else {
+    @has_approved(old self, none, made, [result])
   }
 
-  claim if succeeds {
-    @own.books.open.get(result) == Promise { class, size, made_at: now }
-      and not (old self).is_open(result)
-      and not (old self).is_settled(result)
-  }
-
-  // The risk that was approved is the one that `risk` now shows.
+  // The risk that was approved is the one that the pool now shows.
   claim if succeeds {
     if @risk(now) returns risk {
       risk <= @policy.max_risk
-        and identical(risk, (old self).outlook().risk_after(class, size, 1, now))
+        and identical(risk, (old self).outlook_at(none).risk_after(class, size, 1, now))
     }
   }
 
-  // The next claim past capacity will count as a new overflow.
-  claim if succeeds { not @is_overflowing(none) }
-
-  if @refusal(class, size, 1, now) is some(reason) { fail reason }
-  id = @add(Promise { class, size, made_at: now })
-  proof risk_is_as_foreseen((old self).outlook(), @outlook(), class, size, 1, now)
-  id
+  @approve(:own, class, size, now)
 }
 
 // Makes all of these promises or none. It decides once, so it's much faster than a loop.
@@ -270,68 +261,32 @@ pub fn Adviser.promise_many(
   count: Size,
   now: Moment,
 ) -> List<PromiseId> fails Refusal {
+  spec made = Promise { class, size, made_at: now }
+
   claim fails == (count > 0 and (old self).refusal(class, size, count, now) is not none)
-  claim (fails :over_max_promised)
-    == (count > 0 and (old self).promised() + size * count > @policy.max_promised)
-  claim if fails { identical(self, old self) }
-  claim if succeeds {
-    result.size == count and @promised() == (old self).promised() + size * count
-  }
+  claim (fails :over_max_promised) == (old self).would_pass_max(none, size * count)
+  claim if fails { identical(self, old self) } else { @has_approved(old self, none, made, result) }
+  claim if succeeds { result.size == count }
 
-  // Each id is new, and is for one of these promises.
-  claim if succeeds {
-    every at, id in result {
-      Int(id) == old @issued + at
-        and @own.books.open.get(id) == Promise { class, size, made_at: now }
-    }
-  }
-
-  claim if succeeds and count > 0 { @promised() <= @policy.max_promised }
-  claim if succeeds and count > 0 { not @is_overflowing(none) }
+  // The risk that was approved is the one that the pool now shows.
   claim if succeeds and count > 0 {
     if @risk(now) returns risk {
       risk <= @policy.max_risk
-        and identical(risk, (old self).outlook().risk_after(class, size, count, now))
+        and identical(risk, (old self).outlook_at(none).risk_after(class, size, count, now))
     }
   }
 
-  if count > 0 and @refusal(class, size, count, now) is some(reason) { fail reason }
-
-  var ids = List<PromiseId>()
-  for done in 0..count {
-    invariant @outlook()
-      .has_added((old self).outlook(), Promise { class, size, made_at: now }, done)
-    invariant if done == 0 {
-      identical(self, old self)
-    } else {
-      @own.standing.as_of == @wariness.changes
-    }
-
-    invariant every at, id in ids {
-      Int(id) == old @issued + at
-        and @own.books.open.get(id) == Promise { class, size, made_at: now }
-    }
-
-    ids.push(@add(Promise { class, size, made_at: now }))
-  }
-
-  proof risk_is_as_foreseen((old self).outlook(), @outlook(), class, size, count, now)
-  ids
+  @approve_many(:own, class, size, count, now)
 }
 
 // Counts a promise that was made without asking, such as one that's older than the adviser. It
 // approves nothing, so it may go past either limit, and later promises are then refused.
 pub fn Adviser.record(edit self, class: Str, size: Units, made_at: Moment) -> PromiseId
     fails TooManyUnits {
+  spec made = Promise { class, size, made_at }
+
   claim fails == ((old self).promised() + size > Size.largest())
-  claim if fails {
-    identical(self, old self)
-  } else {
-    @own.books.open.get(result) == Promise { class, size, made_at }
-      and @promised() == (old self).promised() + size
-      and not (old self).is_open(result)
-      and not (old self).is_settled(result)
-  }
+  claim if fails { identical(self, old self) } else { @has_added(old self, none, made, [result]) }
 
   // It would have been approved exactly if it turns out to be within both limits.
   claim if succeeds {
@@ -340,19 +295,7 @@ pub fn Adviser.record(edit self, class: Str, size: Units, made_at: Moment) -> Pr
     }
   }
 
-  if @promised() + size > Size.largest() { fail TooManyUnits {} }
-  id = @add(Promise { class, size, made_at })
-  proof risk_is_as_foreseen((old self).outlook(), @outlook(), class, size, 1, made_at)
-  id
-}
-
-fn Adviser.add(edit self, take made: Promise) -> PromiseId {
-  claim @outlook().has_added((old self).outlook(), old made, 1)
-
-  id = PromiseId(@issued)
-  @issued += 1
-  @own.add(id, made, @policy, @wariness)
-  id
+  @add_unasked(:own, class, size, made_at)
 }
 
 fn Adviser.has_issued(self, id: PromiseId) -> Bool { 0 <= Int(id) < @issued }
@@ -362,12 +305,12 @@ pub fn Adviser.room(self, class: Str, size: Units, now: Moment) -> Size {
   claim result == 0 or @refusal(class, size, result, now) is none
   claim result == Size.largest() or @refusal(class, size, result + 1, now) is not none
 
-  @outlook().room(class, size, now)
+  @outlook(:own).room(class, size, now)
 }
 
 // Says why this many more promises would be refused, or returns none if they'd be approved.
 pub fn Adviser.refusal(self, class: Str, size: Units, count: Count, now: Moment) -> Refusal? {
-  @outlook().refusal(class, size, count, now)
+  @outlook(:own).refusal(class, size, count, now)
 }
 
 // Changes the size of an open promise in any pool. It keeps its id and its age, and nothing is
@@ -382,8 +325,7 @@ pub fn Adviser.resize(edit self, id: PromiseId, size: Units, now: Moment)
 
   claim (fails SettleError.unknown_promise) == not (0 <= Int(id) < old @issued)
   claim (fails SettleError.already_settled) == (old self).is_settled(id)
-  claim (fails Refusal.over_max_promised)
-    == (added > 0 and before.books.promised + added > policy.max_promised)
+  claim (fails Refusal.over_max_promised) == (old self).would_pass_max(home, added)
   claim if (old self).is_open(id) and added <= 0 { succeeds }
   claim if fails or added == 0 { identical(self, old self) }
 
@@ -413,26 +355,19 @@ pub fn Adviser.resize(edit self, id: PromiseId, size: Units, now: Moment)
   }
 
   if not @has_issued(id) { fail SettleError.unknown_promise }
-  if not @is_open(id) { fail SettleError.already_settled }
+  slot = @slot_of(id)
+  was = @pool(slot).books.open.get(id)?.size else fail SettleError.already_settled
 
   // Only an increase promises anything more, so only that can be refused.
-  outlook = @outlook_for(id)
-  (was, most) = (outlook.books.open[id].size, outlook.policy.max_promised)
-  if size > was and outlook.books.promised + size - was > most { fail Refusal.over_max_promised }
+  if size > was and @pool(slot).books.promised + size - was > @policy_of(slot).max_promised {
+    fail Refusal.over_max_promised
+  }
 
   // The new size is tried on the books themselves, since a copy would have every claim too.
-  @set_size(id, size)
-  if size > was and @outlook_for(id).refusal_of_risk(now) is some(reason) {
-    @set_size(id, was)
+  @pool(slot).resize(id, size)
+  if size > was and @outlook(slot).refusal_of_risk(now) is some(reason) {
+    @pool(slot).resize(id, was)
     fail reason
-  }
-}
-
-fn Adviser.set_size(edit self, id: PromiseId, size: Units) {
-  if @homes.get(id) is some(name) {
-    @pools[name].pool.resize(id, size)
-  } else {
-    @own.resize(id, size)
   }
 }
 
@@ -520,13 +455,10 @@ pub fn Adviser.settle(edit self, id: PromiseId, outcome: Outcome, now: Moment) f
   }
 
   if not @has_issued(id) { fail :unknown_promise }
-  if @homes.get(id) is some(name) {
-    edit named = @pools[name]
-    named.pool.settle(id, outcome, now, named.policy, edit @wariness)
-    if outcome is not :claimed { @homes.swap_remove(id) }
-  } else {
-    @own.settle(id, outcome, now, @policy, edit @wariness)
-  }
+  slot = @slot_of(id)
+  policy = @policy_of(slot)
+  @pool(slot).settle(id, outcome, now, policy, edit @wariness)
+  if slot is :named(_) and outcome is not :claimed { @homes.swap_remove(id) }
 }
 
 // Gives back a claimed promise's units to its pool, once they're no longer in use.
@@ -548,12 +480,9 @@ pub fn Adviser.release(edit self, id: PromiseId) fails NothingToRelease {
 
   claim @keeps_all_but(old self, home)
 
-  if @homes.get(id) is some(name) {
-    @pools[name].pool.release(id)
-    @homes.swap_remove(id)
-  } else {
-    @own.release(id)
-  }
+  slot = @slot_of(id)
+  @pool(slot).release(id)
+  if slot is :named(_) { @homes.swap_remove(id) }
 }
 
 // Gives back all claimed units in the adviser's own pool, as when an event is over. Open promises
@@ -575,10 +504,7 @@ pub fn Adviser.learn(edit self, class: Str, outcome: Outcome, age: Duration) {
 }
 
 // Whether this promise is waiting for its outcome, in any pool.
-pub fn Adviser.is_open(self, id: PromiseId) -> Bool {
-  name = @homes.get(id) else return @own.books.open.has(id)
-  @pools[name].pool.books.open.has(id)
-}
+pub fn Adviser.is_open(self, id: PromiseId) -> Bool { @pool(@slot_of(id)).books.open.has(id) }
 
 pub fn Adviser.is_settled(self, id: PromiseId) -> Bool {
   claim result == (0 <= Int(id) < @issued and not @is_open(id))
@@ -608,18 +534,18 @@ pub fn Adviser.caution(self) -> Size {
 }
 
 // The estimated chance that claims will exceed capacity, if no more is promised or released.
-pub fn Adviser.risk(self, now: Moment) -> F64 { @outlook().risk(now) }
+pub fn Adviser.risk(self, now: Moment) -> F64 { @outlook(:own).risk(now) }
 
 // The distribution of total demand: the estimated chance that claims will exceed this many units.
 pub fn Adviser.chance_above(self, units: Size, now: Moment) -> F64 {
   claim if units < @claimed() { result == 1.0 }
   claim if units >= @promised() { result == 0.0 }
 
-  @outlook().chance_above(units, now)
+  @outlook(:own).chance_above(units, now)
 }
 
 // The mean of that distribution. Like the rates that it comes from, it errs on the high side.
-pub fn Adviser.expected_demand(self, now: Moment) -> F64 { @outlook().expected_demand(now) }
+pub fn Adviser.expected_demand(self, now: Moment) -> F64 { @outlook(:own).expected_demand(now) }
 
 // The chance, with its safety margin, that a promise that's still open at this age will be claimed.
 pub fn Adviser.claim_rate(self, class: Str, age: Duration, now: Moment) -> F64 {
@@ -629,20 +555,5 @@ pub fn Adviser.claim_rate(self, class: Str, age: Duration, now: Moment) -> F64 {
     }
   }
 
-  @outlook().claim_rate(class, age, now)
-}
-
-fn Adviser.outlook(self) -> Outlook {
-  Outlook {
-    policy: @policy,
-    books: @own.books,
-    known: Knowledge.alone(@own.histories),
-    wariness: @wariness,
-  }
-}
-
-// The outlook of this promise's pool.
-fn Adviser.outlook_for(self, id: PromiseId) -> Outlook {
-  name = @homes.get(id) else return @outlook()
-  @outlook_in(@pools[name])
+  @outlook(:own).claim_rate(class, age, now)
 }
