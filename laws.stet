@@ -22,6 +22,12 @@ spec fn Adviser.has_pool(self, home: Text?) -> Bool {
   @pools.has(name)
 }
 
+spec fn Adviser.still_has_pool(self, before: Adviser, home: Text?) -> Bool {
+  before.has_pool(home) and @has_pool(home)
+}
+
+spec fn Adviser.books_at(self, home: Text?) -> Ledger { @pool_at(home).books }
+
 spec fn Adviser.policy_at(self, home: Text?) -> Policy {
   name = home else return @policy
   @pools.get(name)?.policy else @policy
@@ -54,7 +60,7 @@ spec fn Adviser.outlook_at(self, home: Text?) -> Outlook {
 
 // Whether adding these units would take this pool's total past its limit.
 spec fn Adviser.would_pass_max(self, home: Text?, added: Int) -> Bool {
-  added > 0 and @pool_at(home).books.promised + added > @policy_at(home).max_promised
+  added > 0 and @books_at(home).promised + added > @policy_at(home).max_promised
 }
 
 // The risk in this promise's pool, if it had this size.
@@ -81,9 +87,10 @@ spec fn Adviser.unworn(self) -> Int { @wariness.levels.overflows() }
 
 // Whether every other pool is just as it was. If this one is named, so is all that's shared.
 spec fn Adviser.keeps_all_but(self, before: Adviser, home: Text?) -> Bool {
-  (home is none or identical(@own, before.own)) and every other: Text {
-    other == home or identical(@pools.get(other), before.pools.get(other))
-  }
+  (home is none or (identical(@own, before.own) and identical(@policy, before.policy)))
+    and every other: Text {
+      other == home or identical(@pools.get(other), before.pools.get(other))
+    }
 }
 
 // Whether just this pool is gone, and these are the promises that were open in it, now settled.
@@ -92,7 +99,7 @@ spec fn Adviser.has_ended(self, before: Adviser, name: Str, ids: [PromiseId]) ->
     and every other: Text {
       other == name or identical(@pools.get(other), before.pools.get(other))
     }
-    and every id: PromiseId { ids.has(id) == before.pool_at(name).books.open.has(id) }
+    and every id: PromiseId { ids.has(id) == before.books_at(name).open.has(id) }
     and every id: PromiseId {
       if ids.has(id) { @is_settled(id) }
     }
@@ -423,7 +430,7 @@ spec fn Adviser.has_approved(
 ) -> Bool {
   @has_added(before, home, made, ids)
     and if not ids.is_empty() {
-      @pool_at(home).books.promised <= @policy_at(home).max_promised and not @is_overflowing(home)
+      @books_at(home).promised <= @policy_at(home).max_promised and not @is_overflowing(home)
     }
 }
 
@@ -451,7 +458,7 @@ proof fn refusal_foresees_the_risk(
     if before.refusal_at(home, made, ids.size) returns reason
         and after.risk_at(home, now) returns risk {
       (reason is none)
-          == (after.pool_at(home).books.promised <= policy.max_promised and risk <= policy.max_risk)
+          == (after.books_at(home).promised <= policy.max_promised and risk <= policy.max_risk)
         and if reason is some(:too_risky(foreseen)) { identical(risk, foreseen) }
     }
   }

@@ -188,14 +188,13 @@ pub fn Adviser.record_in(
 }
 
 pub fn Adviser.release_all_in(edit self, name: Str) fails PoolNotOpen {
-  spec before = (old self).pool_at(name).books
+  spec before = (old self).books_at(name)
 
   claim fails == not (old @pools).has(name)
   claim if fails {
     identical(self, old self)
   } else {
-    @pool_at(name).books.claimed == 0
-      and @pool_at(name).books.promised == before.promised - before.claimed
+    @books_at(name).claimed == 0 and @books_at(name).promised == before.promised - before.claimed
   }
 
   claim @keeps_all_but(old self, name)

@@ -102,30 +102,67 @@ pub type Adviser {
   claim every _, named in @pools { @wariness.could_have(named.pool.standing) }
   // The next pool that's opened will be listed last.
   claim every _, named in @pools { named.number < @pools_opened }
-  // A settled promise stays settled, and an open one stays as it is until it's settled or resized.
+  // A settled promise stays settled.
   claim every pub method {
     every id: PromiseId {
       if (old self).is_settled(id) { @is_settled(id) }
     }
   }
+  // A pool stays open until it's ended, and the next five rules hold in each one that does.
+  claim every pub method except [close_pool, call_off_pool] {
+    every name, _ in old @pools { @pools.has(name) }
+  }
+  // An open promise stays as it is until it's settled or resized.
   claim every pub method except [settle, resize] {
-    every id, made in old @own.books.open { @own.books.open.get(id) == made }
+    every home: Text? {
+      if @still_has_pool(old self, home) {
+        every id, made in (old self).books_at(home).open { @books_at(home).open.get(id) == made }
+      }
+    }
   }
   // Only a release takes claimed units off the books.
-  claim every pub method except [release, release_all] { @claimed() >= (old self).claimed() }
-  // Only a claim adds to them, and only a new or larger promise adds to the total.
-  claim every pub method except [settle] { @claimed() <= (old self).claimed() }
-  claim every pub method except [promise, promise_many, record, resize] {
-    @promised() <= (old self).promised()
+  claim every pub method except [release, release_all, release_all_in] {
+    every home: Text? {
+      if @still_has_pool(old self, home) {
+        @books_at(home).claimed >= (old self).books_at(home).claimed
+      }
+    }
+  }
+  // Only a claim adds to them.
+  claim every pub method except [settle] {
+    every home: Text? {
+      if @still_has_pool(old self, home) {
+        @books_at(home).claimed <= (old self).books_at(home).claimed
+      }
+    }
+  }
+  // Only a new or larger promise adds to the total.
+  claim every pub method except [
+    promise,
+    promise_in,
+    promise_many,
+    promise_many_in,
+    record,
+    record_in,
+    resize,
+  ] {
+    every home: Text? {
+      if @still_has_pool(old self, home) {
+        @books_at(home).promised <= (old self).books_at(home).promised
+      }
+    }
   }
   // The limits only change when they're set.
-  claim every pub method except [set_policy] { identical(@policy, old @policy) }
-  // Only a claim changes the caution, or starts an overflow.
-  claim every pub method except [settle] {
-    @caution() == (old self).caution()
-      and ((old self).is_overflowing(none) or not @is_overflowing(none))
+  claim every pub method except [set_policy, set_policy_in] {
+    every home: Text? {
+      if @still_has_pool(old self, home) { identical(@policy_at(home), (old self).policy_at(home)) }
+    }
   }
+  // Only a claim changes the caution, or starts an overflow.
   claim every pub method except [settle] { identical(@wariness, old @wariness) }
+  claim every pub method except [settle] {
+    if @is_overflowing(none) { (old self).is_overflowing(none) }
+  }
   // A pool that has counted stays so until its overflow ends, and no other has.
   claim every pub method except [settle] {
     every home: Text? {
@@ -144,6 +181,14 @@ pub type Adviser {
       if are_true_to(old @own.histories, told) { are_true_to(@own.histories, told) }
     }
   }
+  // A named pool's history changes only by its own answers.
+  claim every pub method except [settle] {
+    every name, was in old @pools {
+      if @pools.get(name) is some(named) {
+        forecast.have_same_answers(was.pool.histories, named.pool.histories)
+      }
+    }
+  }
   // The calls on the adviser's own pool leave the named ones alone.
   claim every pub method except [
     resize,
@@ -158,35 +203,6 @@ pub type Adviser {
     record_in,
     release_all_in,
   ] { @keeps_all_but(old self, none) }
-  // The same rules hold in each named pool, until it's ended.
-  claim every pub method except [close_pool, call_off_pool] {
-    every name, _ in old @pools { @pools.has(name) }
-  }
-  claim every pub method except [settle, resize, close_pool, call_off_pool] {
-    every name, was in old @pools {
-      every id, made in was.pool.books.open { @pool_at(name).books.open.get(id) == made }
-    }
-  }
-  claim every pub method except [settle, release, release_all_in, close_pool, call_off_pool] {
-    every name, was in old @pools { @pool_at(name).books.claimed == was.pool.books.claimed }
-  }
-  claim every pub method except [promise_in, promise_many_in, record_in, resize] {
-    every name, was in old @pools {
-      if @pools.get(name) is some(named) { named.pool.books.promised <= was.pool.books.promised }
-    }
-  }
-  claim every pub method except [set_policy_in] {
-    every name, was in old @pools {
-      if @pools.get(name) is some(named) { identical(named.policy, was.policy) }
-    }
-  }
-  claim every pub method except [settle] {
-    every name, was in old @pools {
-      if @pools.get(name) is some(named) {
-        forecast.have_same_answers(was.pool.histories, named.pool.histories)
-      }
-    }
-  }
 
 // `json.encode` writes all that an adviser knows, and `json.decode<Adviser>` reads it back.
 pub Adviser is Json {
@@ -349,10 +365,13 @@ pub fn Adviser.resize(edit self, id: PromiseId, size: Units, now: Moment)
   }
 
   // No pool gets past a limit by growing a promise.
-  claim if succeeds and @pool_at(home).books.promised > before.books.promised {
-    @pool_at(home).books.promised <= policy.max_promised
+  claim if succeeds and @books_at(home).promised > before.books.promised {
+    @books_at(home).promised <= policy.max_promised
       and if @risk_at(home, now) returns risk { risk <= policy.max_risk }
   }
+
+  // Putting a size back leaves the very same pools.
+  proof maps_go_by_entries()
 
   if not @has_issued(id) { fail SettleError.unknown_promise }
   slot = @slot_of(id)
@@ -364,9 +383,16 @@ pub fn Adviser.resize(edit self, id: PromiseId, size: Units, now: Moment)
   }
 
   // The new size is tried on the books themselves, since a copy would have every claim too.
-  @pool(slot).resize(id, size)
+  @set_size(slot, id, size)
+  prove identical(@outlook_at(home), Outlook {
+    ..(old self).outlook_at(home),
+    books: before.books.resized(id, size),
+  })
+
+  prove if size == was { identical(@pool_at(home), before) }
   if size > was and @outlook(slot).refusal_of_risk(now) is some(reason) {
-    @pool(slot).resize(id, was)
+    @set_size(slot, id, was)
+    prove identical(@pool_at(home), before)
     fail reason
   }
 }
@@ -389,19 +415,19 @@ pub fn Adviser.settle(edit self, id: PromiseId, outcome: Outcome, now: Moment) f
   claim @keeps_all_but(old self, home)
   claim every other: PromiseId {
     other == id
-      or (@pool_at(home).books.open.get(other) == before.books.open.get(other)
-        and @pool_at(home).books.claims.get(other) == before.books.claims.get(other))
+      or (@books_at(home).open.get(other) == before.books.open.get(other)
+        and @books_at(home).claims.get(other) == before.books.claims.get(other))
   }
 
   // A claim counts in full, and nothing else counts as one.
   claim if before.books.open.get(id) is some(made) {
     if outcome is :claimed {
-      @pool_at(home).books.claims.get(id) == made.size
-        and @pool_at(home).books.claimed == before.books.claimed + made.size
-        and @pool_at(home).books.promised == before.books.promised
+      @books_at(home).claims.get(id) == made.size
+        and @books_at(home).claimed == before.books.claimed + made.size
+        and @books_at(home).promised == before.books.promised
     } else {
-      @pool_at(home).books.claimed == before.books.claimed
-        and @pool_at(home).books.promised == before.books.promised - made.size
+      @books_at(home).claimed == before.books.claimed
+        and @books_at(home).promised == before.books.promised - made.size
     }
   }
 
@@ -464,18 +490,18 @@ pub fn Adviser.settle(edit self, id: PromiseId, outcome: Outcome, now: Moment) f
 // Gives back a claimed promise's units to its pool, once they're no longer in use.
 pub fn Adviser.release(edit self, id: PromiseId) fails NothingToRelease {
   spec home = (old @homes).get(id)
-  spec before = (old self).pool_at(home).books
+  spec before = (old self).books_at(home)
 
   claim if before.claims.get(id) is some(size) {
     succeeds
-      and @pool_at(home).books.claimed == before.claimed - size
-      and not @pool_at(home).books.claims.has(id)
+      and @books_at(home).claimed == before.claimed - size
+      and not @books_at(home).claims.has(id)
   } else {
     fails and identical(self, old self)
   }
 
   claim every other: PromiseId {
-    other == id or @pool_at(home).books.claims.get(other) == before.claims.get(other)
+    other == id or @books_at(home).claims.get(other) == before.claims.get(other)
   }
 
   claim @keeps_all_but(old self, home)

@@ -13,11 +13,15 @@ part of overcommit
 type Slot = own | named(Size)
 
 fn Adviser.slot_named(self, name: Str) -> Slot fails PoolNotOpen {
+  claim if @pools.has(name) { succeeds and @home_at(result) == name } else { fails }
+
   :named(@pools.position(name) else fail PoolNotOpen { name })
 }
 
 // The pool that has this promise on its books, if any has.
 inline fn Adviser.slot_of(self, id: PromiseId) -> Slot {
+  claim @home_at(result) == @homes.get(id)
+
   name = @homes.get(id) else return :own
   :named(@pools.position(name) else panic("each promise's home is open"))
 }
@@ -37,6 +41,8 @@ inline fn Adviser.policy_of(self, slot: Slot) -> Policy {
 }
 
 inline fn Adviser.outlook(self, slot: Slot) -> Outlook {
+  claim identical(result, @outlook_at(@home_at(slot)))
+
   known = match slot {
     :own => Knowledge.alone(@own.histories)
     :named(_) => Knowledge { own: @pool(slot).histories, shared: @own.histories }
@@ -104,6 +110,13 @@ inline fn Adviser.add_unasked(
 
 inline fn Adviser.add(edit self, slot: Slot, take made: Promise) -> PromiseId {
   claim @has_added(old self, (old self).home_at(slot), old made, [result])
+  claim every home: Text? {
+    if (old self).has_pool(home) {
+      every id, earlier in (old self).books_at(home).open {
+        @books_at(home).open.get(id) == earlier
+      }
+    }
+  }
 
   id = PromiseId(@issued)
   policy = @policy_of(slot)
@@ -112,4 +125,14 @@ inline fn Adviser.add(edit self, slot: Slot, take made: Promise) -> PromiseId {
   @issued += 1
   if slot is :named(at) { @homes[id] = @pools.key_at(at) }
   id
+}
+
+inline fn Adviser.set_size(edit self, slot: Slot, id: PromiseId, size: Units) {
+  spec home = (old self).home_at(slot)
+
+  claim @pool_at(home).has_resized((old self).pool_at(home), id, size)
+  claim @home_at(slot) == home and @keeps_all_but(old self, home)
+  claim identical(@books_at(home), (old self).books_at(home).resized(id, size))
+
+  @pool(slot).resize(id, size)
 }
