@@ -1,8 +1,12 @@
 // Treats each overflow as a sign that claims come in clusters.
 
+part old_saves/caution
+
 import json { Json }
 import ./levels { Levels }
 import ./margin { Risk }
+import ./old_saves { CautionV3, CautionV4 }
+import ./overcommit { Policy }
 
 // After one overflow, this adds about 6 points to a claim rate of 50%, at a risk limit of 1%.
 const first_clustering = 0.0025
@@ -15,7 +19,7 @@ const clusterings: List<F64> = List.filled_by(41, level => if level == 0 {
   first_clustering * F64(4).powi(level - 1)
 })
 
-// The caution that all pools share. The defaults are what the last version's save means, since one
+// The caution that all pools share. The defaults are what a version 4 save means, since one
 // that's inside a user's type without `is_saved` has no version, and isn't upgraded.
 pub type Caution {
   pub readonly levels: Levels,
@@ -36,21 +40,8 @@ pub type Caution {
 pub Caution is Json {
   levels as "level"
   version = 2
-  fn upgrade(take old: CautionOfPools) -> Caution {
-    Caution {
-      levels: Levels(old.level),
-      changes: old.changes,
-      last_overflow: old.last_overflow,
-      worn: old.worn,
-    }
-  }
+  fn upgrade(take old: CautionV4) -> Caution { from_v4(old) }
 }
-
-// From when there were pools, but a level was one overflow.
-type CautionOfPools { level: Size = 0, changes: Size = 0, last_overflow: Size = 0, worn: F64 = 0.0 }
-  claim @last_overflow <= @changes
-
-pub CautionOfPools is Json
 
 // One pool's part in the caution, as of some number of changes.
 pub type Standing {
@@ -64,23 +55,6 @@ pub type Standing {
 }
 
 pub Standing is Json
-
-// Before there were pools, the caution and the one pool's standing were kept together.
-pub type CautionV1 { level: Size = 0, is_overflowing: Bool = false, calm_units: F64 = 0.0 }
-  claim if @is_overflowing { @level > 0 }
-
-pub CautionV1 is Json
-
-pub fn CautionV1.upgraded(self, capacity: Size, max_risk: Risk) -> (Caution, Standing) {
-  claim result.0.level() == @level and result.0.is_overflowing(result.1) == @is_overflowing
-
-  // A whole level or more means that the policy has changed since. The units are then left for the
-  // pool's next claim to weigh.
-  share = @calm_units * max_risk / F64(capacity)
-  worn = if share < 1.0 { share } else { 0.0 }
-  standing = Standing { as_of: if @is_overflowing { 0 } else { 1 }, calm_units: @calm_units, worn }
-  (Caution { levels: Levels(@level), changes: 1, last_overflow: 1, worn }, standing)
-}
 
 pub fn Caution.new() -> Caution { Caution { levels: Levels(0) } }
 

@@ -3,8 +3,9 @@
 
 import json { Json }
 import ./margin { Margin }
+import ./old_saves { HistoryV2 }
 import ./promises { Outcome }
-import ./tallies { BandTally, Evidence, Places, Tallies, are_sound_bands, tally_rate_rises }
+import ./tallies { Evidence, Places, Tallies, tally_rate_rises }
 
 // Open promises are counted in bands of age, eight to each doubling, so that seconds and months are
 // both told apart to within an eighth, with nothing to configure.
@@ -23,28 +24,6 @@ pub History is Json {
     History { answers: old.answers.with_age_0_apart(), open: old.open }
   }
 }
-
-type HistoryV2 { answers: Tallies, open: Size }
-  claim not @answers.has_step_to_0()
-
-pub HistoryV2 is Json {
-  version = 2
-  fn upgrade(take old: HistoryV1) -> HistoryV2 {
-    HistoryV2 { answers: Tallies.of_bands(old.all, old.finished), open: old.open }
-  }
-}
-
-// A later history that was saved with no version is read as this one too. Its `answers` may be the
-// second version's or the third's, which read them differently, so it's refused if it has any.
-type HistoryV1 {
-  all: List<BandTally> = [],
-  finished: List<BandTally> = [],
-  open: Size = 0,
-  answers: Tallies = Tallies(),
-} where not answers.has_any(), "was saved with no version, inside a type without is_saved"
-  claim are_sound_bands(@all, @finished)
-
-pub HistoryV1 is Json
 
 pub fn History.new() -> History { History { answers: Tallies(), open: 0 } }
 

@@ -23,26 +23,20 @@ pub type Ledger {
 
 pub Ledger is Json
 
-// Before there were pools, the one ledger issued the ids.
-pub type LedgerV1 {
-  pub readonly open: Map<PromiseId, Promise> = Map(),
-  pub readonly claims: Map<PromiseId, Units> = Map(),
-  promised: Size = 0,
-  claimed: Size = 0,
-  pub readonly issued: Size = 0,
-}
-  claim @claimed == @claims.values().sum()
-  claim @promised == @claimed + @open.values().sum(promise => promise.size)
-  claim every id, _ in @open { 0 <= Int(id) < @issued and not @claims.has(id) }
-  claim every id, _ in @claims { 0 <= Int(id) < @issued }
-
-pub LedgerV1 is Json
-
-pub fn LedgerV1.upgraded(self) -> Ledger {
-  Ledger { open: @open, claims: @claims, promised: @promised, claimed: @claimed }
-}
-
 pub fn Ledger.new() -> Ledger { Ledger {} }
+
+pub fn Ledger.of(
+  take open: Map<PromiseId, Promise>,
+  take claims: Map<PromiseId, Units>,
+  promised: Size,
+  claimed: Size,
+) -> Ledger {
+  proved require claimed == claims.values().sum()
+  proved require promised == claimed + open.values().sum(promise => promise.size)
+  proved require every id, _ in open { not claims.has(id) }
+
+  Ledger { open, claims, promised, claimed }
+}
 
 // Whether this promise is open, or claimed and not yet released.
 pub fn Ledger.holds(self, id: PromiseId) -> Bool { @open.has(id) or @claims.has(id) }

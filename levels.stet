@@ -1,6 +1,6 @@
 // Counts the overflows that haven't worn off yet, by the level of caution that holds them.
 
-import json { Json }
+import ./old_saves { SavedLevels }
 
 // Each level holds one overflow, and `extra` has any more that it holds.
 pub type Levels { pub readonly present: Size, extra: Map<Size, Extra> }
@@ -8,12 +8,8 @@ pub type Levels { pub readonly present: Size, extra: Map<Size, Extra> }
 
 type Extra = Size where it >= 1
 
-// A user's type without `is_saved` records no versions, so the shape has to tell these apart. It
-// also makes an earlier version refuse the latest, and not open it with fewer overflows.
-type SavedLevels = earlier(Size) | latest(Held)
-data Held { present: Size, extra: Map<Size, Extra> }
-
-pub SavedLevels is Json { tag = :untagged }
+// Levels as they're saved, before they've been checked.
+pub data Held { present: Size, extra: Map<Size, Extra> }
 
 pub Levels is StandIn {
   fn stand_in(self) -> SavedLevels { :latest(Held { present: @present, extra: @extra }) }
@@ -21,13 +17,9 @@ pub Levels is StandIn {
   rejection = "can only hold overflows from level 1 to the present one"
 
   fn from_stand_in(take saved: SavedLevels) -> Levels? {
-    match saved {
-      :earlier(present) => Levels(present)
-      :latest(held) if held.extra.all((level, _) => 1 <= level <= held.present) => {
-        Levels { present: held.present, extra: held.extra }
-      }
-      :latest(_) => none
-    }
+    held = saved.into_held()
+    if not held.extra.all((level, _) => 1 <= level <= held.present) { return none }
+    Levels { present: held.present, extra: held.extra }
   }
 }
 

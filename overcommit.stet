@@ -9,13 +9,13 @@ part named, slots, outlook, laws
 
 import json { Json }
 import ./answers { Answer, are_true_to, evidence_for, evidence_in, have_finished, lapses_of }
-import ./caution { Caution, CautionV1, levels_add_clustering }
+import ./caution { Caution, levels_add_clustering }
 import ./demand
 import ./forecast { Cohort, Rates, cohorts_of, demand_of }
-import ./history { History }
-import ./ledger { Ledger, LedgerV1 }
+import ./ledger { Ledger }
 import ./margin { Margin, roundings_add_up, share, share_rises }
-import ./pool { Pool, know_what_is_open }
+import ./old_saves { AdviserV3 }
+import ./pool { Pool }
 import ./promises { Promise }
 import ./sharing { Knowledge, sharing_keeps_truth }
 
@@ -208,28 +208,12 @@ pub type Adviser {
 pub Adviser is Json {
   is_saved = true
   version = 2
-  fn upgrade(take old: AdviserV1) -> Adviser {
-    (wariness, standing) = old.wariness.upgraded(old.policy.capacity, old.policy.max_risk)
-    Adviser {
-      policy: old.policy,
-      issued: old.books.issued,
-      own: Pool.of(old.books.upgraded(), old.histories, standing),
-      wariness,
-    }
+  fn upgrade(take old: AdviserV3) -> Adviser {
+    (policy, issued) = (old.policy, old.books.issued)
+    (wariness, standing) = caution.from_v3(old.wariness, policy)
+    Adviser { policy, own: old.into_pool(standing), issued, wariness }
   }
 }
-
-// An adviser from before there were pools.
-type AdviserV1 {
-  policy: Policy,
-  books: LedgerV1,
-  histories: Map<Text, History>,
-  wariness: CautionV1,
-}
-  claim every _, made in @books.open { @histories.has(made.class) }
-  claim know_what_is_open(@histories, @books.open)
-
-pub AdviserV1 is Json
 
 pub fn Adviser.new(policy: Policy) -> Adviser {
   claim identical(result.policy, policy) and result.promised() == 0 and result.caution() == 0

@@ -1,4 +1,4 @@
-// Opens what each earlier version saved, oldest first.
+// Opens what each earlier version saved, oldest first. old_saves.stet lists the versions.
 //
 // In saves/, adviser_vN*.json is an adviser that version N saved by itself, and state_*.json is one
 // inside a user's own type.
