@@ -1,4 +1,19 @@
 // Treats each overflow as a sign that claims come in clusters.
+//
+// An overflow concerns every pool, but noting one mustn't visit them all. So the shared Caution has
+// a clock, `changes`, which ticks when a level is added or an overflow is worn off. That's the only
+// counter. The other five are readings of it, and say when something last happened. A pool's
+// Standing has its own readings, and comparing the two tells which of three states the pool is in:
+//
+//   State                  How to tell                         Its next claim past capacity
+//   Calm                   level is 0, or no level has been    adds a level
+//                          added since `as_of`
+//   Overflow under way     a level has been added since then   makes the present level hold one more
+//   ...and it has counted  `counted_at` >= `first_overflow`    changes nothing
+//
+// Say that "mon" and "tue" are filled at tick 0. "mon" overflows, which adds a level at tick 1.
+// Both are still as of 0, so the overflow is under way in both, and only "mon" has counted. When
+// "tue" overflows, it counts too. A new promise in "mon" brings it up to tick 1, so it's calm.
 
 part old_saves/caution
 
@@ -19,20 +34,19 @@ const clusterings: List<F64> = List.filled_by(41, level => if level == 0 {
   first_clustering * F64(4).powi(level - 1)
 })
 
-// The caution that all pools share. The defaults are what a version 4 save means, since one
-// that's inside a user's type without `is_saved` has no version, and isn't upgraded.
+// The caution that all pools share. Its defaults are what a version 4 save means, if that isn't
+// upgraded.
 pub type Caution {
   pub readonly levels: Levels,
-  // How often a level has been added or an overflow worn off. Each pool compares this and the next
-  // three with its own standing, so that a change doesn't have to visit them all.
+  // The clock.
   pub readonly changes: Size = 0,
-  // The changes that last took the level up from 0, and that last added a level.
+  // When the level last rose from 0. An overflow that was counted before then has been worn off.
   first_overflow: Size = 0,
+  // When a level was last added.
   last_overflow: Size = 0,
-  // An earlier save doesn't say which pools have counted, so all from before its last overflow
-  // have. This is that change, or none if it's still the last.
+  // This is only for old saves, and old_saves/caution.stet looks after it.
   counted_before: Size? = none,
-  // How much of an overflow all pools have worn off since the last change.
+  // How much of an overflow all pools have worn off since the last tick.
   worn: F64 = 0.0,
 }
   claim max(@first_overflow, @counted_before else 0) <= @last_overflow <= @changes
@@ -43,10 +57,11 @@ pub Caution is Json {
   fn upgrade(take old: CautionV4) -> Caution { from_v4(old) }
 }
 
-// One pool's part in the caution, as of some number of changes.
+// One pool's part in the caution.
 pub type Standing {
+  // When the pool last caught up: by being opened, or by a promise or a calm claim.
   pub readonly as_of: Size,
-  // The change that had last added a level, when this pool's own overflow was counted.
+  // If it has overflowed since, what `last_overflow` was once that had been counted.
   counted_at: Size? = none,
   // The units claimed without trouble since `as_of`. No integer type bounds this.
   calm_units: F64 = 0.0,
@@ -60,7 +75,8 @@ pub fn Caution.new() -> Caution { Caution { levels: Levels(0) } }
 
 pub fn Caution.level(self) -> Size { @levels.present }
 
-// Whether this standing could be from this caution's past.
+// Whether this standing could be from this caution's past: no reading is ahead of the caution's,
+// and a pool only counts in an overflow that began after it caught up. A save is refused otherwise.
 pub fn Caution.could_have(self, standing: Standing) -> Bool {
   counted_at = standing.counted_at else return standing.as_of <= @changes
   standing.as_of < counted_at <= @last_overflow
@@ -84,9 +100,8 @@ pub fn Caution.is_overflowing(self, standing: Standing) -> Bool {
 
 // Whether this pool has itself overflowed during the overflow that's under way there.
 pub fn Caution.has_counted(self, standing: Standing) -> Bool {
-  @is_overflowing(standing)
-    and (standing.as_of < (@counted_before else @last_overflow)
-      or (standing.counted_at is some(at) and at >= @first_overflow))
+  has_overflowed = standing.counted_at is some(at) and at >= @first_overflow
+  @is_overflowing(standing) and (has_overflowed or @counted_in_old_save(standing))
 }
 
 pub fn Caution.note_overflow(edit self, edit standing: Standing) {
@@ -96,14 +111,9 @@ pub fn Caution.note_overflow(edit self, edit standing: Standing) {
 }
 
 fn Caution.add_level(edit self) {
-  @note_change()
-  if @level() == 0 {
-    @first_overflow = @changes
-    @counted_before = 0
-  } else if @counted_before is none {
-    @counted_before = @last_overflow
-  }
-
+  @pin_old_save()
+  @tick()
+  if @level() == 0 { @first_overflow = @changes }
   @last_overflow = @changes
   @levels.add_level()
 }
@@ -130,14 +140,15 @@ pub fn Caution.note_calm_claim(
   worn_by_others = @worn - standing.worn
   if standing.calm_units * max_risk >= F64(capacity) * (1.0 - worn_by_others) {
     @levels.wear_one_off()
-    @note_change()
+    @tick()
   } else {
     standing.worn = standing.calm_units * max_risk / F64(capacity)
     @worn = worn_by_others + standing.worn
   }
 }
 
-fn Caution.note_change(edit self) {
+// Part-done wear starts again from nothing. Each pool drops its share when it next catches up.
+fn Caution.tick(edit self) {
   @changes += 1
   @worn = 0.0
 }

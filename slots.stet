@@ -1,6 +1,5 @@
 // Finds a pool, whether it's the adviser's own or a named one, and does there what a call and its
-// `_in` twin both do. The two kinds are stored apart, as they're saved, and differ in just two
-// ways:
+// `_in` twin both do. The two kinds are stored apart, as they're saved, and differ in two ways:
 // - `homes` lists a named pool's promises, so an id that it doesn't list is the adviser's own.
 // - The adviser's own histories have the shared answers in them, and a named pool's don't.
 //

@@ -23,3 +23,18 @@ fn from_v4(saved: CautionV4) -> Caution {
     worn: saved.worn,
   }
 }
+
+// Those saves don't say which pools had counted, so every pool where an overflow was under way is
+// taken to have. Those are the pools that haven't caught up since the save's `last_overflow`.
+fn Caution.counted_in_old_save(self, standing: Standing) -> Bool {
+  standing.as_of < @last_overflow_of_old_save()
+}
+
+// This is 0, which no pool is from before, in an adviser that didn't come from an old save.
+fn Caution.last_overflow_of_old_save(self) -> Size { @counted_before else @last_overflow }
+
+// Keeps that reading, just before a new level moves `last_overflow` on. At level 0 it's dropped,
+// since the save's overflows have all been worn off.
+fn Caution.pin_old_save(edit self) {
+  @counted_before = if @level() == 0 { 0 } else { @last_overflow_of_old_save() }
+}
