@@ -1,8 +1,8 @@
 // Says what a history should hold, as a plain list of every answer. Only proofs use this.
 
+import ./evidence { Evidence, outlasts }
 import ./history { History }
 import ./promises { Outcome, Promise }
-import ./tallies { Evidence, outlasts }
 
 // A promise that was settled, or learned of, at this age.
 pub data Answer { class: Text, outcome: Outcome, age: Duration }

@@ -2,10 +2,11 @@
 // claimed in the end.
 
 import json { Json }
+import ./evidence { Evidence }
 import ./margin { Margin }
 import ./old_saves { HistoryV2 }
 import ./promises { Outcome }
-import ./tallies { Evidence, Places, Tallies, tally_rate_rises }
+import ./tallies { Places, Tallies, tally_rate_rises }
 
 // Open promises are counted in bands of age, eight to each doubling, so that seconds and months are
 // both told apart to within an eighth, with nothing to configure.

@@ -5,10 +5,11 @@
 import ./answers {
   Answer, are_true_to, evidence_finished, evidence_in, evidence_kept, have_finished,
 }
+import ./evidence { Evidence }
 import ./forecast { have_same_answers }
 import ./history { History, history_rate_rises }
 import ./margin { Margin }
-import ./tallies { Evidence, Places }
+import ./tallies { Places }
 
 const no_history: History = History()
 const no_histories: Map<Text, History> = Map()

@@ -1,9 +1,10 @@
 // Counts one class's answers by age: of the promises that lasted longer than some age, how many
 // were claimed in the end. Where it's unsure whether one lasted longer, it errs toward more claims.
 
-part old_saves/tallies
+part tallies/sum, tallies/places, old_saves/tallies
 
 import json { Json }
+import ./evidence { Evidence, outlasts }
 import ./margin { Margin, clustering_raises_rates, roundings_add_up, share, share_rises }
 import ./old_saves { BandTally }
 import ./promises { Outcome }
@@ -73,44 +74,8 @@ pub fn Tally.widened(self, younger: Tally) -> Tally {
   Tally { ..self, most_claimed: max(@most_claimed, younger.most_claimed) }
 }
 
-// Whether an answer that came at one age is in the tally for another. An answer from before its
-// promise was made came at age 0, so the tally for any age below 0 has every answer.
-pub spec fn outlasts(answered: Duration, age: Duration) -> Bool { max(answered, 0s) > age }
-
-// What a tally has to show for a promise: how much history there is, and the claims and the others
-// that its rate comes from.
-pub spec data Evidence { settled: Int, claims: Int, others: Int }
-
 pub spec fn Tally.evidence(self) -> Evidence {
   Evidence { settled: @settled, claims: @most_claimed, others: @settled - @claimed }
-}
-
-pub spec fn Evidence.share(self) -> F64 { share(@claims, @others) }
-
-pub spec fn Evidence.counting(self, outcome: Outcome, does_count: Bool) -> Evidence {
-  if not does_count { return self }
-  Evidence {
-    settled: @settled + 1,
-    claims: @claims + if outcome is :claimed { 1 } else { 0 },
-    others: @others + if outcome is :claimed { 0 } else { 1 },
-  }
-}
-
-pub spec fn Evidence.is_as_wary_as(self, other: Evidence) -> Bool {
-  @settled <= other.settled and @claims >= other.claims and @others <= other.others
-}
-
-pub spec fn Evidence.plus(self, other: Evidence) -> Evidence {
-  Evidence {
-    settled: @settled + other.settled,
-    claims: @claims + other.claims,
-    others: @others + other.others,
-  }
-}
-
-// Whether this errs only toward more claims at this age, and not at all at age 0 or just below it.
-pub spec fn Evidence.stands_for(self, exact: Evidence, age: Duration) -> Bool {
-  @is_as_wary_as(exact) and if age == -1us or age == 0s { self == exact }
 }
 
 // An age, in microseconds.
@@ -272,217 +237,4 @@ pub fn Tallies.finish(edit self) {
   claim every age: Duration { @finished_at(age) == @at_age(age) }
 
   for edit step in @steps { step.finished = step.all }
-}
-
-// Where a promise's age is among a pool's own steps, and among the shared ones.
-pub data Places { own: Place, shared: Place }
-
-// What these answers and the finished shared ones show at those places.
-pub spec fn Tallies.at_places(self, shared: Tallies, places: Places) -> Evidence {
-  @all(places.own).evidence().plus(shared.finished(places.shared).evidence())
-}
-
-// Judges an age as the sum of these answers and the finished shared ones would, with no need to add
-// up every step. Ages that would have the same place in that sum get the same places here.
-pub fn Tallies.places_at(self, shared: Tallies, age: Duration) -> Places {
-  spec reached = max(age, 0s)
-  claim never panics
-  claim terminates
-  claim @at_places(shared, result).stands_for(
-    Evidence {
-      ..@at_age(reached).plus(shared.finished_at(reached)),
-      claims: @at_age(reached - 1us).claims + shared.finished_at(reached - 1us).claims,
-    },
-    reached,
-  )
-
-  var mine = @place_at(age), theirs = shared.place_at(age)
-  micros = max(age.micros(), 0)
-
-  // Where the steps of both end close together, the sum would keep only the first and last ends.
-  if not shared.steps.is_empty()
-      and @ends_near(mine.step, micros, only_finished: false) is some(my_ends)
-      and shared.ends_near(theirs.step, micros, only_finished: true) is some(their_ends) {
-    (first, last) = (min(my_ends.0, their_ends.0), max(my_ends.1, their_ends.1))
-    if first <= micros < last {
-      mine.step = @step_from(mine.step, last - 1)
-      theirs.step = shared.step_from(theirs.step, last - 1)
-    }
-
-    if first < micros <= last {
-      mine.step_before = @step_from(mine.step, first)
-      theirs.step_before = shared.step_from(theirs.step, first)
-    }
-  }
-
-  proof tallies_fall(self, @step_at(reached), mine.step)
-  proof tallies_fall(self, mine.step_before, @step_at(reached - 1us))
-  proof tallies_fall(shared, shared.step_at(reached), theirs.step)
-  proof tallies_fall(shared, theirs.step_before, shared.step_at(reached - 1us))
-  Places {
-    own: mine,
-    shared: Place {
-      step: shared.first_as_finished_as(theirs.step),
-      step_before: shared.first_as_finished_as(theirs.step_before),
-    },
-  }
-}
-
-proof fn tallies_fall(tallies: Tallies, younger: Size, older: Size) {
-  require younger <= older
-  decreases older
-  claim tallies.all_in(older).is_within(tallies.all_in(younger))
-  claim tallies.finished_in(older).is_within(tallies.finished_in(younger))
-
-  if younger < older { tallies_fall(tallies, younger, older - 1) }
-}
-
-// Walks from this step to the one that a nearby age is in.
-fn Tallies.step_from(self, step: Size, micros: Int) -> Size {
-  require step <= @steps.size
-  claim result <= @steps.size
-  claim every at, each in @steps { (at < result) == (each.until <= micros) }
-
-  var at = step
-  while at > 0 and @steps[at - 1].until > micros { at -= 1 }
-  while at < @steps.size and @steps[at].until <= micros { at += 1 }
-  at
-}
-
-// The first and last ends that are close to this age, whose step this is. There are at most two.
-fn Tallies.ends_near(self, step: Size, micros: Micros, only_finished: Bool) -> (Micros, Micros)? {
-  claim if result is some((_, last)) { micros > 0 or last == 0 }
-
-  var ends: (Micros, Micros)? = none
-  for at in max(step - 2, 0)..min(step + 2, @steps.size) {
-    until = @steps[at].until
-    if not are_close(micros, until) { continue }
-    if only_finished and @finished_in(at) == @finished_in(at + 1) { continue }
-    ends = (ends?.0 else until, until)
-  }
-
-  ends
-}
-
-// Returns the first step that has the same finished answers as this one, since the ends between
-// them are only there for the others.
-fn Tallies.first_as_finished_as(self, at: Size) -> Size {
-  require at <= @steps.size
-  claim @finished_in(result) == @finished_in(at)
-
-  finished = @finished_in(at)
-  if at == 0 or @steps[at - 1].finished != finished { return at }
-  @steps[..at].partition_point(step => step.finished != finished)
-}
-
-// The tallies that adding the other's answers to these, one at a time, would lead to.
-pub fn Tallies.plus(self, other: Tallies) -> Tallies {
-  claim every age: Duration {
-    result.at_age(age).stands_for(@at_age(age).plus(other.at_age(age)), age)
-  }
-
-  claim every age: Duration {
-    result.finished_at(age).stands_for(@finished_at(age).plus(other.finished_at(age)), age)
-  }
-
-  var sum = Tallies(), mine = 0, theirs = 0
-  while mine < @steps.size or theirs < other.steps.size {
-    invariant if sum.steps.last() is some(last) {
-      @is_split_by(last.until, mine) and other.is_split_by(last.until, theirs)
-    } else {
-      mine == 0 and theirs == 0
-    }
-
-    invariant every age: Duration {
-      if sum.reaches(age) {
-        sum.at_age(age).stands_for(@at_age(age).plus(other.at_age(age)), age)
-      }
-    }
-
-    invariant every age: Duration {
-      if sum.reaches(age) {
-        sum.finished_at(age).stands_for(@finished_at(age).plus(other.finished_at(age)), age)
-      }
-    }
-
-    until = min(@end_of(mine), other.end_of(theirs))
-
-    // The new step's ages are all in one step of each.
-    prove every age: Duration {
-      if not sum.reaches(age) and age.micros() < until {
-        @step_at(age) == mine and other.step_at(age) == theirs
-      }
-    }
-
-    sum.append(Step {
-      until,
-      all: @all_in(mine).plus(other.all_in(theirs)),
-      finished: @finished_in(mine).plus(other.finished_in(theirs)),
-    })
-
-    if @steps.get(mine)?.until == until { mine += 1 }
-    if other.steps.get(theirs)?.until == until { theirs += 1 }
-  }
-
-  sum
-}
-
-// Past the last step, the tallies are empty for good.
-fn Tallies.end_of(self, at: Size) -> Micros { @steps.get(at)?.until else Int.max_value() }
-
-spec fn Tallies.is_split_by(self, until: Int, at: Int) -> Bool {
-  (at == 0 or @steps.get(at - 1) is some(before) and before.until <= until)
-    and if @steps.get(at) is some(after) { until <= after.until }
-}
-
-// Whether this age has a step.
-spec fn Tallies.reaches(self, age: Duration) -> Bool {
-  @steps.last() is some(last) and age.micros() < last.until
-}
-
-spec fn Tallies.can_end_with(self, step: Step) -> Bool {
-  step.all.claimed <= step.all.most_claimed
-    and step.finished.claimed <= step.finished.most_claimed
-    and step.finished.is_within(step.all)
-    and if @steps.last() is some(last) {
-      last.until <= step.until
-        and step.all.is_within(last.all)
-        and step.finished.is_within(last.finished)
-    }
-}
-
-// Adds a step for the ages after those that have one.
-fn Tallies.push(edit self, step: Step) {
-  proved require @can_end_with(step)
-  claim @steps == old @steps + [step]
-  claim every age: Duration {
-    if (old self).reaches(age) {
-      @at_age(age) == (old self).at_age(age) and @finished_at(age) == (old self).finished_at(age)
-    } else if @reaches(age) {
-      @at_age(age) == step.all.evidence() and @finished_at(age) == step.finished.evidence()
-    }
-  }
-
-  @steps.push(step)
-}
-
-// The same, but joins it to the one before if together they'd be narrow.
-fn Tallies.append(edit self, step: Step) {
-  proved require @can_end_with(step)
-  claim @steps.last() is some(last)
-    and last.until == step.until
-    and step.all.is_within(last.all)
-    and step.finished.is_within(last.finished)
-  claim every age: Duration {
-    if (old self).reaches(age) {
-      @at_age(age).stands_for((old self).at_age(age), age)
-        and @finished_at(age).stands_for((old self).finished_at(age), age)
-    } else if @reaches(age) {
-      @at_age(age).stands_for(step.all.evidence(), age)
-        and @finished_at(age).stands_for(step.finished.evidence(), age)
-    }
-  }
-
-  @push(step)
-  if @steps.size >= 3 { @join_if_close(@steps.size - 2) }
 }

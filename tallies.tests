@@ -56,7 +56,7 @@ test "a sum of tallies is the tallies of all their answers" (mine: List<Told>, t
 fn Tallies.only_finished(self) -> Tallies {
   var kept = Tallies()
   for at, step in @steps {
-    if step.finished != @finished_in(at + 1) { kept.push(Step { ..step, all: step.finished }) }
+    if step.finished != @finished_in(at + 1) { kept.add_step(Step { ..step, all: step.finished }) }
   }
 
   kept
