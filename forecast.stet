@@ -10,29 +10,29 @@ import ./sharing { Knowledge, known_rate_rises }
 import ./tallies { Places }
 import ./waiting { count_at, count_waiting, waiting_in }
 
-// Promises that look alike to the adviser. Their age gives them a place in their class's history,
-// which says what answers are still ahead, and a band, which says what open promises are as old.
-pub data Cohort { class: Text, place: Places, band: Size, size: Units }
+// Promises that look alike to the adviser. Their age gives them places in their class's history,
+// which say what answers are still ahead, and a band, which says what open promises are as old.
+pub data Cohort { class: Text, places: Places, band: Size, size: Units }
 
 pub fn Cohort.new(known: Knowledge, class: Str, age: Duration, size: Units) -> Cohort {
-  Cohort { class, place: known.places_at(class, age), band: age_band(age), size }
+  Cohort { class, places: known.places_at(class, age), band: age_band(age), size }
 }
 
-pub spec fn lacks_history(known: Knowledge, min_history: Int, class: Str, place: Places) -> Bool {
-  known.at_places(class, place).settled < min_history
+pub spec fn lacks_history(known: Knowledge, min_history: Int, class: Str, places: Places) -> Bool {
+  known.at_places(class, places).settled < min_history
 }
 
 // The units of the open promises whose class lacks history at their age.
 pub spec fn guessed_units(open: [Promise], now: Moment, known: Knowledge, min_history: Int) -> Int {
   open.sum(promise => {
-    place = known.places_at(promise.class, now - promise.made_at)
-    if lacks_history(known, min_history, promise.class, place) { promise.size } else { 0 }
+    places = known.places_at(promise.class, now - promise.made_at)
+    if lacks_history(known, min_history, promise.class, places) { promise.size } else { 0 }
   })
 }
 
 pub spec fn guessed_in(cohorts: Map<Cohort, Size>, known: Knowledge, min_history: Int) -> Int {
   cohorts.entry_list().sum(entry => {
-    if lacks_history(known, min_history, entry.key.class, entry.key.place) {
+    if lacks_history(known, min_history, entry.key.class, entry.key.places) {
       entry.value
     } else {
       0
@@ -44,7 +44,7 @@ pub spec fn cohort_of(promise: Promise, now: Moment, known: Knowledge) -> Cohort
   age = now - promise.made_at
   Cohort {
     class: promise.class,
-    place: known.places_at(promise.class, age),
+    places: known.places_at(promise.class, age),
     band: age_band(age),
     size: promise.size,
   }
@@ -134,13 +134,13 @@ pub fn Rates.new(
 
 pub fn Rates.get(self, cohort: Cohort) -> F64 {
   claim never panics
-  claim if lacks_history(@known, @min_history, cohort.class, cohort.place) { result == 1.0 }
+  claim if lacks_history(@known, @min_history, cohort.class, cohort.places) { result == 1.0 }
   claim if @margin.is_in_range() {
-    @known.at_places(cohort.class, cohort.place).share() - 2e-13 <= result <= 1.0
+    @known.at_places(cohort.class, cohort.places).share() - 2e-13 <= result <= 1.0
   }
 
   waiting = @waiting.get(cohort.class)?.get(cohort.band) else 0
-  @known.rate(cohort.class, cohort.place, waiting, @min_history, @margin)
+  @known.rate(cohort.class, cohort.places, waiting, @min_history, @margin)
 }
 
 // Whether these differ from the others only in having at least as much clustering.
@@ -158,7 +158,7 @@ pub proof fn every_rate_rises(before: Rates, after: Rates, cohort: Cohort) {
 
   spec waiting = before.waiting.get(cohort.class)?.get(cohort.band) else 0
   known_rate_rises(
-    before.known, cohort.class, cohort.place, waiting, before.min_history, before.margin,
+    before.known, cohort.class, cohort.places, waiting, before.min_history, before.margin,
     after.margin,
   )
 }

@@ -85,14 +85,14 @@ pub fn History.rate(
   claim if margin.is_in_range() { @at_places(shared, places).share() - 2e-13 <= result <= 1.0 }
 
   records = shared.answers.finished(places.shared)
-  all = @answers.all(places.own)
+  all = @answers.all(places.local)
   if all.settled + records.settled < min_history { return 1.0 }
 
   // This is safe whatever the open promises do, but it's high when there are many of them.
   worst_case = all.high_rate(records, margin, more_claimed: waiting)
 
   // Finished history is a fair sample, but may be stale, so newer answers can raise its rate.
-  finished = @answers.finished(places.own)
+  finished = @answers.finished(places.local)
   if finished.settled + records.settled < min_history { return worst_case }
   min(worst_case, max(finished.high_rate(records, margin), all.high_rate(records, margin)))
 }
@@ -115,7 +115,7 @@ pub proof fn history_rate_rises(
 
   // The rate is made of these three by `min` and `max`, and each of them rises.
   spec records = shared.answers.finished(places.shared)
-  tally_rate_rises(history.answers.all(places.own), records, narrow, wide, waiting)
-  tally_rate_rises(history.answers.all(places.own), records, narrow, wide, 0)
-  tally_rate_rises(history.answers.finished(places.own), records, narrow, wide, 0)
+  tally_rate_rises(history.answers.all(places.local), records, narrow, wide, waiting)
+  tally_rate_rises(history.answers.all(places.local), records, narrow, wide, 0)
+  tally_rate_rises(history.answers.finished(places.local), records, narrow, wide, 0)
 }

@@ -46,7 +46,7 @@ spec fn Adviser.refusal_at(self, home: Text?, made: Promise, count: Count) -> Re
 
 spec fn Adviser.outlook_at(self, home: Text?) -> Outlook {
   if home is some(name) and @pools.get(name) is some(named) {
-    known = Knowledge { own: named.pool.histories, shared: @own.histories }
+    known = Knowledge { local: named.pool.histories, shared: @own.histories }
     return Outlook { policy: named.policy, books: named.pool.books, known, wariness: @wariness }
   }
 

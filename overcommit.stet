@@ -12,6 +12,7 @@ import ./answers { Answer, are_true_to, evidence_for, evidence_in, have_finished
 import ./caution { Caution, levels_add_clustering }
 import ./demand
 import ./forecast { Cohort, Rates, cohorts_of, demand_of }
+import ./history { History }
 import ./ledger { Ledger }
 import ./margin { Margin, roundings_add_up, share, share_rises }
 import ./old_saves { AdviserV3 }

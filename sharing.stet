@@ -14,16 +14,16 @@ import ./tallies { Places }
 const no_history: History = History()
 const no_histories: Map<Text, History> = Map()
 
-// What a pool is judged by. The shared answers are those that have finished in `shared`.
-pub data Knowledge { own: read Map<Text, History>, shared: read Map<Text, History> }
+// What a pool is judged by: all of its `local` answers, and those that have finished in `shared`.
+pub data Knowledge { local: read Map<Text, History>, shared: read Map<Text, History> }
 
-// The adviser's own pool has the shared answers among its own.
-pub fn Knowledge.alone(own: Map<Text, History>) -> Knowledge {
+// The adviser's own pool needs nothing added, since its local histories hold the shared answers.
+pub fn Knowledge.alone(local: Map<Text, History>) -> Knowledge {
   claim every told: List<Answer> {
-    if are_true_to(own, told) { result.is_true_to(told) }
+    if are_true_to(local, told) { result.is_true_to(told) }
   }
 
-  Knowledge { own, shared: no_histories }
+  Knowledge { local, shared: no_histories }
 }
 
 fn history_in(histories: Map<Text, History>, class: Str) -> read History {
@@ -34,7 +34,7 @@ fn history_in(histories: Map<Text, History>, class: Str) -> read History {
 
 // What's known of the promises of this class that outlasted this age.
 pub spec fn Knowledge.at_age(self, class: Str, age: Duration) -> Evidence {
-  evidence_kept(@own, class, age).plus(evidence_finished(@shared, class, age))
+  evidence_kept(@local, class, age).plus(evidence_finished(@shared, class, age))
 }
 
 // Whether this counts each of these answers once and no others, and errs only toward more claims.
@@ -47,23 +47,23 @@ pub spec fn Knowledge.is_true_to(self, told: [Answer]) -> Bool {
 }
 
 pub proof fn sharing_keeps_truth(known: Knowledge, shared: [Answer], told: [Answer]) {
-  require are_true_to(known.own, told),
+  require are_true_to(known.local, told),
     every class: Text { have_finished(known.shared, class, shared) }
   claim known.is_true_to(shared + told)
 }
 
 // Whether this has the same answers as the earlier one, whatever promises have been made since.
 pub spec fn Knowledge.has_answers_of(self, before: Knowledge) -> Bool {
-  have_same_answers(before.own, @own) and have_same_answers(before.shared, @shared)
+  have_same_answers(before.local, @local) and have_same_answers(before.shared, @shared)
 }
 
 pub fn Knowledge.places_at(self, class: Str, age: Duration) -> Places {
-  history_in(@own, class).places_at(history_in(@shared, class), age)
+  history_in(@local, class).places_at(history_in(@shared, class), age)
 }
 
 // What a promise of this class is judged by, at these places.
 pub spec fn Knowledge.at_places(self, class: Str, places: Places) -> Evidence {
-  history_in(@own, class).at_places(history_in(@shared, class), places)
+  history_in(@local, class).at_places(history_in(@shared, class), places)
 }
 
 pub fn Knowledge.rate(
@@ -74,7 +74,7 @@ pub fn Knowledge.rate(
   min_history: Size,
   margin: Margin,
 ) -> F64 {
-  history_in(@own, class).rate(history_in(@shared, class), places, waiting, min_history, margin)
+  history_in(@local, class).rate(history_in(@shared, class), places, waiting, min_history, margin)
 }
 
 pub proof fn known_rate_rises(
@@ -94,7 +94,7 @@ pub proof fn known_rate_rises(
     == (known.rate(class, places, waiting, min_history, wide) < 1.0)
 
   history_rate_rises(
-    history_in(known.own, class),
+    history_in(known.local, class),
     history_in(known.shared, class),
     places,
     waiting,

@@ -39,12 +39,15 @@ inline fn Adviser.policy_of(self, slot: Slot) -> Policy {
   }
 }
 
+// The shared answers are those that have finished in the histories of the adviser's own pool.
+inline fn Adviser.shared_histories(self) -> read Map<Text, History> { @own.histories }
+
 inline fn Adviser.outlook(self, slot: Slot) -> Outlook {
   claim identical(result, @outlook_at(@home_at(slot)))
 
   known = match slot {
     :own => Knowledge.alone(@own.histories)
-    :named(_) => Knowledge { own: @pool(slot).histories, shared: @own.histories }
+    :named(_) => Knowledge { local: @pool(slot).histories, shared: @shared_histories() }
   }
 
   Outlook { policy: @policy_of(slot), books: @pool(slot).books, known, wariness: @wariness }

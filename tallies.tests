@@ -73,8 +73,8 @@ test "places show what the whole sum does, and tell just the same ages apart" (
   for micros in -2..1100 {
     (place, places) = (sum.place_at(micros * 1us), own.places_at(shared, micros * 1us))
     records = shared.finished(places.shared)
-    expect own.all(places.own).plus(records) == sum.all(place)
-    expect own.finished(places.own).plus(records) == sum.finished(place)
+    expect own.all(places.local).plus(records) == sum.all(place)
+    expect own.finished(places.local).plus(records) == sum.finished(place)
     expect by_place.get_or_insert(place, places) == places
     expect by_places.get_or_insert(places, place) == place
   }
