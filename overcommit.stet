@@ -5,7 +5,7 @@
 
 pub module
 
-part named, slots, outlook, laws
+part named, slots, outlook, terms, laws, proofs/overcommit
 
 import json { Json }
 import ./answers { Answer, are_true_to, evidence_for, evidence_in, have_finished, lapses_of }
