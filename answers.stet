@@ -42,16 +42,13 @@ pub spec fn evidence_kept(histories: Map<Text, History>, class: Str, age: Durati
 // Whether the histories count each of these answers exactly once, know exactly which came after age
 // 0, and err only toward more claims at any other age.
 pub spec fn are_true_to(histories: Map<Text, History>, answers: [Answer]) -> Bool {
-  every class: Text { are_true_for(histories, class, answers) }
-}
-
-// The same, for one class.
-pub spec fn are_true_for(histories: Map<Text, History>, class: Str, answers: [Answer]) -> Bool {
-  evidence_kept(histories, class, -1us) == evidence_in(answers, class, -1us)
-    and evidence_kept(histories, class, 0s) == evidence_in(answers, class, 0s)
-    and every age: Duration {
-      evidence_kept(histories, class, age).is_as_wary_as(evidence_in(answers, class, age))
-    }
+  every class: Text {
+    evidence_kept(histories, class, -1us) == evidence_in(answers, class, -1us)
+      and evidence_kept(histories, class, 0s) == evidence_in(answers, class, 0s)
+      and every age: Duration {
+        evidence_kept(histories, class, age).is_as_wary_as(evidence_in(answers, class, age))
+      }
+  }
 }
 
 // What the histories show of the answers that have finished.
@@ -69,6 +66,18 @@ pub spec fn evidence_finished(
 pub spec fn have_finished(histories: Map<Text, History>, class: Str, answers: [Answer]) -> Bool {
   every age: Duration {
     evidence_finished(histories, class, age).stands_for(evidence_in(answers, class, age), age)
+  }
+}
+
+// Whether the later histories have the same answers, though they may know of more open promises,
+// and of new classes.
+pub spec fn have_same_answers(before: Map<Text, History>, after: Map<Text, History>) -> Bool {
+  every class: Text {
+    if before.get(class) is some(was) {
+      after.get(class) is some(learned) and learned.has_answers_of(was)
+    } else {
+      if after.get(class) is some(learned) { learned.is_blank() }
+    }
   }
 }
 

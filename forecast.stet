@@ -3,7 +3,7 @@
 part proofs/forecast
 
 import ./demand { Demand, Doubt, Group }
-import ./history { History, age_band }
+import ./history { age_band }
 import ./margin { Margin }
 import ./promises { Promise, PromiseId, Units }
 import ./sharing { Knowledge, known_rate_rises }

@@ -201,7 +201,7 @@ internal proof fn promises_change_no_other_risk(
 ) {
   require identical(before.wariness, after.wariness), identical(before.policy, after.policy)
   require after.keeps_all_but(before, home)
-  require forecast.have_same_answers(before.own.histories, after.own.histories)
+  require have_same_answers(before.own.histories, after.own.histories)
 
   claim if home is not none {
     if before.risk(now) returns was and after.risk(now) returns risk { identical(risk, was) }

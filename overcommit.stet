@@ -8,7 +8,9 @@ pub module
 part named, slots, outlook, terms, laws, proofs/overcommit
 
 import json { Json }
-import ./answers { Answer, are_true_to, evidence_for, evidence_in, have_finished, lapses_of }
+import ./answers {
+  Answer, are_true_to, evidence_for, evidence_in, have_finished, have_same_answers, lapses_of,
+}
 import ./caution { Caution, levels_add_clustering }
 import ./demand
 import ./forecast { Cohort, Rates, cohorts_of, demand_of }
@@ -175,7 +177,7 @@ pub type Adviser {
   }
   // History changes only by an answer, or a closed pool's. See those three methods for how.
   claim every pub method except [settle, learn, close_pool] {
-    forecast.have_same_answers(old @own.histories, @own.histories)
+    have_same_answers(old @own.histories, @own.histories)
   }
   claim every pub method except [settle, learn, close_pool] {
     every told: List<Answer> {
@@ -186,7 +188,7 @@ pub type Adviser {
   claim every pub method except [settle] {
     every name, was in old @pools {
       if @pools.get(name) is some(named) {
-        forecast.have_same_answers(was.pool.histories, named.pool.histories)
+        have_same_answers(was.pool.histories, named.pool.histories)
       }
     }
   }

@@ -2,10 +2,11 @@
 
 import json { Json }
 import ./answers {
-  Answer, are_true_to, evidence_finished, evidence_kept, have_heard, have_learned, lapses_of,
+  Answer, are_true_to, evidence_finished, evidence_kept, have_heard, have_learned,
+  have_same_answers, lapses_of,
 }
 import ./caution { Caution, Standing }
-import ./forecast { have_same_answers, is_extended }
+import ./forecast { is_extended }
 import ./history { History }
 import ./ledger { Ledger, NothingToRelease }
 import ./overcommit { Policy, SettleError }
@@ -58,7 +59,7 @@ pub fn Pool.of(take books: Ledger, take histories: Map<Text, History>, standing:
 }
 
 // Whether this is the earlier pool with this many more of one promise open.
-pub spec fn Pool.has_added(self, before: Pool, made: Promise, count: Int) -> Bool {
+pub spec fn Pool.has_more_open(self, before: Pool, made: Promise, count: Int) -> Bool {
   @books.claimed == before.books.claimed
     and @books.promised == before.books.promised + made.size * count
     and is_extended(before.books.open.values(), @books.open.values(), made, count)
@@ -67,7 +68,7 @@ pub spec fn Pool.has_added(self, before: Pool, made: Promise, count: Int) -> Boo
 
 pub fn Pool.add(edit self, id: PromiseId, take made: Promise, policy: Policy, caution: Caution) {
   proved require not @books.holds(id)
-  claim @has_added(old self, old made, 1)
+  claim @has_more_open(old self, old made, 1)
 
   if @books.claimed <= policy.capacity { @standing.catch_up(caution) }
   @histories.get_or_insert(made.class, History()).add_open()
@@ -181,7 +182,7 @@ fn Pool.learn_histories(edit self, closed: Map<Text, History>) {
       if _rest.has(other) or not closed.has(other) {
         @histories.get(other) == (old @histories).get(other)
       } else {
-        has_added(old @histories, @histories, closed, other)
+        has_taken_in(old @histories, @histories, closed, other)
       }
     }
 
@@ -194,7 +195,7 @@ fn Pool.learn_history(edit self, class: Str, closed: History) {
 }
 
 // Whether this class's later history is the earlier one, with all of the closed one as finished.
-spec fn has_added(
+spec fn has_taken_in(
   before: Map<Text, History>,
   after: Map<Text, History>,
   closed: Map<Text, History>,

@@ -4,9 +4,9 @@
 
 import ./answers {
   Answer, are_true_to, evidence_finished, evidence_in, evidence_kept, have_finished,
+  have_same_answers,
 }
 import ./evidence { Evidence }
-import ./forecast { have_same_answers }
 import ./history { History, history_rate_rises }
 import ./margin { Margin }
 import ./tallies { Places }

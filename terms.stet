@@ -109,7 +109,7 @@ spec fn Adviser.has_added(
     and identical(@policy_at(home), before.policy_at(home))
     and identical(@wariness, before.wariness)
     and @issued == before.issued + ids.size
-    and changed.has_added(was, made, ids.size)
+    and changed.has_more_open(was, made, ids.size)
     and (if ids.is_empty() or before.is_past_capacity(home) {
       identical(changed.standing, was.standing)
     } else {

@@ -2,18 +2,6 @@
 
 part of forecast
 
-// Whether the later histories have the same answers, though they may know of more open promises,
-// and of new classes.
-pub spec fn have_same_answers(before: Map<Text, History>, after: Map<Text, History>) -> Bool {
-  every class: Text {
-    if before.get(class) is some(was) {
-      after.get(class) is some(learned) and learned.has_answers_of(was)
-    } else {
-      if after.get(class) is some(learned) { learned.is_blank() }
-    }
-  }
-}
-
 // Whether the later list is the earlier one, followed by this many of one promise.
 pub spec fn is_extended(before: [Promise], after: [Promise], made: Promise, count: Int) -> Bool {
   after.size == before.size + count
@@ -89,7 +77,7 @@ proof fn same_cohorts_are_in_doubt(entries: [MapEntry<Cohort, Size>], before: Ra
 }
 
 // Whether the later cohorts are the earlier ones, in the same order, with these units added to one.
-pub spec fn is_added(
+pub spec fn has_one_cohort_grown(
   before: Map<Cohort, Size>,
   after: Map<Cohort, Size>,
   cohort: Cohort,
@@ -117,7 +105,7 @@ pub proof fn cohorts_grow(
   spec cohort = cohort_of(made, now, known)
   claim if cohorts_of(open, now, known) returns before
       and cohorts_of(later_open, now, later_known) returns after {
-    is_added(before, after, cohort, made.size * count)
+    has_one_cohort_grown(before, after, cohort, made.size * count)
   }
 
   spec members = later_open.values().map(promise => cohort_of(promise, now, later_known))

@@ -60,7 +60,7 @@ proof fn rate_covers(
 
 // Whether this is the earlier outlook with this many more of one promise open, as far as a forecast
 // can tell.
-spec fn Outlook.has_added(self, before: Outlook, made: Promise, count: Int) -> Bool {
+spec fn Outlook.extends(self, before: Outlook, made: Promise, count: Int) -> Bool {
   identical(@policy, before.policy)
     and @books.claimed == before.books.claimed
     and @wariness.level() == before.wariness.level()
@@ -80,7 +80,7 @@ proof fn risk_is_as_foreseen(
 ) {
   spec made = Promise { class, size, made_at: now }
 
-  require after.has_added(before, made, count)
+  require after.extends(before, made, count)
 
   claim if count > 0 {
     if before.risk_after(class, size, count, now) returns foreseen
@@ -94,7 +94,7 @@ proof fn risk_is_as_foreseen(
   if cohorts_of(before.books.open, now, before.known) returns earlier
       and before.cohorts_with(earlier, class, size, count) returns foreseen
       and cohorts_of(after.books.open, now, after.known) returns cohorts {
-    prove forecast.is_added(
+    prove forecast.has_one_cohort_grown(
       earlier,
       foreseen,
       forecast.cohort_of(made, now, before.known),
@@ -110,7 +110,7 @@ proof fn risk_is_as_foreseen(
 proof fn named_risk_is_unchanged(before: Adviser, after: Adviser, name: Str, now: Moment) {
   require before.pools.has(name), identical(before.pools.get(name), after.pools.get(name))
   require identical(before.wariness, after.wariness)
-  require forecast.have_same_answers(before.own.histories, after.own.histories)
+  require have_same_answers(before.own.histories, after.own.histories)
   claim if before.risk_in(name, now) returns was and after.risk_in(name, now) returns risk {
     identical(risk, was)
   }
