@@ -42,89 +42,58 @@ proof fn refusal_foresees_the_risk(
 }
 
 // If every promise without enough history were claimed, there would still be room for them all.
-internal proof fn nobody_is_overbooked_on_a_guess(
-  outlook: Outlook,
-  told: [Answer],
-  class: Str,
-  size: Units,
-  count: Count,
-  now: Moment,
-) {
-  require outlook.known.is_true_to(told)
-
-  spec min_history = outlook.policy.min_history
-  spec open = outlook.books.open.values()
-  spec added = if is_guess(told, class, 0s, min_history) { size * count } else { 0 }
-
-  claim if outlook.refusal(class, size, count, now) returns none {
-    outlook.books.claimed + true_guesses(open, now, told, min_history) + added
-      <= outlook.policy.capacity
-  }
-
-  guesses_are_found(open, now, outlook.known, told, min_history)
-  guess_is_found(outlook.known, told, class, 0s, min_history)
-}
-
-// The same goes for a named pool, counting its own answers and the shared ones.
 internal proof fn no_pool_is_overbooked_on_a_guess(
   adviser: Adviser,
-  name: Str,
+  home: Text?,
   shared: List<Answer>,
   told: List<Answer>,
-  class: Str,
-  size: Units,
+  made: Promise,
   count: Count,
-  now: Moment,
 ) {
-  require adviser.is_judged_by(name, shared, told)
+  require adviser.is_judged_by(home, shared, told)
 
-  spec named = adviser.pools[name]
-  spec min_history = named.policy.min_history
-  spec guesses = true_guesses(named.pool.books.open.values(), now, shared + told, min_history)
-  spec added = if is_guess(shared + told, class, 0s, min_history) { size * count } else { 0 }
+  spec books = adviser.books_at(home)
+  spec policy = adviser.policy_at(home)
+  spec all = shared + told
+  spec guesses = true_guesses(books.open.values(), made.made_at, all, policy.min_history)
+  spec added = if is_guess(all, made.class, 0s, policy.min_history) { made.size * count } else { 0 }
 
-  claim if adviser.refusal_in(name, class, size, count, now) returns none {
-    named.pool.books.claimed + guesses + added <= named.policy.capacity
+  claim if adviser.refusal_at(home, made, count) returns none {
+    books.claimed + guesses + added <= policy.capacity
   }
 
-  sharing_keeps_truth(adviser.outlook_at(name).known, shared, told)
-  nobody_is_overbooked_on_a_guess(adviser.outlook_at(name), shared + told, class, size, count, now)
+  outlook_is_true(adviser, home, shared, told)
+  nobody_is_overbooked_on_a_guess(
+    adviser.outlook_at(home),
+    all,
+    made.class,
+    made.size,
+    count,
+    made.made_at,
+  )
 }
 
 // Nor does a larger size overbook anyone on a guess. `resize` claims that an increase leaves the
 // risk within its limit, and here that's enough.
-internal proof fn no_allowed_risk_rests_on_a_guess(outlook: Outlook, told: [Answer], now: Moment) {
-  require outlook.known.is_true_to(told)
-
-  spec min_history = outlook.policy.min_history
-  spec open = outlook.books.open.values()
-
-  claim if outlook.risk(now) returns risk and risk <= outlook.policy.max_risk {
-    outlook.books.claimed + true_guesses(open, now, told, min_history) <= outlook.policy.capacity
-  }
-
-  guesses_are_found(open, now, outlook.known, told, min_history)
-}
-
 internal proof fn no_pools_allowed_risk_rests_on_a_guess(
   adviser: Adviser,
-  name: Str,
+  home: Text?,
   shared: List<Answer>,
   told: List<Answer>,
   now: Moment,
 ) {
-  require adviser.is_judged_by(name, shared, told)
+  require adviser.is_judged_by(home, shared, told)
 
-  spec named = adviser.pools[name]
-  spec min_history = named.policy.min_history
-  spec guesses = true_guesses(named.pool.books.open.values(), now, shared + told, min_history)
+  spec books = adviser.books_at(home)
+  spec policy = adviser.policy_at(home)
+  spec guesses = true_guesses(books.open.values(), now, shared + told, policy.min_history)
 
-  claim if adviser.risk_in(name, now) returns risk and risk <= named.policy.max_risk {
-    named.pool.books.claimed + guesses <= named.policy.capacity
+  claim if adviser.risk_at(home, now) returns risk and risk <= policy.max_risk {
+    books.claimed + guesses <= policy.capacity
   }
 
-  sharing_keeps_truth(adviser.outlook_at(name).known, shared, told)
-  no_allowed_risk_rests_on_a_guess(adviser.outlook_at(name), shared + told, now)
+  outlook_is_true(adviser, home, shared, told)
+  no_allowed_risk_rests_on_a_guess(adviser.outlook_at(home), shared + told, now)
 }
 
 // A rate is never below the share that was claimed of the later answers together with the claims at

@@ -1,7 +1,8 @@
 // The words that Adviser's claims and laws.stet are written in. None of this is ever run.
 //
 // A `home` is a pool's name, or none for the adviser's own, so one claim can be about either kind.
-// These find a pool by themselves, and not by way of slots.stet, so that they can check it.
+// `pool_at`, `policy_at` and `outlook_at` don't use slots.stet's lookups, so that they can check
+// them.
 
 part of overcommit
 
@@ -153,11 +154,16 @@ spec fn Adviser.has_ended(self, before: Adviser, name: Str, ids: [PromiseId]) ->
     }
 }
 
-// Whether these are the answers that are shared, and those that this named pool was told.
-spec fn Adviser.is_judged_by(self, name: Str, shared: [Answer], told: [Answer]) -> Bool {
-  @pools.get(name) is some(named)
-    and are_true_to(named.pool.histories, told)
-    and every class: Text { have_finished(@own.histories, class, shared) }
+// Whether this pool was told these answers, and has these shared ones besides. The adviser's own
+// has none besides, since it's told each one that's shared.
+spec fn Adviser.is_judged_by(self, home: Text?, shared: [Answer], told: [Answer]) -> Bool {
+  @has_pool(home)
+    and are_true_to(@pool_at(home).histories, told)
+    and if home is none {
+      shared.is_empty()
+    } else {
+      every class: Text { have_finished(@own.histories, class, shared) }
+    }
 }
 
 spec fn is_guess(told: [Answer], class: Str, age: Duration, min_history: Int) -> Bool {

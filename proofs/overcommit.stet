@@ -2,6 +2,51 @@
 
 part of overcommit
 
+proof fn outlook_is_true(adviser: Adviser, home: Text?, shared: List<Answer>, told: List<Answer>) {
+  require adviser.is_judged_by(home, shared, told)
+  claim adviser.outlook_at(home).known.is_true_to(shared + told)
+
+  if home is not none {
+    sharing_keeps_truth(adviser.outlook_at(home).known, shared, told)
+  }
+}
+
+proof fn nobody_is_overbooked_on_a_guess(
+  outlook: Outlook,
+  told: [Answer],
+  class: Str,
+  size: Units,
+  count: Count,
+  now: Moment,
+) {
+  require outlook.known.is_true_to(told)
+
+  spec min_history = outlook.policy.min_history
+  spec open = outlook.books.open.values()
+  spec added = if is_guess(told, class, 0s, min_history) { size * count } else { 0 }
+
+  claim if outlook.refusal(class, size, count, now) returns none {
+    outlook.books.claimed + true_guesses(open, now, told, min_history) + added
+      <= outlook.policy.capacity
+  }
+
+  guesses_are_found(open, now, outlook.known, told, min_history)
+  guess_is_found(outlook.known, told, class, 0s, min_history)
+}
+
+proof fn no_allowed_risk_rests_on_a_guess(outlook: Outlook, told: [Answer], now: Moment) {
+  require outlook.known.is_true_to(told)
+
+  spec min_history = outlook.policy.min_history
+  spec open = outlook.books.open.values()
+
+  claim if outlook.risk(now) returns risk and risk <= outlook.policy.max_risk {
+    outlook.books.claimed + true_guesses(open, now, told, min_history) <= outlook.policy.capacity
+  }
+
+  guesses_are_found(open, now, outlook.known, told, min_history)
+}
+
 proof fn guesses_are_found(
   open: [Promise],
   now: Moment,
@@ -34,7 +79,7 @@ proof fn guess_is_found(
   prove known.at_age(class, max(age, 0s)).settled <= evidence_in(told, class, max(age, 0s)).settled
 }
 
-// The same goes for any share that has no more claims than that, and no fewer others.
+// A rate is never below a share that has no more claims than are ahead of it, and no fewer others.
 proof fn rate_covers(
   rates: Rates,
   told: [Answer],
