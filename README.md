@@ -1,9 +1,23 @@
 # overcommit
 Invitations, quota grants and reservations often go unused, so promising only what exists wastes
 capacity. This Stet package learns what fraction of promises get claimed, and decides how many more
-to make while keeping the estimated chance of exceeding capacity below your limit.
+you can make while keeping the estimated chance of exceeding capacity below your limit.
 
-Add it to your program with `stet add PATH/TO/THIS/FOLDER local/overcommit`.
+You ask an `Adviser` for each promise, giving its size and a class such as "guest". Later you report
+its answer: it was claimed, declined or left to lapse. Until a class has enough history, the adviser
+promises only what exists. If claims ever pass the capacity, that's an overflow, and the adviser
+grows more cautious.
+
+## Getting started
+Make a program, and add the package to it.
+
+```sh
+stet new seats tool empty
+cd seats
+stet add PATH/TO/THIS/FOLDER local/overcommit
+```
+
+Put this in src/main.stet, and run it with `stet run src/main.stet`. It prints 100, and then 160.
 
 ```stet
 import local/overcommit { Adviser, Policy }
@@ -31,12 +45,84 @@ fn main() {
 }
 ```
 
-demo/main.stet runs a hall for 14 weeks, through an overflow. Build it with
-`stet build demo/main.stet -o tmp/demo`, and run `tmp/demo`.
+For a longer example, run `stet run demo/main.stet` in this folder. It follows a hall for 14 weeks,
+through an overflow.
 
+## Traps
+- **For a lapse or a closing, give the deadline's time, and not the time of your call.** With a
+  later time, the adviser learns that promises which outlast the deadline are never claimed, and it
+  overbooks any event that's on sale for longer. Say that 60 of 100 claim on day 7, and you close
+  that event with day 8 as the time. Seven and a half days into the next sale, it allows 226
+  promises for 100 seats and calls the risk 0.7%, though an overflow is all but certain. With day 7
+  as the time, it allows 125. History is never forgotten, so a wrong time can't be taken back.
+- **Promises made after a cancellation deadline are still expected to cancel, so give them a class
+  of their own.** A promise is judged by its age, and not by the date. Where half cancel on day 10,
+  it allowed 78 more on day 11, when a class that knew of late guests had room for 47.
+- **If the parties that grow are the ones that come, it overbooks.** A promise keeps its class and
+  its rate when its size changes.
+- **Any pool's calm claims wear off everyone's caution, so unrelated things need separate
+  advisers.** One parking space that's claimed and released 100 times wears off a hall's overflow.
+- **Recording a party's extra units can end an overflow that's under way.** If a party turns up
+  larger and `resize` refuses, `record` the extra units and claim those too. But that's a new
+  promise, so its class learns of two claims, and one surge can then add a second level of caution.
+  In a named pool use `record_in`, or the units are counted in the adviser's own pool.
+- **A decrease can raise the estimated risk, at everyday sizes too.** One odd size can turn an exact
+  risk into an upper bound. With 159 promises of 150 units, changing one to 149 took the risk from
+  0.76% to 1.02%, and left no room.
+- **Old records and closed pools are trusted as a fair sample.** To start partway through a round,
+  `record` all of its promises and `settle` those that have been answered. Don't give its early
+  answers to `learn`. If an event ends early, call its pool off, and don't close it.
+- **Records whose answers are all at age 0 allow no overbooking.** If you don't know the ages of
+  your old answers, give `learn` the age of their deadline.
+- **At the very moment of a wave of claims, the promises of that age are still expected to claim.**
+  To top up after a wave, report all of its claims, and then give a later time than theirs. A
+  microsecond is enough, unless other answers came close to that age.
+- **If you save an adviser inside a type of your own, give that type `is Json { is_saved = true }`
+  from the start.** Adding the mark later locks out the files that were written without it.
+- **The risk is an estimate from the past.** A surge of a kind that it has never seen can still
+  overflow, and `max_promised` is what limits the damage.
+
+## What's proved
+These hold in every pool, for every call that returns.
+- A promise or a batch is approved exactly when its pool's total and estimated risk stay within
+  their limits, and `risk` then shows the risk that was approved. A batch of the size that `room`
+  gives is approved, and one more is refused. A refusal changes nothing.
+- Nobody is overbooked on a guess. Nothing is approved unless the capacity would hold all claimed
+  units and every promise that lacks history.
+- Every open promise counts once toward the risk, at its whole size. Its rate is never below the
+  share that was claimed of those that lasted as long, apart from 1e-12 for rounding.
+- Each promise is settled once, and its answer is learned once. A claim counts in full, even past
+  capacity, until it's released or its pool ends.
+- A change of size changes nothing else, and one that fails changes nothing. An open promise can
+  always shrink, and an approved increase is within both limits.
+- Making a promise never changes another pool's books or risk. A named pool's answers are shared
+  exactly once if it's closed, and otherwise never.
+- An overflow leaves the caution above 0 until it's been worn off, and no pool's overflow stands in
+  for another's. More caution never lowers a rate.
+
+Two rules are checked as it runs. A save is refused unless its books, history and caution make
+sense, with each id in just one pool. Each safety margin is checked to be from 0 to 40 standard
+deviations, which the proofs about rates rest on.
+
+## What's only tested
+- The rates, their margins and the chances of each demand agree with plain calculations, and a named
+  pool is judged just as a lone adviser would be.
+- Real overflows stay under the limit, for simulated crowds that are independent, clustered or
+  changing, and for 30 events that surge together. Top-ups are safe with times in whole days.
+- An overflow raises rates, and never leaves more room. Neither it nor one more promise lowers the
+  risk, apart from rounding, so any batch up to `room` is approved, whole or one at a time.
+- An increase is only refused as too risky when it would pass `max_risk`.
+- Overflows are held at the right level, wear off at the right pace, and can be ended by `record`.
+- A saved adviser comes back the same. Every version's save opens whole or is refused, however it's
+  wrapped, and then follows the same rules.
+- Ids and pool names come in order, and ended pools don't pile up in a save.
+- Calls stay fast with many classes, pools or claims.
+
+# Reference
+## Calls
 | Call | What it does |
 |-|-|
-| `promise(class, size, now)` | Makes a promise and returns its id, or fails with `:over_max_promised` or `:too_risky(risk)`. |
+| `promise(class, size, now)` | Makes a promise and returns its id, or fails with `:over_max_promised` if it would pass that limit, or else with `:too_risky(risk)`. |
 | `promise_many(class, size, count, now)` | Makes all of a batch, or none of it. |
 | `room(class, size, now)` | Says how many more can be made. |
 | `refusal(class, size, count, now)` | Says why a batch would be refused, and makes nothing. |
@@ -50,32 +136,9 @@ demo/main.stet runs a hall for 14 weeks, through an overflow. Build it with
 | `promised()`, `claimed()`, `is_open(id)`, `is_settled(id)` | Reads the books. |
 | `set_policy(policy)` | Changes the capacity or the limits. |
 
-**For a lapse or a closing, give the deadline's time, and not the time of your call.** The adviser
-can't know your deadline, so it dates a lapse at the time that you give. With a later one, it learns
-that promises which last past the deadline's age are never claimed, and overbooks any event that's
-on sale for longer, with no warning. Say that 60 of 100 claim on day 7, and you close that event
-with day 8 as the time. Seven and a half days into the next sale, it allows 226 promises for 100
-seats and calls the risk 0.7%, though at the same turnout an overflow is all but certain. With day 7
-as the time, it allows no more than the 125 that were made at the start. History is never forgotten,
-so a wrong time can't be taken back.
-
-To start partway through a round, `record` all of its promises, and then `settle` those that have
-been answered. Don't give its early answers to `learn`, which trusts them as a fair sample.
-
-The package reads no clock and no file. Save an adviser with `json.encode`, and restore it with
-`json.decode<Adviser>`. An id only means something to the adviser that issued it.
-
-However it's wrapped, a save either opens with all that it held or is refused. If you save an
-adviser inside a type of your own, give that type `is Json { is_saved = true }` from the start.
-Otherwise Stet records no versions, and a file from before pools is refused. Adding the mark won't
-mend such a file, and it locks out later ones that were written without it. So before you upgrade or
-add the mark, have your program save the adviser by itself.
-
-An adviser that an earlier version saved opens with the same books, and follows the rules below. The
-first version only kept ages to within an eighth, or a millisecond, so rates may err high that close
-to its answers, on either side. The second couldn't tell an answer at age 0 from one at a
-microsecond, so rates may err high at those two ages. Each level of caution in an earlier save holds
-one overflow. No earlier version can read what this one saves.
+A size, a `min_history` or a count for `refusal` that's below 1, a negative capacity, or a risk
+limit that isn't strictly between 0 and 1 is the caller's mistake, and panics. Check numbers from
+outside with `Units.of`, `Count.of`, `Size.of` and `Risk.of`.
 
 ## A party that changes its size
 ```stet
@@ -110,13 +173,8 @@ caution alone and ends no overflow. One that fails changes nothing, and says why
 | `:over_max_promised` | It's an increase, and its pool's total would be past `max_promised`. |
 | `:too_risky(risk)` | It's an increase, and its pool's risk would be past `max_risk`. |
 
-An open promise can always shrink or keep its size, even in a pool that's past its limits. With very
-large sizes, an odd one can turn an exact risk into an upper bound (see Demand, below), so `risk`
-may read higher after a decrease: 19 promises of a gigabyte went from 0.6% to 2.1% when one gave up
-a byte.
-
-If a party has already turned up larger and the increase is refused, `record` the extra units and
-claim those too, so that they're counted. Its class then learns of two claims.
+An open promise can always shrink or keep its size, even in a pool that's past its limits, or where
+that takes the estimated risk past `max_risk`.
 
 ## Events on sale together
 Give each event a pool with its own policy. The pools share what's been learned, and one level of
@@ -167,14 +225,11 @@ A call that names a pool that isn't open fails with `PoolNotOpen`, and changes n
 are for all of them. The other calls in the first table are about the adviser's own pool, which is
 always open.
 
-Only close a pool whose event has run its course, since its answers are then trusted as a fair
-sample. If it ends early, call it off.
-
 ## How it decides
 - **Rates.** An open promise is judged by those of its class that were settled at a greater age than
-  it has now. If they're fewer than `min_history` (30 by default), it's assumed to be claimed. Rates
-  get a safety margin, which is wider for a short history or a low risk limit. Early answers aren't
-  taken as a fair sample of those who haven't answered yet.
+  it has now. If they're fewer than `min_history` (30 by default), it lacks history, and is assumed
+  to be claimed. Rates get Wilson's safety margin, which is wider for a short history or a low risk
+  limit. Early answers aren't taken as a fair sample of those who haven't answered yet.
 - **Ties.** At every age, 0 included, declines and lapses that came at exactly a promise's age count
   as passed, and claims count as still to come. Its rate is never below the share that was claimed
   of those claims and all later answers together, but only the later ones count toward
@@ -186,7 +241,8 @@ sample. If it ends early, call it off.
 - **Demand.** Claimed units count in full until they're released, and each open promise adds its
   whole size with the chance given by its rate. The distribution is exact if it fits on a grid of
   about 4,096 points, as it does for some 200,000 promises of one size. Otherwise the risk is an
-  upper bound.
+  upper bound. `chance_above` is 1 below the claimed units and 0 from the total promised up, so a
+  promise that fits in both the capacity and `max_promised` is always approved.
 - **Sharing.** Old records are shared, and so are the answers of closed pools, and those of the
   adviser's own pool up to the last moment when it had nothing of their class open. A named pool is
   judged as a lone adviser would be that had its policy, its promises and answers, and the shared
@@ -196,18 +252,11 @@ sample. If it ends early, call it off.
   claims neither add a level nor wear anything off until its next new promise, or until the level is
   back to 0. But if that pool overflows too, the present level holds one more overflow, and a level
   only falls once each of its overflows has been worn off. At a risk limit of 1%, one wears off
-  after the capacity has been claimed 100 times over, and what each pool wears off adds up.
+  after the capacity has been claimed 100 times over, and what each pool wears off adds up. Only
+  claims within capacity wear anything off, so ending a pool doesn't. A higher level never changes
+  which promises are taken as certain.
 
-The rule for ties gives less room in two places:
-- **Records whose answers are all at age 0 allow no overbooking.** If you don't know the ages of
-  your old answers, give `learn` the age of their deadline, and not 0.
-- **At the very moment of a wave of claims, the promises of that age are still expected to claim,**
-  even once you've reported the wave. To top up after it, report all of its claims, and then give a
-  later time than theirs. A microsecond is enough, unless other answers came close to that age.
-
-The risk is an estimate from the past. A surge of a kind that it has never seen can still overflow,
-and `max_promised` is what limits the damage.
-
+## Speed
 A decision looks at every open promise in its pool, and at no claims, so use `promise_many` for a
 batch. Neither that nor settling looks at other pools, and both took as long beside 1,000 full ones
 as beside none. With three classes, one decision took about 1 ms with 1,000 open, 10 to 60 ms with
@@ -217,115 +266,31 @@ however many classes it had. `room` looks at the open promises once, and then wo
 risks. An increase that leaves the total past the capacity is a decision too, and took up to one and
 a half times as long. No other change of size looks at the other promises.
 
-## What's proved
-These hold for every call that returns, in the adviser's own pool and in each named one.
+## Saving, and earlier versions
+The package reads no clock and no file. Save an adviser with `json.encode`, and restore it with
+`json.decode<Adviser>`. An id only means something to the adviser that issued it.
 
-**Limits**
-- No approval takes its pool's total promised past `max_promised`, and only setting a pool's policy
-  changes its limits.
-- After an approval, `risk` at that moment is within `max_risk`, and is exactly the risk that the
-  decision was made on.
-- A promise or a batch is approved exactly when the total and the risk estimated for it are both
-  within their limits. One that fits in both the capacity and `max_promised` is always approved. A
-  refusal changes nothing, and says `:over_max_promised` exactly when that limit would be passed.
-- A batch of the size that `room` gives is approved, and one more is refused.
-- Every open promise goes into the distribution once, with its whole size, at the rate for its class
-  and age. `chance_above` is 1 below the claimed units, and 0 from the total promised up. The
-  chances that it gives in between are only tested.
+However it's wrapped, a save either opens with all that it held or is refused. Inside a type without
+`is_saved`, Stet records no versions, so a file from before pools is refused, and adding the mark
+won't mend it. So before you upgrade or add the mark, have your program save the adviser by itself.
 
-**History.** An answer is a claim, a decline or a lapse. A pool is judged by its own answers and the
-shared ones. That these rules survive saving and restoring is only tested.
-- Nobody is overbooked on a guess. A promise is a guess if fewer than `min_history` answers of its
-  class came at a greater age than it has. Nothing is approved unless the capacity would hold all
-  claimed units and every guess, old or new.
-- A promise's rate is never below the share that was claimed of those that lasted as long, apart
-  from 1e-12 for rounding. That holds whether you count all of the answers at exactly its age, none
-  of them, or just the claims. How far above that share it may be is only tested.
-- Each of a pool's answers is counted in its class's history exactly once, and no other is. The
-  history knows exactly how many claims, and how many other answers, came after age 0.
+An adviser that an earlier version saved opens with the same books, and follows the rules below. The
+first version only kept ages to within an eighth, or a millisecond, so rates may err high that close
+to its answers, on either side. The second couldn't tell an answer at age 0 from one at a
+microsecond, so rates may err high at those two ages. Each level of caution in an earlier save holds
+one overflow. No earlier version can read what this one saves.
 
-**Books**
-- An open promise can be settled, and stays settled for good. A second report fails, and changes
-  nothing. Settling one promise leaves the others on the books as they were.
-- A claim adds its whole size to the claimed units, even past capacity. Nothing else raises them,
-  and only a release or the end of their pool lowers them.
+## Finding your way in the source
+| Files | What's in them |
+|-|-|
+| overcommit.stet, named.stet | The public calls, each with its claims. |
+| slots.stet | How a call finds its pool, and the bodies that it shares with its `_in` twin. |
+| laws.stet, terms.stet, proofs/ | The rules that span calls, the words that they use, and their lemmas. |
+| outlook.stet, forecast.stet, demand.stet | A pool's decisions, from its open promises to a risk. |
+| pool.stet, ledger.stet | A pool's state and its books. |
+| history.stet, sharing.stet, tallies.stet, tallies/, margin.stet | The answers, and the rates that come from them. |
+| caution.stet, levels.stet | How overflows are counted and worn off. |
+| old_saves.stet, old_saves/ | What each earlier version saved, and how it's opened. |
+| tests/, test/ | Tests by subject, and scripts that run large inputs. |
 
-**Changes of size**
-- A change sets that promise's size, and moves its pool's total by the difference. Its class, age
-  and pool stay as they were, and so do every other promise, every other pool, all that's been
-  learned, the caution, and any overflow that's under way.
-- An approved increase leaves its pool's total and risk within their limits, and overbooks nobody on
-  a guess. That an increase is only refused as too risky when it would pass `max_risk` is only
-  tested.
-- Giving an open promise a smaller size always succeeds, though it can raise the estimated risk,
-  even past `max_risk`. Giving the size that it has succeeds too, and changes nothing.
-- A change that fails changes nothing. It fails with `:unknown_promise`, `:already_settled` or
-  `:over_max_promised` exactly when that reason is true.
-
-**Pools**
-- Settling a promise in a named pool changes no other pool's books or history, and nothing that's
-  shared. Nor does calling a pool off. Closing one shares each of its answers exactly once, with a
-  lapse for each promise that was open.
-- An old record is shared at once, and the answers in the adviser's own pool are shared exactly when
-  it's left with nothing of their class open.
-- Making a promise never changes another pool's books or risk, and no id is in two pools.
-- Ending a pool returns the promises that were open in it and no others, leaves them settled, and
-  frees its name.
-- Opening a pool fails exactly when its name is in use. A call that would change a pool that isn't
-  open fails. Neither changes anything then.
-
-**Caution**
-- The level is 0 exactly when no overflow is left to wear off.
-- A claim past capacity is an overflow, and leaves the level above 0. It's one more to wear off,
-  unless its pool has already counted. It adds a level, unless an overflow was already under way in
-  its pool.
-- A pool has counted from when it overflows until the overflow that's under way there ends, whatever
-  other pools do meanwhile.
-- An overflow that adds a level is then under way in every open pool. Approving a new promise ends
-  it in that promise's pool.
-- Nothing else adds a level or an overflow. Only a claim within capacity wears one off, one at a
-  time, in a pool where no overflow is under way. So ending a pool wears none off.
-- With the same history, policy and open promises, a higher level never gives a lower rate, or
-  changes which promises are certain. That it raises any rate at all, and never gives a lower risk
-  or more room, is only tested.
-
-## What's only tested
-- That the margins are Wilson's for your risk limit, how open promises and unfinished rounds raise a
-  rate, and where a rate may err high. Rates are compared with a plain list of every promise.
-- The chances in the distribution, and its upper bounds. They're compared with a plain calculation,
-  one promise at a time.
-- That an overflow never lowers the risk, apart from rounding, and never leaves more room. This is
-  tried on drawn histories and books, with sizes in seats and in bytes. Risks below 1e-17 are left
-  out.
-- That one more promise never lowers the risk, with the same exceptions. It follows that a batch
-  smaller than `room` is approved too, as are its promises one at a time, and a larger one is
-  refused.
-- Whether `record` ends an overflow, which level holds each one, and how fast they wear off, in one
-  pool or across many.
-- That a named pool has the very rates, demand and room of a lone adviser. Each pool is compared
-  with one that's built from a plain list of every promise.
-- The order of `pool_names`, and of the ids that ending a pool returns, changed ones included, and
-  that ended pools don't pile up in a saved adviser.
-- That real overflows stay under the limit, for simulated crowds that are independent, clustered or
-  changing, and for 30 events at a time with a surge in every tenth round.
-- That with times in whole days, no top-up takes the risk past the limit when it's worked out from
-  the records alone.
-- That a saved adviser comes back the same, with its changed sizes, and that one from an earlier
-  version opens and follows the same rules. Each version's saves are also opened in every wrapping,
-  and have to come back whole or be refused.
-- That no call is slow with 20,000 classes, and that other pools don't slow a decision or a report.
-- That a named pool takes at most five times as long as the adviser's own, with up to 1,000 classes.
-- That an increase takes at most three times as long as a new promise, and that a million claims,
-  held or released, slow no decision.
-
-## What's checked as it runs
-- A saved adviser is refused unless its books add up, each id is in just one pool, and its history
-  makes sense: the tallies never rise with age, what has finished is part of the whole, and the most
-  that were claimed is no less than were claimed. Its caution has to make sense too. An adviser
-  in memory is proved to keep all of those.
-- Each margin is checked to be from 0 to 40 standard deviations. The proofs about rates rest on
-  that, and a test tries the lowest and highest risk limits.
-
-A size, a `min_history` or a count for `refusal` that's below 1, a negative capacity, or a risk
-limit that isn't strictly between 0 and 1 is the caller's mistake, and panics. Check numbers from
-outside with `Units.of`, `Count.of`, `Size.of` and `Risk.of`.
+Before a change lands, run `stet prove --thorough` and `stet test --thorough --scripts`.
