@@ -245,7 +245,7 @@ pub fn Adviser.refusal_in(
 }
 
 pub fn Adviser.risk_in(self, name: Str, now: Moment) -> F64 fails PoolNotOpen {
-  @chance_above_in(name, @policy_in(name).capacity, now)
+  @outlook(@slot_named(name)).risk(now)
 }
 
 pub fn Adviser.chance_above_in(self, name: Str, units: Size, now: Moment) -> F64 fails PoolNotOpen {

@@ -1,7 +1,7 @@
 // Events that are on sale together. Each has its own limits and books, and they share what's
 // learned.
 import json
-import overcommit { Adviser, Policy, PoolAlreadyOpen, PoolNotOpen, PromiseId }
+import overcommit { Policy, PoolAlreadyOpen, PoolNotOpen, PromiseId }
 import ./hall { policy, start, taught }
 import ./season { Season }
 
