@@ -357,9 +357,6 @@ pub fn Adviser.resize(edit self, id: PromiseId, size: Units, now: Moment)
       and if @risk_at(home, now) returns risk { risk <= policy.max_risk }
   }
 
-  // Putting a size back leaves the very same pools.
-  proof maps_go_by_entries()
-
   if not @has_issued(id) { fail SettleError.unknown_promise }
   slot = @slot_of(id)
   was = @pool(slot).books.open.get(id)?.size else fail SettleError.already_settled
@@ -376,10 +373,15 @@ pub fn Adviser.resize(edit self, id: PromiseId, size: Units, now: Moment)
     books: before.books.resized(id, size),
   })
 
-  prove if size == was { identical(@pool_at(home), before) }
+  // Giving a promise the size that it had leaves the very same pools, here and below.
+  prove if size == was {
+    identical(@pool_at(home), before) and identical(@pools, old @pools)
+  }
+
   if size > was and @outlook(slot).refusal_of_risk(now) is some(reason) {
     @set_size(slot, id, was)
-    prove identical(@pool_at(home), before)
+    prove identical(@books_at(home), before.books)
+    prove identical(@pool_at(home), before) and identical(@pools, old @pools)
     fail reason
   }
 }
